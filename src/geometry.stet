@@ -17,3 +17,23 @@ pub fn Extent.new(top: Position, bottom: Position) -> Extent {
 }
 
 pub fn Extent.size(self) -> Int { @bottom - @top }
+
+// Why a list of sections or items was refused. Each case holds the id of the one at fault.
+pub type LayoutError = duplicate_id(Text) | out_of_order(Text) | past_end(Text)
+
+LayoutError is Shown {
+  fn text(self) -> Text {
+    match self {
+      :duplicate_id(id) => "the id \"{id}\" is used twice"
+      :out_of_order(id) => "\"{id}\" starts above the one that's listed before it"
+      :past_end(id) => "\"{id}\" starts past the end of the document"
+    }
+  }
+}
+
+// Only tops are checked. Bottoms may overlap what follows, or the document's end, since rounding
+// and negative margins cause that on real pages.
+pub fn check_top(id: Str, top: Position, previous_top: Position?, length: Length) {
+  if previous_top is some(previous) and top < previous { fail LayoutError.out_of_order(id) }
+  if top > length { fail LayoutError.past_end(id) }
+}

@@ -1,0 +1,83 @@
+// A document's nested sections, and which of them the reader is in.
+import ./geometry { Extent, LayoutError, Length, Percent }
+import ./viewport { Viewport }
+
+pub data Section { id: Text, extent: Extent, children: List<Section> = [] }
+
+// The parent is an index into the outline's headings.
+pub data Heading { id: Text, extent: Extent, parent: Size? }
+
+// The headings are in the order of a contents list, with each section before its children.
+pub type Outline {
+  pub readonly length: Length,
+  pub readonly headings: List<Heading>,
+  index_of: Map<Text, Size>,
+}
+
+pub fn Outline.new(length: Length, sections: [Section]) -> Outline {
+  var outline = Outline { length, headings: [], index_of: Map() }
+  outline.add(sections, none)
+  outline
+}
+
+fn Outline.add(edit self, sections: [Section], parent: Size?) fails LayoutError {
+  for section in sections {
+    if @index_of.has(section.id) { fail :duplicate_id(section.id) }
+    geometry.check_top(section.id, section.extent.top, @headings.last()?.extent.top, @length)
+    index = @headings.size
+    @index_of[section.id] = index
+    @headings.push(Heading { id: section.id, extent: section.extent, parent })
+    @add(section.children, index)
+  }
+}
+
+pub fn Outline.find(self, id: Str) -> Size? { @index_of.get(id) }
+
+// The ids from the outermost section that holds this one, down to its own.
+pub fn Outline.path(self, index: Size) -> List<Text> {
+  var ids: List<Text> = [@headings[index].id], at = index
+  while @headings[at].parent is some(parent) {
+    ids.push(@headings[parent].id)
+    at = parent
+  }
+
+  ids.reversed()
+}
+
+// The last heading that has reached the reading line, among sections that haven't scrolled away.
+// Failing that, as under a title, it's the next heading if that's in view.
+pub fn Outline.current(self, viewport: Viewport, line_percent: Percent) -> Size? {
+  line = viewport.scroll + line_offset(viewport, @max_scroll(viewport), line_percent)
+  top = viewport.top()
+  reached = @headings.partition_point(heading => heading.extent.top <= line)
+  if @headings[..reached].find_last_where(heading => heading.extent.bottom > top) is some(index) {
+    return index
+  }
+
+  next = try @headings.get(reached)
+  if next.extent.top < viewport.bottom() { reached } else { none }
+}
+
+// The scroll position that puts a heading just below any header, or as near as the document goes.
+pub fn Outline.scroll_target(self, index: Size, viewport: Viewport) -> Length {
+  (@headings[index].extent.top - viewport.frame().top).clamp(0, @max_scroll(viewport))
+}
+
+pub fn Outline.max_scroll(self, viewport: Viewport) -> Length { max(@length - viewport.height, 0) }
+
+// How far the reading line is below the window's top edge. A fixed line could never meet the
+// headings in the first or the last screenful. So it starts at the top of the frame, slides down to
+// its resting place, and slides on to the window's last row as the end comes up.
+fn line_offset(viewport: Viewport, max_scroll: Length, line_percent: Percent) -> Int {
+  frame = viewport.frame()
+  if max_scroll == 0 or frame.size() == 0 { return frame.top }
+  scrolled = viewport.scroll.clamp(0, max_scroll)
+  last_row = viewport.height - 1
+  slide = last_row - frame.top
+
+  // With too little scrolling for a rest, the whole slide is spread over what there is.
+  if max_scroll < slide { return frame.top + Int(i128(slide) * scrolled / max_scroll) }
+
+  resting = frame.top + (frame.size() - 1) * line_percent / 100
+  max(min(frame.top + scrolled, resting), last_row - (max_scroll - scrolled))
+}
