@@ -6,6 +6,8 @@
 pub module
 
 import ./src/geometry
+import ./src/items { Items }
+import ./src/ledger { Ledger }
 import ./src/outline { Outline }
 import ./src/viewport { Viewport }
 
@@ -15,18 +17,22 @@ pub type Percent = geometry.Percent
 pub type Extent = geometry.Extent
 pub type LayoutError = geometry.LayoutError
 pub type Section = outline.Section
+pub type Item = items.Item
+pub type Exposure = items.Exposure
 
 // Where everything is, measured from the top of the document.
-pub type Layout { outline: Outline }
+pub type Layout { outline: Outline, items: Items }
 
-// The length is all that scrolls, including any padding. Sections are listed from the top down.
-pub fn Layout.new(length: Length, sections: [Section] = []) -> Layout fails LayoutError {
-  Layout { outline: Outline(length, sections) }
+// The length is all that scrolls, including any padding. Both lists go from the top down.
+pub fn Layout.new(length: Length, sections: [Section] = [], take items: List<Item> = []) -> Layout
+    fails LayoutError {
+  Layout { outline: Outline(length, sections), items: Items(length, items) }
 }
 
 // The window as it is when tracking starts.
 pub data Window {
   height: Length,
+  is_focused: Bool,
   scroll: Position = 0,
   // Headers, keyboards, dialogs and so on, measured from the window's top edge.
   covers: List<Extent> = [],
@@ -35,7 +41,11 @@ pub data Window {
 pub data Options {
   // How far down the uncovered part of the window a heading becomes current.
   line_percent: Percent = 25,
-}
+  // How much of an item has to show for it to be visible.
+  exposure: Exposure = Exposure {},
+  // The visible time that makes an item seen. It needn't come all at once.
+  seen_after: Duration = 1s,
+} where seen_after > 0s
 
 pub type Event =
   // The position in the document of the window's top edge.
@@ -46,7 +56,10 @@ pub type Event =
   | covered(List<Extent>)
   // A new layout, and the scroll position in it.
   | laid_out(Layout, Position)
-  // Nothing has happened.
+  | focused
+  // The window lost focus or was hidden, or the device is about to sleep.
+  | blurred
+  // Only time has passed.
   | tick
 
 // What to draw.
@@ -55,26 +68,69 @@ pub data Place {
   highlighted: Text?,
   // The entries to keep expanded: those that hold it, outermost first, and then the entry itself.
   path: List<Text>,
+  // The items that have become seen since the last update, from the top down. Each comes only once.
+  newly_seen: List<Text>,
 }
 
-pub type Tracker { options: Options, outline: Outline, viewport: Viewport }
+pub type Tracker {
+  options: Options,
+  outline: Outline,
+  items: Items,
+  viewport: Viewport,
+  is_focused: Bool,
+  // The latest time that has been reported.
+  now: MonotonicTime,
+  ledger: Ledger,
+}
 
-pub fn Tracker.new(take layout: Layout, window: Window, options: Options = Options {}) -> Tracker {
+pub fn Tracker.new(
+  take layout: Layout,
+  window: Window,
+  now: MonotonicTime,
+  options: Options = Options {},
+) -> Tracker {
   Tracker {
     options,
     outline: layout.outline,
+    items: layout.items,
     viewport: Viewport(window.scroll, window.height, window.covers),
+    is_focused: window.is_focused,
+    now,
+    ledger: Ledger(),
   }
 }
 
-pub fn Tracker.update(edit self, take event: Event) -> Place {
+// Reports something that happened at `now`. The time since the last update goes to what was showing
+// before this event. A time that's out of order counts as the latest one so far.
+pub fn Tracker.update(edit self, take event: Event, now: MonotonicTime) -> Place {
+  newly_seen = @advance(max(now, @now))
   @apply(event)
-  @place()
+  @place(newly_seen)
 }
+
+// How long an item had been visible to the reader, in all, as of the last update.
+pub fn Tracker.visible_time(self, item_id: Str) -> Duration { @ledger.visible_time(item_id) }
+
+// Whether this tracker has reported the item as seen.
+pub fn Tracker.has_seen(self, item_id: Str) -> Bool { @ledger.has_seen(item_id) }
 
 // Where to scroll for a section, or none if the layout doesn't have it.
 pub fn Tracker.scroll_target(self, section_id: Str) -> Length? {
   @outline.scroll_target(try @outline.find(section_id), @viewport)
+}
+
+// Lets time pass with the window as it is, and returns the items that this makes seen.
+fn Tracker.advance(edit self, now: MonotonicTime) -> List<Text> {
+  elapsed = now - @now
+  @now = now
+  var newly_seen = List<Text>()
+  if not @is_focused or elapsed <= 0s { return newly_seen }
+  for index in @items.visible(@viewport, @options.exposure) {
+    item = @items.all[index]
+    if @ledger.credit(item, elapsed, @options.seen_after) { newly_seen.push(item.id) }
+  }
+
+  newly_seen
 }
 
 fn Tracker.apply(edit self, take event: Event) {
@@ -84,16 +140,20 @@ fn Tracker.apply(edit self, take event: Event) {
     :covered(covers) => @viewport.cover(covers)
     :laid_out(layout, scroll) => {
       @outline = layout.outline
+      @items = layout.items
       @viewport.scroll = scroll
     }
+    :focused => @is_focused = true
+    :blurred => @is_focused = false
     :tick => {}
   }
 }
 
-fn Tracker.place(self) -> Place {
+fn Tracker.place(self, take newly_seen: List<Text>) -> Place {
   index = @outline.current(@viewport, @options.line_percent)
   Place {
     highlighted: index.map(at => @outline.headings[at].id),
     path: if index is some(at) { @outline.path(at) } else { [] },
+    newly_seen,
   }
 }

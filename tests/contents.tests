@@ -1,4 +1,5 @@
 import reading { Extent, Layout, Section, Tracker, Window }
+import ./helpers { at }
 
 fn manual() -> Layout {
   Layout(3000, [
@@ -13,22 +14,24 @@ fn manual() -> Layout {
   ])
 }
 
-fn open_manual() -> Tracker { Tracker(manual(), Window { height: 400 }) }
+fn open_manual() -> Tracker {
+  Tracker(manual(), Window { height: 400, is_focused: true }, at(0s))
+}
 
 test "the highlight follows scrolling, down to a short last section" {
   var tracker = open_manual()
-  expect tracker.update(:tick).highlighted == "intro"
-  place = tracker.update(:scrolled(1500))
+  expect tracker.update(:tick, at(0s)).highlighted == "intro"
+  place = tracker.update(:scrolled(1500), at(0s))
   expect place.highlighted == "install" and place.path == ["usage", "install"]
-  expect tracker.update(:scrolled(2600)).highlighted == "license"
+  expect tracker.update(:scrolled(2600), at(0s)).highlighted == "license"
 }
 
 test "the highlight follows covers, resizes and new layouts" {
   var tracker = open_manual()
-  expect tracker.update(:scrolled(850)).highlighted == "intro"
-  expect tracker.update(:covered([Extent(0, 100)])).highlighted == "usage"
-  expect tracker.update(:resized(200)).highlighted == "intro"
-  place = tracker.update(:laid_out(Layout(0), 0))
+  expect tracker.update(:scrolled(850), at(0s)).highlighted == "intro"
+  expect tracker.update(:covered([Extent(0, 100)]), at(0s)).highlighted == "usage"
+  expect tracker.update(:resized(200), at(0s)).highlighted == "intro"
+  place = tracker.update(:laid_out(Layout(0), 0), at(0s))
   expect place.highlighted is none and place.path == []
 }
 

@@ -1,0 +1,63 @@
+// The messages or paragraphs of one layout, and which of them the reader can see.
+import ./geometry { Extent, LayoutError, Length, Percent, Position }
+import ./viewport { Viewport }
+
+pub data Item {
+  id: Text,
+  extent: Extent,
+  // Set this for what was read earlier or elsewhere, and for the reader's own messages.
+  is_read: Bool = false,
+}
+
+pub type Items {
+  pub readonly all: List<Item>,
+  index_of: Map<Text, Size>,
+  // The lowest bottom among the items up to each one. Items may overlap or sit side by side, so
+  // their own bottoms aren't in order and can't be searched.
+  reach: List<Position>,
+}
+
+pub fn Items.new(length: Length, take all: List<Item>) -> Items fails LayoutError {
+  var index_of = Map<Text, Size>(), reach = List<Position>()
+  index_of.reserve(all.size)
+  for index, item in all {
+    if index_of.has(item.id) { fail :duplicate_id(item.id) }
+    geometry.check_top(item.id, item.extent.top, all.get(index - 1)?.extent.top, length)
+    index_of[item.id] = index
+    reach.push(max(reach.last() else item.extent.bottom, item.extent.bottom))
+  }
+
+  Items { all, index_of, reach }
+}
+
+// A range of indexes. All the items before it are above the frame, and all those after it are
+// below.
+pub fn Items.near(self, viewport: Viewport) -> (Size, Size) {
+  top = viewport.top()
+  bottom = viewport.bottom()
+  start = @reach.partition_point(reach => reach <= top)
+  (start, start + @all[start..].partition_point(item => item.extent.top < bottom))
+}
+
+// How much of an item has to show. Either share is enough, since a tall item may never get half of
+// itself on screen.
+pub data Exposure { item_percent: Percent = 50, window_percent: Percent = 30 }
+
+pub fn is_visible(item: Item, viewport: Viewport, exposure: Exposure) -> Bool {
+  shown = viewport.shown(item.extent)
+  needed =
+    min(item.extent.size() * exposure.item_percent, viewport.height * exposure.window_percent)
+
+  shown > 0 and shown * 100 >= needed
+}
+
+// The indexes of the visible items, from the top down.
+pub fn Items.visible(self, viewport: Viewport, exposure: Exposure) -> List<Size> {
+  (start, end) = @near(viewport)
+  var indexes = List<Size>()
+  for index in start..end {
+    if is_visible(@all[index], viewport, exposure) { indexes.push(index) }
+  }
+
+  indexes
+}

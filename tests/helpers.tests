@@ -1,0 +1,22 @@
+import reading { Extent, Item, Layout, Options, Tracker, Window }
+
+// The tests count time from an arbitrary start.
+pub fn at(elapsed: Duration) -> MonotonicTime { MonotonicTime.distant_past() + 24h + elapsed }
+
+// Messages that are 100 tall, with these numbers for ids. Those below first_unread have been read.
+pub fn thread(numbers: [Int], first_unread: Int = 0) -> Layout {
+  var items = List<Item>()
+  for row, number in numbers {
+    extent = Extent(row * 100, row * 100 + 100)
+    items.push(Item { id: "{number}", extent, is_read: number < first_unread })
+  }
+
+  Layout(numbers.size * 100, items: items)
+}
+
+pub fn up_to(count: Size) -> List<Int> { List.filled_by(count, number => number) }
+
+// A focused window at the top of the layout, with room for four messages.
+pub fn open(take layout: Layout, options: Options = Options {}) -> Tracker {
+  Tracker(layout, Window { height: 400, is_focused: true }, at(0s), options)
+}

@@ -1,0 +1,84 @@
+import reading { Exposure, Extent, Item, Layout, Options, Tracker, Window }
+import ./helpers { at, open, thread, up_to }
+
+test "an item is reported after a second in view, and only once" {
+  var tracker = open(thread(up_to(20)))
+  expect tracker.update(:tick, at(999ms)).newly_seen == []
+  expect tracker.update(:tick, at(1s)).newly_seen == ["0", "1", "2", "3"]
+  expect tracker.update(:tick, at(5s)).newly_seen == []
+  expect tracker.has_seen("3") and tracker.visible_time("3") == 5s
+  expect not tracker.has_seen("4") and tracker.visible_time("4") == 0s
+}
+
+test "time adds up across a loss of focus, which doesn't count" {
+  var tracker = open(thread([0]))
+  _ = tracker.update(:blurred, at(600ms))
+  expect tracker.update(:focused, at(1h)).newly_seen == []
+  expect tracker.update(:tick, at(1h + 399ms)).newly_seen == []
+  expect tracker.update(:tick, at(1h + 400ms)).newly_seen == ["0"]
+}
+
+test "a tab that opens in the background sees nothing" {
+  var tracker = Tracker(thread([0]), Window { height: 400, is_focused: false }, at(0s))
+  expect tracker.update(:tick, at(1h)).newly_seen == []
+}
+
+test "a long pause goes to what was showing, and not to what the next scroll brings" {
+  var tracker = open(thread(up_to(20)))
+  expect tracker.update(:scrolled(1000), at(1m)).newly_seen == ["0", "1", "2", "3"]
+  expect tracker.visible_time("10") == 0s
+}
+
+test "half of an item has to be uncovered" {
+  var tracker = open(thread(up_to(20)))
+  _ = tracker.update(:covered([Extent(0, 51), Extent(200, 300), Extent(350, 400)]), at(0s))
+  expect tracker.update(:tick, at(1s)).newly_seen == ["1", "3"]
+}
+
+test "an item that's taller than the window can be seen, but not through a slit" {
+  var tracker = open(Layout(9000, items: [Item { id: "essay", extent: Extent(0, 9000) }]))
+  _ = tracker.update(:covered([Extent(10, 390)]), at(0s))
+  expect tracker.update(:covered([Extent(120, 400)]), at(1m)).newly_seen == []
+  expect tracker.update(:tick, at(1m + 1s)).newly_seen == ["essay"]
+}
+
+test "options set how much has to show, and for how long" {
+  options = Options { exposure: Exposure { item_percent: 0 }, seen_after: 1ms }
+  var tracker = open(thread(up_to(20)), options)
+  _ = tracker.update(:resized(101), at(0s))
+  expect tracker.update(:tick, at(1ms)).newly_seen == ["0", "1"]
+}
+
+test "an item that was already read gathers time, but isn't reported" {
+  var tracker = open(thread(up_to(2), first_unread: 1))
+  expect tracker.update(:tick, at(1s)).newly_seen == ["1"]
+  expect tracker.visible_time("0") == 1s
+}
+
+test "an item that leaves the layout and comes back isn't reported again" {
+  var tracker = open(thread([0]))
+  expect tracker.update(:laid_out(thread([]), 0), at(1s)).newly_seen == ["0"]
+  _ = tracker.update(:laid_out(thread([0, 1]), 0), at(2s))
+  expect tracker.update(:tick, at(3s)).newly_seen == ["1"]
+}
+
+test "a time that's out of order isn't counted twice" {
+  var tracker = open(thread([0]))
+  for elapsed in [600ms, 0ms, 600ms] { expect tracker.update(:tick, at(elapsed)).newly_seen == [] }
+  expect tracker.visible_time("0") == 600ms
+}
+
+test "items may sit side by side" {
+  tall = Item { id: "tall", extent: Extent(0, 1000) }
+  layout = Layout(1000, items: [tall, Item { id: "short", extent: Extent(0, 100) }])
+  var tracker = Tracker(layout, Window { height: 400, is_focused: true, scroll: 500 }, at(0s))
+  expect tracker.update(:tick, at(1s)).newly_seen == ["tall"]
+}
+
+test "items that make no sense are refused" {
+  first = Item { id: "a", extent: Extent(0, 10) }
+  second = Item { id: "b", extent: Extent(10, 20) }
+  expect Layout(20, items: [first, first]) fails :duplicate_id("a")
+  expect Layout(20, items: [second, first]) fails :out_of_order("a")
+  expect Layout(9, items: [first, second]) fails :past_end("b")
+}
