@@ -9,6 +9,7 @@ import ./src/geometry
 import ./src/items { Items }
 import ./src/ledger { Ledger }
 import ./src/outline { Outline }
+import ./src/pace { Pace }
 import ./src/viewport { Viewport }
 
 pub type Position = geometry.Position
@@ -19,6 +20,7 @@ pub type LayoutError = geometry.LayoutError
 pub type Section = outline.Section
 pub type Item = items.Item
 pub type Exposure = items.Exposure
+pub type PaceOptions = pace.PaceOptions
 
 // Where everything is, measured from the top of the document.
 pub type Layout { outline: Outline, items: Items }
@@ -45,6 +47,8 @@ pub data Options {
   exposure: Exposure = Exposure {},
   // The visible time that makes an item seen. It needn't come all at once.
   seen_after: Duration = 1s,
+  // How fast is too fast to read.
+  pace: PaceOptions = PaceOptions {},
 } where seen_after > 0s
 
 pub type Event =
@@ -54,7 +58,8 @@ pub type Event =
   | resized(Length)
   // All that now covers the window, measured from its top edge.
   | covered(List<Extent>)
-  // A new layout, and the scroll position in it.
+  // A new layout, and the scroll position in it. That isn't taken for scrolling, so loading older
+  // messages above the reader doesn't interrupt them.
   | laid_out(Layout, Position)
   | focused
   // The window lost focus or was hidden, or the device is about to sleep.
@@ -70,6 +75,8 @@ pub data Place {
   path: List<Text>,
   // The items that have become seen since the last update, from the top down. Each comes only once.
   newly_seen: List<Text>,
+  // Whether the reader is scrolling too fast to read.
+  is_flying: Bool,
 }
 
 pub type Tracker {
@@ -80,6 +87,7 @@ pub type Tracker {
   is_focused: Bool,
   // The latest time that has been reported.
   now: MonotonicTime,
+  pace: Pace,
   ledger: Ledger,
 }
 
@@ -96,6 +104,7 @@ pub fn Tracker.new(
     viewport: Viewport(window.scroll, window.height, window.covers),
     is_focused: window.is_focused,
     now,
+    pace: Pace(options.pace, now),
     ledger: Ledger(),
   }
 }
@@ -121,7 +130,7 @@ pub fn Tracker.scroll_target(self, section_id: Str) -> Length? {
 
 // Lets time pass with the window as it is, and returns the items that this makes seen.
 fn Tracker.advance(edit self, now: MonotonicTime) -> List<Text> {
-  elapsed = now - @now
+  elapsed = now - max(@now, @pace.reading_from())
   @now = now
   var newly_seen = List<Text>()
   if not @is_focused or elapsed <= 0s { return newly_seen }
@@ -135,7 +144,10 @@ fn Tracker.advance(edit self, now: MonotonicTime) -> List<Text> {
 
 fn Tracker.apply(edit self, take event: Event) {
   match take event {
-    :scrolled(scroll) => @viewport.scroll = scroll
+    :scrolled(scroll) => {
+      @pace.scroll((scroll - @viewport.scroll).abs(), @viewport.height, @now)
+      @viewport.scroll = scroll
+    }
     :resized(height) => @viewport.resize(height)
     :covered(covers) => @viewport.cover(covers)
     :laid_out(layout, scroll) => {
@@ -155,5 +167,6 @@ fn Tracker.place(self, take newly_seen: List<Text>) -> Place {
     highlighted: index.map(at => @outline.headings[at].id),
     path: if index is some(at) { @outline.path(at) } else { [] },
     newly_seen,
+    is_flying: @now < @pace.reading_from(),
   }
 }

@@ -1,0 +1,33 @@
+// Tells reading from flying past, by how far the reader's eyes have fallen behind the scrolling.
+//
+// Each scroll adds the time that it would take to skim that far, and the backlog drains as time
+// passes. A speed taken from the last two events would depend on how often the caller reports, and
+// would make every notch of a mouse wheel look like a fling.
+import ./geometry { Length }
+
+pub data PaceOptions {
+  // Scrolling a whole window in less time than this is flying. With 0s, nothing is.
+  time_per_window: Duration = 1s,
+  // The backlog that still counts as reading, and the longest that flying outlasts the scrolling.
+  settle_after: Duration = 250ms,
+} where time_per_window >= 0s and settle_after > 0s
+
+pub type Pace { options: PaceOptions, caught_up_at: MonotonicTime }
+
+pub fn Pace.new(options: PaceOptions, now: MonotonicTime) -> Pace {
+  Pace { options, caught_up_at: now }
+}
+
+pub fn Pace.scroll(edit self, distance: Int, window_height: Length, now: MonotonicTime) {
+  require distance >= 0
+
+  // Nothing goes past the reader in a window that has no height.
+  if window_height == 0 { return }
+  limit = @options.settle_after * 2
+  micros = i128(@options.time_per_window.micros()) * distance / window_height
+  added = Int(min(micros, limit.micros())) * 1us
+  @caught_up_at = min(max(@caught_up_at, now) + added, now + limit)
+}
+
+// The reader is flying before this time, and reading from then until they scroll again.
+pub fn Pace.reading_from(self) -> MonotonicTime { @caught_up_at - @options.settle_after }

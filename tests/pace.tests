@@ -1,0 +1,60 @@
+import reading { Options, PaceOptions, Place, Tracker }
+import ./helpers { at, open, thread, up_to }
+
+// Scrolls down from the top for four seconds, and returns each Place. The speed is per second.
+fn glide(edit tracker: Tracker, speed: Int, frame_ms: Int) -> List<Place> {
+  var places = List<Place>()
+  for frame in 1..=4000 / frame_ms {
+    ms = frame * frame_ms
+    places.push(tracker.update(:scrolled(speed * ms / 1000), at(ms * 1ms)))
+  }
+
+  places
+}
+
+test "slow scrolling is reading, however often it's reported" {
+  var tracker = open(thread(up_to(200)))
+  places = glide(edit tracker, 200, each(1, 16, 200))
+  expect places.all(place => not place.is_flying)
+  expect places.flat_map(place => place.newly_seen) == ["2", "3", "4", "5", "6", "7", "8", "9"]
+}
+
+test "fast scrolling gathers no time, however often it's reported" {
+  var tracker = open(thread(up_to(200)), Options { seen_after: 1ms })
+  places = glide(edit tracker, 1000, each(1, 16, 200))
+  expect places.last()?.is_flying == true
+  for number in 6..200 { expect tracker.visible_time("{number}") == 0s }
+}
+
+test "shaking the page doesn't make an item seen, though it never leaves the window" {
+  var tracker = open(thread(up_to(20)))
+  for frame in 1..1000 {
+    expect tracker.update(:scrolled(frame % 2 * 150), at(frame * 16ms)).newly_seen == []
+  }
+}
+
+test "a notch of the wheel doesn't interrupt reading" {
+  var tracker = open(thread(up_to(20)))
+  expect not tracker.update(:scrolled(100), at(500ms)).is_flying
+  expect tracker.update(:tick, at(1s)).newly_seen == ["1", "2", "3"]
+}
+
+test "reading starts again soon after a leap, however long the leap was" {
+  var tracker = open(thread(up_to(200)))
+  expect tracker.update(:scrolled(each(400, 19_000)), at(0s)).is_flying
+  expect tracker.update(:tick, at(249ms)).is_flying
+  expect not tracker.update(:tick, at(250ms)).is_flying
+  expect tracker.update(:tick, at(1249ms)).newly_seen == []
+  expect tracker.update(:tick, at(1250ms)).newly_seen.size == 4
+}
+
+test "loading older messages above the reader isn't flying" {
+  var tracker = open(thread([16, 17, 18, 19]))
+  expect not tracker.update(:laid_out(thread(up_to(20)), 1600), at(500ms)).is_flying
+  expect tracker.update(:tick, at(1s)).newly_seen == ["16", "17", "18", "19"]
+}
+
+test "an option turns flying off" {
+  var tracker = open(thread(up_to(200)), Options { pace: PaceOptions { time_per_window: 0s } })
+  expect not tracker.update(:scrolled(19_000), at(0s)).is_flying
+}
