@@ -7,6 +7,7 @@ pub module
 
 import ./src/geometry
 import ./src/items { Items }
+import ./src/jump { Jump }
 import ./src/ledger { Ledger }
 import ./src/outline { Outline }
 import ./src/pace { Pace }
@@ -21,6 +22,7 @@ pub type Section = outline.Section
 pub type Item = items.Item
 pub type Exposure = items.Exposure
 pub type PaceOptions = pace.PaceOptions
+pub type JumpOptions = jump.JumpOptions
 
 // Where everything is, measured from the top of the document.
 pub type Layout { outline: Outline, items: Items }
@@ -49,6 +51,8 @@ pub data Options {
   seen_after: Duration = 1s,
   // How fast is too fast to read.
   pace: PaceOptions = PaceOptions {},
+  // When the jump to a clicked entry is over.
+  jump: JumpOptions = JumpOptions {},
 } where seen_after > 0s
 
 pub type Event =
@@ -64,6 +68,10 @@ pub type Event =
   | focused
   // The window lost focus or was hidden, or the device is about to sleep.
   | blurred
+  // The id of a contents entry. Report this first, and then scroll to its `scroll_target`.
+  | clicked(Text)
+  // The reader took over the scrolling, by a wheel, a touch or a key. That ends a jump at once.
+  | interrupted
   // Only time has passed.
   | tick
 
@@ -88,6 +96,8 @@ pub type Tracker {
   // The latest time that has been reported.
   now: MonotonicTime,
   pace: Pace,
+  // The last click, for as long as its entry keeps the highlight.
+  jump: Jump?,
   ledger: Ledger,
 }
 
@@ -105,6 +115,7 @@ pub fn Tracker.new(
     is_focused: window.is_focused,
     now,
     pace: Pace(options.pace, now),
+    jump: none,
     ledger: Ledger(),
   }
 }
@@ -113,7 +124,9 @@ pub fn Tracker.new(
 // before this event. A time that's out of order counts as the latest one so far.
 pub fn Tracker.update(edit self, take event: Event, now: MonotonicTime) -> Place {
   newly_seen = @advance(max(now, @now))
+  @drop_stale_jump()
   @apply(event)
+  @drop_stale_jump()
   @place(newly_seen)
 }
 
@@ -144,10 +157,7 @@ fn Tracker.advance(edit self, now: MonotonicTime) -> List<Text> {
 
 fn Tracker.apply(edit self, take event: Event) {
   match take event {
-    :scrolled(scroll) => {
-      @pace.scroll((scroll - @viewport.scroll).abs(), @viewport.height, @now)
-      @viewport.scroll = scroll
-    }
+    :scrolled(scroll) => @scroll_to(scroll)
     :resized(height) => @viewport.resize(height)
     :covered(covers) => @viewport.cover(covers)
     :laid_out(layout, scroll) => {
@@ -157,12 +167,44 @@ fn Tracker.apply(edit self, take event: Event) {
     }
     :focused => @is_focused = true
     :blurred => @is_focused = false
+    :clicked(id) => if @outline.find(id) is not none { @jump = @jump_to(id) }
+    :interrupted => if edit @jump is some(clicked) { clicked.ends_at = @now }
     :tick => {}
   }
 }
 
+fn Tracker.scroll_to(edit self, scroll: Position) {
+  if scroll == @viewport.scroll { return }
+  @pace.scroll((scroll - @viewport.scroll).abs(), @viewport.height, @now)
+  @viewport.scroll = scroll
+  if @jump is some(clicked) {
+    @jump = if clicked.is_under_way(@now) { @jump_to(clicked.section_id) } else { none }
+  }
+}
+
+// A jump that ends if the window stays where it is now.
+fn Tracker.jump_to(self, section_id: Str) -> Jump {
+  is_at_target = @scroll_target(section_id) == @viewport.scroll
+  Jump { section_id, ends_at: @now + @options.jump.rest(is_at_target) }
+}
+
+// After its jump, an entry keeps the highlight until the next scroll, since several short sections
+// may share one scroll position. But it has to be in view.
+fn Tracker.drop_stale_jump(edit self) {
+  clicked = @jump else return
+  is_kept = @outline.find(clicked.section_id) is some(index)
+    and (clicked.is_under_way(@now) or @viewport.overlaps(@outline.headings[index].extent))
+
+  if not is_kept { @jump = none }
+}
+
+fn Tracker.highlighted_index(self) -> Size? {
+  if @jump is some(clicked) { return @outline.find(clicked.section_id) }
+  @outline.current(@viewport, @options.line_percent)
+}
+
 fn Tracker.place(self, take newly_seen: List<Text>) -> Place {
-  index = @outline.current(@viewport, @options.line_percent)
+  index = @highlighted_index()
   Place {
     highlighted: index.map(at => @outline.headings[at].id),
     path: if index is some(at) { @outline.path(at) } else { [] },

@@ -52,6 +52,10 @@ pub fn Viewport.frame(self) -> Extent {
 pub fn Viewport.top(self) -> Int { @scroll + @frame().top }
 pub fn Viewport.bottom(self) -> Int { @scroll + @frame().bottom }
 
+pub fn Viewport.overlaps(self, extent: Extent) -> Bool {
+  extent.bottom > @top() and extent.top < @bottom()
+}
+
 // How much of this part of the document is on screen and uncovered.
 pub fn Viewport.shown(self, extent: Extent) -> Int {
   @openings.sum(opening => {

@@ -1,4 +1,4 @@
-import reading { Extent, Item, Layout, Options, Tracker, Window }
+import reading { Extent, Item, Layout, Options, Section, Tracker, Window }
 
 // The tests count time from an arbitrary start.
 pub fn at(elapsed: Duration) -> MonotonicTime { MonotonicTime.distant_past() + 24h + elapsed }
@@ -19,4 +19,17 @@ pub fn up_to(count: Size) -> List<Int> { List.filled_by(count, number => number)
 // A focused window at the top of the layout, with room for four messages.
 pub fn open(take layout: Layout, options: Options = Options {}) -> Tracker {
   Tracker(layout, Window { height: 400, is_focused: true }, at(0s), options)
+}
+
+pub fn manual() -> Layout {
+  Layout(3000, [
+    Section { id: "intro", extent: Extent(0, 1000) },
+    Section {
+      id: "usage",
+      extent: Extent(1000, 2900),
+      children: [Section { id: "install", extent: Extent(1200, 2900) }],
+    },
+    Section { id: "thanks", extent: Extent(2900, 2980) },
+    Section { id: "license", extent: Extent(2980, 3000) },
+  ])
 }

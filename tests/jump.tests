@@ -1,0 +1,66 @@
+import reading { Extent, Layout, Position, Section }
+import ./helpers { at, manual, open }
+
+test "a clicked entry is highlighted at once, and wherever its jump goes" (path: List<Position>) {
+  var tracker = open(manual())
+  expect tracker.update(:clicked("install"), at(0s)).path == ["usage", "install"]
+  for frame, scroll in path {
+    expect tracker.update(:scrolled(scroll), at(frame * 1ms)).highlighted == "install"
+  }
+}
+
+test "a jump may start late, stutter and overshoot" {
+  var tracker = open(manual())
+  _ = tracker.update(:clicked("usage"), at(0s))
+  for (scroll, time) in [(10, 999ms), (500, 1998ms), (1000, 2s), (1300, 2249ms), (1000, 3s)] {
+    expect tracker.update(:tick, at(time)).highlighted == "usage"
+    expect tracker.update(:scrolled(scroll), at(time)).highlighted == "usage"
+  }
+}
+
+test "an entry that shares the last screen keeps the highlight until the reader scrolls" {
+  var tracker = open(manual())
+  _ = tracker.update(:clicked("thanks"), at(0s))
+  _ = tracker.update(:scrolled(2600), at(0s))
+  expect tracker.update(:blurred, at(1h)).highlighted == "thanks"
+  expect tracker.update(:laid_out(manual(), 2600), at(1h)).highlighted == "thanks"
+  expect tracker.update(:scrolled(2600), at(1h)).highlighted == "thanks"
+  expect tracker.update(:scrolled(2599), at(1h)).highlighted == "license"
+}
+
+test "scrolling is the reader's own once the window has rested at the target" {
+  var tracker = open(manual())
+  _ = tracker.update(:clicked("intro"), at(0s))
+  expect tracker.update(:scrolled(1500), at(250ms)).highlighted == "install"
+}
+
+test "a jump that never arrives gives the highlight back" {
+  var tracker = open(manual())
+  _ = tracker.update(:clicked("license"), at(0s))
+  _ = tracker.update(:scrolled(1500), at(100ms))
+  expect tracker.update(:tick, at(1099ms)).highlighted == "license"
+  expect tracker.update(:tick, at(1100ms)).highlighted == "install"
+}
+
+test "the reader can interrupt a jump" {
+  var tracker = open(manual())
+  _ = tracker.update(:clicked("license"), at(0s))
+  _ = tracker.update(:scrolled(1500), at(100ms))
+  expect tracker.update(:interrupted, at(110ms)).highlighted == "install"
+}
+
+test "a second click takes over, unless its section doesn't exist" {
+  var tracker = open(manual())
+  _ = tracker.update(:clicked("license"), at(0s))
+  expect tracker.update(:clicked("usage"), at(10ms)).highlighted == "usage"
+  expect tracker.update(:clicked("index"), at(20ms)).highlighted == "usage"
+}
+
+test "a jump outlasts a new layout, unless that removes its section" {
+  var tracker = open(manual())
+  _ = tracker.update(:clicked("thanks"), at(0s))
+  intro = Section { id: "intro", extent: Extent(0, 5000) }
+  longer = Layout(6000, [intro, Section { id: "thanks", extent: Extent(5000, 6000) }])
+  expect tracker.update(:laid_out(longer, 0), at(10ms)).highlighted == "thanks"
+  expect tracker.update(:laid_out(Layout(5000, [intro]), 0), at(20ms)).highlighted == "intro"
+}
