@@ -11,6 +11,7 @@ import ./src/jump { Jump }
 import ./src/ledger { Ledger }
 import ./src/outline { Outline }
 import ./src/pace { Pace }
+import ./src/unread { Unread }
 import ./src/viewport { Viewport }
 
 pub type Position = geometry.Position
@@ -23,6 +24,7 @@ pub type Item = items.Item
 pub type Exposure = items.Exposure
 pub type PaceOptions = pace.PaceOptions
 pub type JumpOptions = jump.JumpOptions
+pub type UnreadCounts = unread.UnreadCounts
 
 // Where everything is, measured from the top of the document.
 pub type Layout { outline: Outline, items: Items }
@@ -83,6 +85,7 @@ pub data Place {
   path: List<Text>,
   // The items that have become seen since the last update, from the top down. Each comes only once.
   newly_seen: List<Text>,
+  unread: UnreadCounts,
   // Whether the reader is scrolling too fast to read.
   is_flying: Bool,
 }
@@ -99,6 +102,7 @@ pub type Tracker {
   // The last click, for as long as its entry keeps the highlight.
   jump: Jump?,
   ledger: Ledger,
+  unread: Unread,
 }
 
 pub fn Tracker.new(
@@ -107,6 +111,8 @@ pub fn Tracker.new(
   now: MonotonicTime,
   options: Options = Options {},
 ) -> Tracker {
+  ledger = Ledger()
+  unread = Unread(layout.items, ledger)
   Tracker {
     options,
     outline: layout.outline,
@@ -116,7 +122,8 @@ pub fn Tracker.new(
     now,
     pace: Pace(options.pace, now),
     jump: none,
-    ledger: Ledger(),
+    ledger,
+    unread,
   }
 }
 
@@ -152,6 +159,7 @@ fn Tracker.advance(edit self, now: MonotonicTime) -> List<Text> {
     if @ledger.credit(item, elapsed, @options.seen_after) { newly_seen.push(item.id) }
   }
 
+  if not newly_seen.is_empty() { @unread.drop_seen(@items, @viewport, @ledger) }
   newly_seen
 }
 
@@ -163,6 +171,7 @@ fn Tracker.apply(edit self, take event: Event) {
     :laid_out(layout, scroll) => {
       @outline = layout.outline
       @items = layout.items
+      @unread = Unread(@items, @ledger)
       @viewport.scroll = scroll
     }
     :focused => @is_focused = true
@@ -209,6 +218,7 @@ fn Tracker.place(self, take newly_seen: List<Text>) -> Place {
     highlighted: index.map(at => @outline.headings[at].id),
     path: if index is some(at) { @outline.path(at) } else { [] },
     newly_seen,
+    unread: @unread.counts(@items, @viewport),
     is_flying: @now < @pace.reading_from(),
   }
 }

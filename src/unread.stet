@@ -1,0 +1,33 @@
+// The unread items of one layout, kept in order so that a scroll can count them by a search.
+import ./items { Items }
+import ./ledger { Ledger }
+import ./viewport { Viewport }
+
+// An item that's wholly behind a header is above, and one wholly behind a footer is below.
+pub data UnreadCounts { above: Size, in_view: Size, below: Size }
+
+pub type Unread { indexes: List<Size> }
+
+pub fn Unread.new(items: Items, ledger: Ledger) -> Unread {
+  var indexes = List<Size>()
+  for index, item in items.all {
+    if ledger.is_unread(item) { indexes.push(index) }
+  }
+
+  Unread { indexes }
+}
+
+// Only the items near the viewport are looked up, since no others can just have been seen.
+pub fn Unread.drop_seen(edit self, items: Items, viewport: Viewport, ledger: Ledger) {
+  (start, end) = items.near(viewport)
+  @indexes.retain(index => index < start or index >= end or ledger.is_unread(items.all[index]))
+}
+
+pub fn Unread.counts(self, items: Items, viewport: Viewport) -> UnreadCounts {
+  (start, end) = items.near(viewport)
+  before = @indexes.partition_point(index => index < start)
+  rest = @indexes[before..]
+  near = rest[..rest.partition_point(index => index < end)]
+  in_view = near.count(index => items.all[index].extent.bottom > viewport.top())
+  UnreadCounts { above: before + near.size - in_view, in_view, below: rest.size - near.size }
+}
