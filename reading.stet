@@ -13,6 +13,7 @@ import ./src/outline { Outline }
 import ./src/pace { Pace }
 import ./src/unread { Unread }
 import ./src/viewport { Viewport }
+import ./src/visit { Visit }
 
 pub type Position = geometry.Position
 pub type Length = geometry.Length
@@ -25,6 +26,7 @@ pub type Exposure = items.Exposure
 pub type PaceOptions = pace.PaceOptions
 pub type JumpOptions = jump.JumpOptions
 pub type UnreadCounts = unread.UnreadCounts
+pub type Divider = visit.Divider
 
 // Where everything is, measured from the top of the document.
 pub type Layout { outline: Outline, items: Items }
@@ -74,6 +76,8 @@ pub type Event =
   | clicked(Text)
   // The reader took over the scrolling, by a wheel, a touch or a key. That ends a jump at once.
   | interrupted
+  // The reader has come back, so the divider moves to the first item that's still unread.
+  | new_visit
   // Only time has passed.
   | tick
 
@@ -86,6 +90,8 @@ pub data Place {
   // The items that have become seen since the last update, from the top down. Each comes only once.
   newly_seen: List<Text>,
   unread: UnreadCounts,
+  // It stays above the same item for the whole visit, even once that has been seen.
+  divider: Divider?,
   // Whether the reader is scrolling too fast to read.
   is_flying: Bool,
 }
@@ -103,6 +109,7 @@ pub type Tracker {
   jump: Jump?,
   ledger: Ledger,
   unread: Unread,
+  visit: Visit,
 }
 
 pub fn Tracker.new(
@@ -113,6 +120,7 @@ pub fn Tracker.new(
 ) -> Tracker {
   ledger = Ledger()
   unread = Unread(layout.items, ledger)
+  visit = Visit(layout.items, unread.first())
   Tracker {
     options,
     outline: layout.outline,
@@ -124,6 +132,7 @@ pub fn Tracker.new(
     jump: none,
     ledger,
     unread,
+    visit,
   }
 }
 
@@ -168,18 +177,22 @@ fn Tracker.apply(edit self, take event: Event) {
     :scrolled(scroll) => @scroll_to(scroll)
     :resized(height) => @viewport.resize(height)
     :covered(covers) => @viewport.cover(covers)
-    :laid_out(layout, scroll) => {
-      @outline = layout.outline
-      @items = layout.items
-      @unread = Unread(@items, @ledger)
-      @viewport.scroll = scroll
-    }
+    :laid_out(layout, scroll) => @lay_out(layout, scroll)
     :focused => @is_focused = true
     :blurred => @is_focused = false
     :clicked(id) => if @outline.find(id) is not none { @jump = @jump_to(id) }
     :interrupted => if edit @jump is some(clicked) { clicked.ends_at = @now }
+    :new_visit => @visit = Visit(@items, @unread.first())
     :tick => {}
   }
+}
+
+fn Tracker.lay_out(edit self, take layout: Layout, scroll: Position) {
+  @unread = Unread(layout.items, @ledger)
+  @visit.follow(@items, layout.items, @unread.first())
+  @outline = layout.outline
+  @items = layout.items
+  @viewport.scroll = scroll
 }
 
 fn Tracker.scroll_to(edit self, scroll: Position) {
@@ -219,6 +232,7 @@ fn Tracker.place(self, take newly_seen: List<Text>) -> Place {
     path: if index is some(at) { @outline.path(at) } else { [] },
     newly_seen,
     unread: @unread.counts(@items, @viewport),
+    divider: @visit.divider(@items),
     is_flying: @now < @pace.reading_from(),
   }
 }

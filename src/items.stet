@@ -30,6 +30,8 @@ pub fn Items.new(length: Length, take all: List<Item>) -> Items fails LayoutErro
   Items { all, index_of, reach }
 }
 
+pub fn Items.find(self, id: Str) -> Size? { @index_of.get(id) }
+
 // A range of indexes. All the items before it are above the frame, and all those after it are
 // below.
 pub fn Items.near(self, viewport: Viewport) -> (Size, Size) {

@@ -17,6 +17,8 @@ pub fn Unread.new(items: Items, ledger: Ledger) -> Unread {
   Unread { indexes }
 }
 
+pub fn Unread.first(self) -> Size? { @indexes.first() }
+
 // Only the items near the viewport are looked up, since no others can just have been seen.
 pub fn Unread.drop_seen(edit self, items: Items, viewport: Viewport, ledger: Ledger) {
   (start, end) = items.near(viewport)

@@ -1,0 +1,40 @@
+// Where the unread divider stands during one visit.
+import ./geometry { Position }
+import ./items { Items }
+
+// Draw it just above this item. The position is the item's top.
+pub data Divider { item_id: Text, position: Position }
+
+pub type Visit {
+  // The first item that was found unread. Once it's set, it never changes.
+  pub readonly anchor_id: Text?,
+  // The index of the item below the divider, which is the anchor unless that has been deleted.
+  index: Size?,
+}
+
+pub fn Visit.new(items: Items, first_unread: Size?) -> Visit {
+  Visit { anchor_id: first_unread.map(index => items.all[index].id), index: first_unread }
+}
+
+// Finds the divider's place again in a new layout.
+pub fn Visit.follow(edit self, before: Items, after: Items, first_unread: Size?) {
+  if @anchor_id is some(id) {
+    @index = after.find(id) else @first_survivor(before, after)
+  } else {
+    self = Visit(after, first_unread)
+  }
+}
+
+// The new index of the first item below the divider that's still there.
+fn Visit.first_survivor(self, before: Items, after: Items) -> Size? {
+  for item in before.all[try @index..] {
+    if after.find(item.id) is some(index) { return index }
+  }
+
+  none
+}
+
+pub fn Visit.divider(self, items: Items) -> Divider? {
+  item = items.all[try @index]
+  Divider { item_id: item.id, position: item.extent.top }
+}

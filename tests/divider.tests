@@ -1,0 +1,46 @@
+import reading { Divider }
+import ./helpers { at, open, thread, up_to }
+
+fn above(item_id: Str, position: Int) -> Divider { Divider { item_id, position } }
+
+test "the divider stays above the first unread item after that has been seen" {
+  var tracker = open(thread(up_to(9), first_unread: 2))
+  expect tracker.update(:tick, at(0s)).divider == above("2", 200)
+  place = tracker.update(:blurred, at(1s))
+  expect place.newly_seen == ["2", "3"] and place.divider == above("2", 200)
+  expect tracker.update(:focused, at(24h)).divider == above("2", 200)
+  expect tracker.update(:scrolled(500), at(25h)).divider == above("2", 200)
+}
+
+test "a new visit moves it to what's still unread, or takes it away" {
+  var tracker = open(thread(up_to(6)))
+  expect tracker.update(:new_visit, at(1s)).divider == above("4", 400)
+  _ = tracker.update(:scrolled(200), at(1s))
+  expect tracker.update(:new_visit, at(1m)).divider is none
+}
+
+test "it keeps its item when older unread messages load, or all are read elsewhere" {
+  var tracker = open(thread([5, 6]))
+  longer = thread(up_to(9), first_unread: each(0, 9))
+  expect tracker.update(:laid_out(longer, 500), at(0s)).divider == above("5", 500)
+}
+
+test "a visit with nothing unread gets its divider from the first arrival" {
+  var tracker = open(thread([0], first_unread: 1))
+  expect tracker.update(:tick, at(0s)).divider is none
+  expect tracker.update(:laid_out(thread([0, 1], 1), 0), at(1m)).divider == above("1", 100)
+  expect tracker.update(:laid_out(thread([0, 1, 2], 1), 0), at(2m)).divider == above("1", 100)
+}
+
+test "it holds its place when the items below it are deleted" {
+  var tracker = open(thread(up_to(5), first_unread: 1))
+  expect tracker.update(:laid_out(thread([0, 3, 4], 1), 0), at(1m)).divider == above("3", 100)
+  expect tracker.update(:laid_out(thread([0, 4], 1), 0), at(2m)).divider == above("4", 100)
+  expect tracker.update(:laid_out(thread([0], 1), 0), at(3m)).divider is none
+}
+
+test "it comes back with its item after a reload" {
+  var tracker = open(thread(up_to(9), first_unread: 1))
+  expect tracker.update(:laid_out(thread([]), 0), at(1m)).divider is none
+  expect tracker.update(:laid_out(thread(up_to(9), 4), 0), at(2m)).divider == above("1", 100)
+}
