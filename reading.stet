@@ -94,6 +94,8 @@ pub data Place {
   divider: Divider?,
   // Whether the reader is scrolling too fast to read.
   is_flying: Bool,
+  // When to report a `tick` if nothing else happens first, or none if time can change nothing.
+  wake_at: MonotonicTime?,
 }
 
 pub type Tracker {
@@ -234,5 +236,21 @@ fn Tracker.place(self, take newly_seen: List<Text>) -> Place {
     unread: @unread.counts(@items, @viewport),
     divider: @visit.divider(@items),
     is_flying: @now < @pace.reading_from(),
+    wake_at: @wake_at(),
   }
+}
+
+fn Tracker.wake_at(self) -> MonotonicTime? {
+  reading_from = max(@now, @pace.reading_from())
+  var times: List<MonotonicTime> = [reading_from]
+  if @jump is some(clicked) { times.push(clicked.ends_at) }
+  if @is_focused {
+    for index in @items.visible(@viewport, @options.exposure) {
+      item = @items.all[index]
+      if not @ledger.is_unread(item) { continue }
+      times.push(reading_from + (@options.seen_after - @visible_time(item.id)))
+    }
+  }
+
+  times.filter(time => time > @now).min()
 }
