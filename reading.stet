@@ -217,7 +217,7 @@ fn Tracker.jump_to(self, section_id: Str) -> Jump {
 fn Tracker.drop_stale_jump(edit self) {
   clicked = @jump else return
   is_kept = @outline.find(clicked.section_id) is some(index)
-    and (clicked.is_under_way(@now) or @viewport.overlaps(@outline.headings[index].extent))
+    and (clicked.is_under_way(@now) or @viewport.has_in_frame(@outline.headings[index].extent))
 
   if not is_kept { @jump = none }
 }

@@ -48,11 +48,9 @@ pub fn Outline.path(self, index: Size) -> List<Text> {
 // Failing that, as under a title, it's the next heading if that's in view.
 pub fn Outline.current(self, viewport: Viewport, line_percent: Percent) -> Size? {
   line = viewport.scroll + line_offset(viewport, @max_scroll(viewport), line_percent)
-  top = viewport.top()
   reached = @headings.partition_point(heading => heading.extent.top <= line)
-  if @headings[..reached].find_last_where(heading => heading.extent.bottom > top) is some(index) {
-    return index
-  }
+  last = @headings[..reached].find_last_where(heading => not viewport.has_passed(heading.extent))
+  if last is not none { return last }
 
   next = try @headings.get(reached)
   if next.extent.top < viewport.bottom() { reached } else { none }
@@ -67,17 +65,16 @@ pub fn Outline.max_scroll(self, viewport: Viewport) -> Length { max(@length - vi
 
 // How far the reading line is below the window's top edge. A fixed line could never meet the
 // headings in the first or the last screenful. So it starts at the top of the frame, slides down to
-// its resting place, and slides on to the window's last row as the end comes up.
+// its resting place, and slides on to the window's bottom edge as the end comes up.
 fn line_offset(viewport: Viewport, max_scroll: Length, line_percent: Percent) -> Int {
   frame = viewport.frame()
   if max_scroll == 0 or frame.size() == 0 { return frame.top }
   scrolled = viewport.scroll.clamp(0, max_scroll)
-  last_row = viewport.height - 1
-  slide = last_row - frame.top
+  slide = viewport.height - frame.top
 
   // With too little scrolling for a rest, the whole slide is spread over what there is.
   if max_scroll < slide { return frame.top + Int(i128(slide) * scrolled / max_scroll) }
 
   resting = frame.top + (frame.size() - 1) * line_percent / 100
-  max(min(frame.top + scrolled, resting), last_row - (max_scroll - scrolled))
+  max(min(frame.top + scrolled, resting), viewport.height - (max_scroll - scrolled))
 }

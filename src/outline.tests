@@ -60,6 +60,11 @@ test "the last section can be reached with one pixel of scrolling" {
   expect path_at(outline, 0) == ["a"] and path_at(outline, 1) == ["b"]
 }
 
+test "a last section with no height at all is current at the end" {
+  outline = Outline(1000, [section("a", 0, 1000), section("end", 1000, 1000)])
+  expect path_at(outline, 598) == ["a"] and path_at(outline, 599) == ["end"]
+}
+
 type Height = Int where 2 <= it <= 60
 
 test "with a screenful of scrolling, every section gets its turn, in order" (

@@ -52,8 +52,13 @@ pub fn Viewport.frame(self) -> Extent {
 pub fn Viewport.top(self) -> Int { @scroll + @frame().top }
 pub fn Viewport.bottom(self) -> Int { @scroll + @frame().bottom }
 
-pub fn Viewport.overlaps(self, extent: Extent) -> Bool {
-  extent.bottom > @top() and extent.top < @bottom()
+// An extent with no height, such as a bare anchor, is still in the frame while it's on an edge.
+pub fn Viewport.has_passed(self, extent: Extent) -> Bool {
+  extent.top < @top() and extent.bottom <= @top()
+}
+
+pub fn Viewport.has_in_frame(self, extent: Extent) -> Bool {
+  not @has_passed(extent) and (extent.top < @bottom() or extent.bottom == @bottom())
 }
 
 // How much of this part of the document is on screen and uncovered.
