@@ -217,7 +217,8 @@ fn Tracker.jump_to(self, section_id: Str) -> Jump {
 fn Tracker.drop_stale_jump(edit self) {
   clicked = @jump else return
   is_kept = @outline.find(clicked.section_id) is some(index)
-    and (clicked.is_under_way(@now) or @viewport.has_in_frame(@outline.headings[index].extent))
+    and (clicked.is_under_way(@now)
+      or @viewport.side_of(@outline.headings[index].extent) is :in_view)
 
   if not is_kept { @jump = none }
 }
@@ -248,7 +249,10 @@ fn Tracker.wake_at(self) -> MonotonicTime? {
     for index in @items.visible(@viewport, @options.exposure) {
       item = @items.all[index]
       if not @ledger.is_unread(item) { continue }
-      times.push(reading_from + (@options.seen_after - @visible_time(item.id)))
+
+      // An item may have had all of its time while it was marked as read.
+      remaining = max(@options.seen_after - @visible_time(item.id), 1us)
+      times.push(reading_from + remaining)
     }
   }
 

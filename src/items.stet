@@ -37,8 +37,8 @@ pub fn Items.find(self, id: Str) -> Size? { @index_of.get(id) }
 pub fn Items.near(self, viewport: Viewport) -> (Size, Size) {
   top = viewport.top()
   bottom = viewport.bottom()
-  start = @reach.partition_point(reach => reach <= top)
-  (start, start + @all[start..].partition_point(item => item.extent.top < bottom))
+  start = @reach.partition_point(reach => reach < top)
+  (start, start + @all[start..].partition_point(item => item.extent.top <= bottom))
 }
 
 // How much of an item has to show. Either share is enough, since a tall item may never get half of

@@ -49,11 +49,11 @@ pub fn Outline.path(self, index: Size) -> List<Text> {
 pub fn Outline.current(self, viewport: Viewport, line_percent: Percent) -> Size? {
   line = viewport.scroll + line_offset(viewport, @max_scroll(viewport), line_percent)
   reached = @headings.partition_point(heading => heading.extent.top <= line)
-  last = @headings[..reached].find_last_where(heading => not viewport.has_passed(heading.extent))
+  last = @headings[..reached].find_last_where(heading => viewport.side_of(heading.extent) != :above)
   if last is not none { return last }
 
   next = try @headings.get(reached)
-  if next.extent.top < viewport.bottom() { reached } else { none }
+  if viewport.side_of(next.extent) is :in_view { reached } else { none }
 }
 
 // The scroll position that puts a heading just below any header, or as near as the document goes.

@@ -30,6 +30,14 @@ pub fn Unread.counts(self, items: Items, viewport: Viewport) -> UnreadCounts {
   before = @indexes.partition_point(index => index < start)
   rest = @indexes[before..]
   near = rest[..rest.partition_point(index => index < end)]
-  in_view = near.count(index => items.all[index].extent.bottom > viewport.top())
-  UnreadCounts { above: before + near.size - in_view, in_view, below: rest.size - near.size }
+  var counts = UnreadCounts { above: before, in_view: 0, below: rest.size - near.size }
+  for index in near {
+    match viewport.side_of(items.all[index].extent) {
+      :above => counts.above += 1
+      :in_view => counts.in_view += 1
+      :below => counts.below += 1
+    }
+  }
+
+  counts
 }

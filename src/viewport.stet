@@ -52,13 +52,13 @@ pub fn Viewport.frame(self) -> Extent {
 pub fn Viewport.top(self) -> Int { @scroll + @frame().top }
 pub fn Viewport.bottom(self) -> Int { @scroll + @frame().bottom }
 
-// An extent with no height, such as a bare anchor, is still in the frame while it's on an edge.
-pub fn Viewport.has_passed(self, extent: Extent) -> Bool {
-  extent.top < @top() and extent.bottom <= @top()
-}
+pub type Side = above | in_view | below
 
-pub fn Viewport.has_in_frame(self, extent: Extent) -> Bool {
-  not @has_passed(extent) and (extent.top < @bottom() or extent.bottom == @bottom())
+// An extent with no height, such as a bare anchor, is in view while it's on an edge of the frame.
+pub fn Viewport.side_of(self, extent: Extent) -> Side {
+  if extent.top < @top() and extent.bottom <= @top() { return :above }
+  if extent.top >= @bottom() and extent.bottom > @bottom() { return :below }
+  :in_view
 }
 
 // How much of this part of the document is on screen and uncovered.

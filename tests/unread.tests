@@ -40,3 +40,9 @@ test "a short item can be above while the tall one beside it is in view" {
   var tracker = open(Layout(1000, items: [tall, Item { id: "short", extent: Extent(0, 100) }]))
   expect counts(tracker.update(:scrolled(500), at(0s))) == (1, 1, 0)
 }
+
+test "a collapsed item on the window's edge is in view, whatever is beside it" {
+  collapsed = Item { id: "collapsed", extent: Extent(0, 0) }
+  var tracker = open(Layout(100, items: [Item { id: "open", extent: Extent(0, 100) }, collapsed]))
+  expect counts(tracker.update(:resized(0), at(0s))) == (0, 1, 1)
+}

@@ -21,3 +21,9 @@ test "the caller is woken when flying ends, and when a jump does" {
   expect tracker.update(:tick, at(250ms)).wake_at == at(1s)
   expect tracker.update(:tick, at(1s)).wake_at is none
 }
+
+test "the caller is woken for an item that became unread after it had its time" {
+  var tracker = open(thread([0], first_unread: 1))
+  expect tracker.update(:laid_out(thread([0]), 0), at(1m)).wake_at == at(1m + 1us)
+  expect tracker.update(:tick, at(1m + 1us)).newly_seen == ["0"]
+}
