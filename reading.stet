@@ -113,6 +113,10 @@ pub type Tracker {
   unread: Unread,
   visit: Visit,
 }
+  // Nothing is seen until it has had enough visible time.
+  claim every id: Text {
+    if @ledger.has_seen(id) { @ledger.visible_time(id) >= @options.seen_after }
+  }
 
 pub fn Tracker.new(
   take layout: Layout,
@@ -141,6 +145,12 @@ pub fn Tracker.new(
 // Reports something that happened at `now`. The time since the last update goes to what was showing
 // before this event. A time that's out of order counts as the latest one so far.
 pub fn Tracker.update(edit self, take event: Event, now: MonotonicTime) -> Place {
+  claim reports_once(old @ledger, @ledger, result.newly_seen)
+  claim credits_time(old self, @ledger, now)
+  claim if (old self).reading_time(now) > 0s { sees_all_due(old self, @ledger) }
+  claim if not old @is_focused { result.newly_seen.is_empty() }
+  claim @options == old @options
+
   newly_seen = @advance(max(now, @now))
   @drop_stale_jump()
   @apply(event)
@@ -161,11 +171,24 @@ pub fn Tracker.scroll_target(self, section_id: Str) -> Length? {
 
 // Lets time pass with the window as it is, and returns the items that this makes seen.
 fn Tracker.advance(edit self, now: MonotonicTime) -> List<Text> {
+  claim reports_once(old @ledger, @ledger, result)
+  claim credits_time(old self, @ledger, now)
+  claim if (old self).reading_time(now) > 0s { sees_all_due(old self, @ledger) }
+
   elapsed = now - max(@now, @pace.reading_from())
   @now = now
   var newly_seen = List<Text>()
   if not @is_focused or elapsed <= 0s { return newly_seen }
-  for index in @items.visible(@viewport, @options.exposure) {
+  visible = @items.visible(@viewport, @options.exposure)
+  for done, index in visible {
+    invariant reports_once(old @ledger, @ledger, newly_seen)
+    invariant every at in visible[..done] { not is_due(@items.all[at], @ledger, @options) }
+    invariant every id: Text {
+      @ledger.visible_time(id)
+        == (old @ledger).visible_time(id)
+          + if @items.find(id) is some(at) and visible[..done].has(at) { elapsed } else { 0s }
+    }
+
     item = @items.all[index]
     if @ledger.credit(item, elapsed, @options.seen_after) { newly_seen.push(item.id) }
   }
@@ -257,4 +280,43 @@ fn Tracker.wake_at(self) -> MonotonicTime? {
   }
 
   times.filter(time => time > @now).min()
+}
+
+// The claims above use these definitions, which are never compiled.
+
+// The report has just the ids that became seen, once each, and nothing became unseen.
+spec fn reports_once(before: Ledger, after: Ledger, report: [Text]) -> Bool {
+  every id: Text {
+    report.count(each => each == id) == Int(after.has_seen(id)) - Int(before.has_seen(id))
+  }
+}
+
+// How much of the time from the last update until then is spent focused and not flying.
+spec fn Tracker.reading_time(self, until: MonotonicTime) -> Duration {
+  if @is_focused { max(min(until - @now, until - @pace.reading_from()), 0s) } else { 0s }
+}
+
+spec fn Tracker.shows(self, id: Str) -> Bool {
+  any item in @items.all {
+    item.id == id and items.is_visible(item, @viewport, @options.exposure)
+  }
+}
+
+// Each item that was showing has gained the reading time, and no other has gained any.
+spec fn credits_time(before: Tracker, after: Ledger, now: MonotonicTime) -> Bool {
+  every id: Text {
+    after.visible_time(id)
+      == before.visible_time(id) + if before.shows(id) { before.reading_time(now) } else { 0s }
+  }
+}
+
+spec fn is_due(item: Item, ledger: Ledger, options: Options) -> Bool {
+  ledger.is_unread(item) and ledger.visible_time(item.id) >= options.seen_after
+}
+
+// No item that was showing is left unread once it has had its time.
+spec fn sees_all_due(before: Tracker, after: Ledger) -> Bool {
+  every item in before.items.all {
+    not (before.shows(item.id) and is_due(item, after, before.options))
+  }
 }

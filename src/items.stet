@@ -16,11 +16,14 @@ pub type Items {
   // their own bottoms aren't in order and can't be searched.
   reach: List<Position>,
 }
+  claim is_index(@index_of, @all) and is_searchable(@all, @reach)
 
 pub fn Items.new(length: Length, take all: List<Item>) -> Items fails LayoutError {
   var index_of = Map<Text, Size>(), reach = List<Position>()
   index_of.reserve(all.size)
   for index, item in all {
+    invariant is_index(index_of, all[..index]) and is_searchable(all[..index], reach)
+
     if index_of.has(item.id) { fail :duplicate_id(item.id) }
     geometry.check_top(item.id, item.extent.top, all.get(index - 1)?.extent.top, length)
     index_of[item.id] = index
@@ -35,6 +38,10 @@ pub fn Items.find(self, id: Str) -> Size? { @index_of.get(id) }
 // A range of indexes. All the items before it are above the frame, and all those after it are
 // below.
 pub fn Items.near(self, viewport: Viewport) -> (Size, Size) {
+  claim result.0 <= result.1 <= @all.size
+  claim every i in 0..result.0 { @all[i].extent.bottom < viewport.top() }
+  claim every i in result.1..@all.size { @all[i].extent.top > viewport.bottom() }
+
   top = viewport.top()
   bottom = viewport.bottom()
   start = @reach.partition_point(reach => reach < top)
@@ -55,11 +62,38 @@ pub fn is_visible(item: Item, viewport: Viewport, exposure: Exposure) -> Bool {
 
 // The indexes of the visible items, from the top down.
 pub fn Items.visible(self, viewport: Viewport, exposure: Exposure) -> List<Size> {
+  claim is_rising(result) and every i in result { i < @all.size }
+  claim every i, item in @all { result.has(i) == is_visible(item, viewport, exposure) }
+
   (start, end) = @near(viewport)
   var indexes = List<Size>()
   for index in start..end {
+    invariant is_rising(indexes) and every i in indexes { i < index }
+    invariant every i in 0..index { indexes.has(i) == is_visible(@all[i], viewport, exposure) }
+
     if is_visible(@all[index], viewport, exposure) { indexes.push(index) }
   }
 
   indexes
+}
+
+pub spec fn is_rising(indexes: [Size]) -> Bool {
+  every i in 0..indexes.size {
+    every j in 0..i { indexes[j] < indexes[i] }
+  }
+}
+
+spec fn is_index(index_of: Map<Text, Size>, all: [Item]) -> Bool {
+  (every i, item in all { index_of.get(item.id) == i })
+    and every id, i in index_of { i < all.size and all[i].id == id }
+}
+
+spec fn is_searchable(all: [Item], reach: [Position]) -> Bool {
+  reach.size == all.size
+    and (every i, item in all { item.extent.bottom <= reach[i] })
+    and every i in 0..all.size {
+      every j in 0..i {
+        all[j].extent.top <= all[i].extent.top and reach[j] <= reach[i]
+      }
+    }
 }

@@ -63,6 +63,8 @@ pub fn Viewport.side_of(self, extent: Extent) -> Side {
 
 // How much of this part of the document is on screen and uncovered.
 pub fn Viewport.shown(self, extent: Extent) -> Int {
+  claim if extent.bottom <= @top() or extent.top >= @bottom() { result == 0 }
+
   @openings.sum(opening => {
     max(min(extent.bottom - @scroll, opening.bottom) - max(extent.top - @scroll, opening.top), 0)
   })
