@@ -113,6 +113,7 @@ pub type Tracker {
   unread: Unread,
   visit: Visit,
 }
+  claim if @jump is some(clicked) { @outline.find(clicked.section_id) is not none }
   // Nothing is seen until it has had enough visible time.
   claim every id: Text {
     if @ledger.has_seen(id) { @ledger.visible_time(id) >= @options.seen_after }
@@ -149,7 +150,18 @@ pub fn Tracker.update(edit self, take event: Event, now: MonotonicTime) -> Place
   claim credits_time(old self, @ledger, now)
   claim if (old self).reading_time(now) > 0s { sees_all_due(old self, @ledger) }
   claim if not old @is_focused { result.newly_seen.is_empty() }
-  claim @options == old @options
+  claim @options == old @options and @now == max(now, old @now)
+
+  // The last section can be reached, however short it is.
+  claim if event is :scrolled(scroll) { @viewport.scroll == scroll }
+  claim if @jump is none and @outline.is_at_last_section(@viewport) {
+    result.highlighted == @outline.headings.last()?.id
+  }
+
+  // A click takes the highlight, and keeps it throughout the jump. The clock's very last instant
+  // is left out, since no time remains there for a jump.
+  claim if @jump is some(clicked) { result.highlighted == clicked.section_id }
+  claim if @now < MonotonicTime.distant_future() { follows_jump(old self, event, self) }
 
   newly_seen = @advance(max(now, @now))
   @drop_stale_jump()
@@ -172,6 +184,7 @@ pub fn Tracker.scroll_target(self, section_id: Str) -> Length? {
 // Lets time pass with the window as it is, and returns the items that this makes seen.
 fn Tracker.advance(edit self, now: MonotonicTime) -> List<Text> {
   claim reports_once(old @ledger, @ledger, result)
+  claim identical(self, Tracker { ..old self, now, ledger: @ledger, unread: @unread })
   claim credits_time(old self, @ledger, now)
   claim if (old self).reading_time(now) > 0s { sees_all_due(old self, @ledger) }
 
@@ -215,6 +228,7 @@ fn Tracker.apply(edit self, take event: Event) {
 fn Tracker.lay_out(edit self, take layout: Layout, scroll: Position) {
   @unread = Unread(layout.items, @ledger)
   @visit.follow(@items, layout.items, @unread.first())
+  if @jump is some(clicked) and layout.outline.find(clicked.section_id) is none { @jump = none }
   @outline = layout.outline
   @items = layout.items
   @viewport.scroll = scroll
@@ -239,11 +253,9 @@ fn Tracker.jump_to(self, section_id: Str) -> Jump {
 // may share one scroll position. But it has to be in view.
 fn Tracker.drop_stale_jump(edit self) {
   clicked = @jump else return
-  is_kept = @outline.find(clicked.section_id) is some(index)
-    and (clicked.is_under_way(@now)
-      or @viewport.side_of(@outline.headings[index].extent) is :in_view)
-
-  if not is_kept { @jump = none }
+  if clicked.is_under_way(@now) { return }
+  index = @outline.find(clicked.section_id) else panic("a jump's section is in the outline")
+  if @viewport.side_of(@outline.headings[index].extent) is not :in_view { @jump = none }
 }
 
 fn Tracker.highlighted_index(self) -> Size? {
@@ -319,4 +331,30 @@ spec fn sees_all_due(before: Tracker, after: Ledger) -> Bool {
   every item in before.items.all {
     not (before.shows(item.id) and is_due(item, after, before.options))
   }
+}
+
+// A click starts a jump, and each scroll prolongs it. Only the reader or the loss of its section
+// can cut it short. Once it's over, a scroll gives the highlight back to the reading line.
+spec fn follows_jump(before: Tracker, event: Event, after: Tracker) -> Bool {
+  if event is :clicked(id) and before.outline.find(id) is not none {
+    return after.has_fresh_jump(id)
+  }
+
+  clicked = before.jump else return after.jump is none
+  has_moved = event is :scrolled(scroll) and scroll != before.viewport.scroll
+  if after.now >= clicked.ends_at { return not has_moved or after.jump is none }
+  if event is :interrupted or after.outline.find(clicked.section_id) is none { return true }
+  if has_moved { after.has_fresh_jump(clicked.section_id) } else { after.jump == clicked }
+}
+
+// Whether there's a jump to this section, which has a whole rest still to come.
+spec fn Tracker.has_fresh_jump(self, id: Str) -> Bool {
+  rests = @options.jump
+  rest = if @scroll_target(id) == @viewport.scroll {
+    rests.rest_at_target
+  } else {
+    rests.rest_elsewhere
+  }
+
+  @jump is some(clicked) and clicked.section_id == id and clicked.ends_at == @now + rest
 }

@@ -13,6 +13,11 @@ pub type Outline {
   pub readonly headings: List<Heading>,
   index_of: Map<Text, Size>,
 }
+  claim every id, i in @index_of { i < @headings.size and @headings[i].id == id }
+  claim every i, heading in @headings {
+    heading.extent.top <= @length
+      and every j in 0..i { @headings[j].extent.top <= heading.extent.top }
+  }
 
 pub fn Outline.new(length: Length, sections: [Section]) -> Outline {
   var outline = Outline { length, headings: [], index_of: Map() }
@@ -47,6 +52,11 @@ pub fn Outline.path(self, index: Size) -> List<Text> {
 // The last heading that has reached the reading line, among sections that haven't scrolled away.
 // Failing that, as under a title, it's the next heading if that's in view.
 pub fn Outline.current(self, viewport: Viewport, line_percent: Percent) -> Size? {
+  claim if @is_at_last_section(viewport) { result == @headings.size - 1 }
+  claim if result is some(index) {
+    index < @headings.size and viewport.side_of(@headings[index].extent) != :above
+  }
+
   line = viewport.scroll + line_offset(viewport, @max_scroll(viewport), line_percent)
   reached = @headings.partition_point(heading => heading.extent.top <= line)
   last = @headings[..reached].find_last_where(heading => viewport.side_of(heading.extent) != :above)
@@ -58,6 +68,8 @@ pub fn Outline.current(self, viewport: Viewport, line_percent: Percent) -> Size?
 
 // The scroll position that puts a heading just below any header, or as near as the document goes.
 pub fn Outline.scroll_target(self, index: Size, viewport: Viewport) -> Length {
+  claim result == 0 or result + viewport.height <= @length
+
   (@headings[index].extent.top - viewport.frame().top).clamp(0, @max_scroll(viewport))
 }
 
@@ -77,4 +89,13 @@ fn line_offset(viewport: Viewport, max_scroll: Length, line_percent: Percent) ->
 
   resting = frame.top + (frame.size() - 1) * line_percent / 100
   max(min(frame.top + scrolled, resting), viewport.height - (max_scroll - scrolled))
+}
+
+// Whether the document scrolls, and the window is at its last section's scroll target. That leaves
+// out a heading that's behind a header even at the very top, which no scrolling can bring out.
+pub spec fn Outline.is_at_last_section(self, viewport: Viewport) -> Bool {
+  0 < viewport.height < @length
+    and @headings.last() is some(last)
+    and last.extent.top >= viewport.frame().top
+    and viewport.scroll == @scroll_target(@headings.size - 1, viewport)
 }
