@@ -113,7 +113,9 @@ pub type Tracker {
   unread: Unread,
   visit: Visit,
 }
+  claim if @visit.anchor_id is none { @unread.first() is none }
   claim if @jump is some(clicked) { @outline.find(clicked.section_id) is not none }
+  claim @unread.matches(@items, @ledger) and @visit.matches(@items)
   // Nothing is seen until it has had enough visible time.
   claim every id: Text {
     if @ledger.has_seen(id) { @ledger.visible_time(id) >= @options.seen_after }
@@ -163,6 +165,20 @@ pub fn Tracker.update(edit self, take event: Event, now: MonotonicTime) -> Place
   claim if @jump is some(clicked) { result.highlighted == clicked.section_id }
   claim if @now < MonotonicTime.distant_future() { follows_jump(old self, event, self) }
 
+  // The divider starts at the first unread item, and is above that item whenever the layout has it.
+  claim if event is :new_visit or old @visit.anchor_id is none {
+    @visit.anchor_id == @items.all.first_where(item => @ledger.is_unread(item))?.id
+  } else {
+    @visit.anchor_id == old @visit.anchor_id
+  }
+
+  claim if @visit.anchor_id is none { result.divider is none }
+  claim every item in @items.all {
+    if item.id == @visit.anchor_id {
+      result.divider == Divider { item_id: item.id, position: item.extent.top }
+    }
+  }
+
   newly_seen = @advance(max(now, @now))
   @drop_stale_jump()
   @apply(event)
@@ -184,6 +200,7 @@ pub fn Tracker.scroll_target(self, section_id: Str) -> Length? {
 // Lets time pass with the window as it is, and returns the items that this makes seen.
 fn Tracker.advance(edit self, now: MonotonicTime) -> List<Text> {
   claim reports_once(old @ledger, @ledger, result)
+  claim if not @is_focused { result.is_empty() }
   claim identical(self, Tracker { ..old self, now, ledger: @ledger, unread: @unread })
   claim credits_time(old self, @ledger, now)
   claim if (old self).reading_time(now) > 0s { sees_all_due(old self, @ledger) }
@@ -196,6 +213,10 @@ fn Tracker.advance(edit self, now: MonotonicTime) -> List<Text> {
   for done, index in visible {
     invariant reports_once(old @ledger, @ledger, newly_seen)
     invariant every at in visible[..done] { not is_due(@items.all[at], @ledger, @options) }
+    invariant every at, item in @items.all {
+      visible.has(at) or @ledger.is_unread(item) == (old @ledger).is_unread(item)
+    }
+
     invariant every id: Text {
       @ledger.visible_time(id)
         == (old @ledger).visible_time(id)

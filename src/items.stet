@@ -62,7 +62,7 @@ pub fn is_visible(item: Item, viewport: Viewport, exposure: Exposure) -> Bool {
 
 // The indexes of the visible items, from the top down.
 pub fn Items.visible(self, viewport: Viewport, exposure: Exposure) -> List<Size> {
-  claim is_rising(result) and every i in result { i < @all.size }
+  claim is_rising(result) and every i in result { @near(viewport).0 <= i < @near(viewport).1 }
   claim every i, item in @all { result.has(i) == is_visible(item, viewport, exposure) }
 
   (start, end) = @near(viewport)

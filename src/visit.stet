@@ -38,3 +38,10 @@ pub fn Visit.divider(self, items: Items) -> Divider? {
   item = items.all[try @index]
   Divider { item_id: item.id, position: item.extent.top }
 }
+
+// Whether the index has been worked out for these items.
+pub spec fn Visit.matches(self, items: Items) -> Bool {
+  id = @anchor_id else return @index is none
+  if items.find(id) is some(anchor) { return @index == anchor }
+  if @index is some(index) { index < items.all.size } else { true }
+}
