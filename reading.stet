@@ -179,6 +179,9 @@ pub fn Tracker.update(edit self, take event: Event, now: MonotonicTime) -> Place
     }
   }
 
+  // Each unread item is counted once, on its own side of the window.
+  claim unread.are_right(result.unread, @items, @ledger, @viewport)
+
   newly_seen = @advance(max(now, @now))
   @drop_stale_jump()
   @apply(event)
@@ -285,6 +288,7 @@ fn Tracker.highlighted_index(self) -> Size? {
 }
 
 fn Tracker.place(self, take newly_seen: List<Text>) -> Place {
+  proof unread.counts_agree(@unread, @items, @ledger, @viewport)
   index = @highlighted_index()
   Place {
     highlighted: index.map(at => @outline.headings[at].id),

@@ -1,7 +1,7 @@
 // The unread items of one layout, kept in order so that a scroll can count them by a search.
-import ./items { Items, is_rising }
+import ./items { Item, Items, is_rising }
 import ./ledger { Ledger }
-import ./viewport { Viewport }
+import ./viewport { Side, Viewport }
 
 // An item that's wholly behind a header is above, and one wholly behind a footer is below.
 pub data UnreadCounts { above: Size, in_view: Size, below: Size }
@@ -39,12 +39,24 @@ pub fn Unread.drop_seen(edit self, items: Items, viewport: Viewport, ledger: Led
 }
 
 pub fn Unread.counts(self, items: Items, viewport: Viewport) -> UnreadCounts {
+  proved require is_rising(@indexes) and every i in @indexes { i < items.all.size }
+
+  claim result.above == count_on(:above, @indexes, items.all, viewport)
+  claim result.in_view == count_on(:in_view, @indexes, items.all, viewport)
+  claim result.below == count_on(:below, @indexes, items.all, viewport)
+
   (start, end) = items.near(viewport)
   before = @indexes.partition_point(index => index < start)
   rest = @indexes[before..]
   near = rest[..rest.partition_point(index => index < end)]
   var counts = UnreadCounts { above: before, in_view: 0, below: rest.size - near.size }
-  for index in near {
+  prove @indexes == @indexes[..before] + near + rest[near.size..]
+  for done, index in near {
+    invariant counts.above == before + count_on(:above, near[..done], items.all, viewport)
+    invariant counts.in_view == count_on(:in_view, near[..done], items.all, viewport)
+    invariant counts.below
+      == rest.size - near.size + count_on(:below, near[..done], items.all, viewport)
+
     match viewport.side_of(items.all[index].extent) {
       :above => counts.above += 1
       :in_view => counts.in_view += 1
@@ -60,4 +72,53 @@ pub spec fn Unread.matches(self, items: Items, ledger: Ledger) -> Bool {
   is_rising(@indexes)
     and (every i in @indexes { i < items.all.size })
     and every i, item in items.all { @indexes.has(i) == ledger.is_unread(item) }
+}
+
+pub spec fn are_right(
+  counts: UnreadCounts,
+  items: Items,
+  ledger: Ledger,
+  viewport: Viewport,
+) -> Bool {
+  counts.above == unread_on(:above, items.all, ledger, viewport)
+    and counts.in_view == unread_on(:in_view, items.all, ledger, viewport)
+    and counts.below == unread_on(:below, items.all, ledger, viewport)
+}
+
+spec fn unread_on(side: Side, all: [Item], ledger: Ledger, viewport: Viewport) -> Int {
+  all.count(item => ledger.is_unread(item) and viewport.side_of(item.extent) == side)
+}
+
+spec fn count_on(side: Side, indexes: [Size], all: [Item], viewport: Viewport) -> Int {
+  indexes.count(i => i < all.size and viewport.side_of(all[i].extent) == side)
+}
+
+// Counting the listed indexes gives the same as going through all the items.
+pub proof fn counts_agree(unread: Unread, items: Items, ledger: Ledger, viewport: Viewport) {
+  require unread.matches(items, ledger)
+
+  claim are_right(unread.counts(items, viewport), items, ledger, viewport)
+
+  prefix_agrees(:above, unread.indexes, items.all, items.all.size, ledger, viewport)
+  prefix_agrees(:in_view, unread.indexes, items.all, items.all.size, ledger, viewport)
+  prefix_agrees(:below, unread.indexes, items.all, items.all.size, ledger, viewport)
+}
+
+proof fn prefix_agrees(
+  side: Side,
+  indexes: [Size],
+  all: [Item],
+  end: Int,
+  ledger: Ledger,
+  viewport: Viewport,
+) {
+  require 0 <= end <= all.size and is_rising(indexes) and every i in indexes { i < end }
+  require every i in 0..end { indexes.has(i) == ledger.is_unread(all[i]) }
+
+  claim count_on(side, indexes, all, viewport) == unread_on(side, all[..end], ledger, viewport)
+  decreases end
+
+  if end == 0 { return }
+  earlier = if indexes.has(end - 1) { indexes[..indexes.size - 1] } else { indexes }
+  prefix_agrees(side, earlier, all, end - 1, ledger, viewport)
 }
