@@ -127,6 +127,9 @@ pub fn Tracker.new(
   now: MonotonicTime,
   options: Options = Options {},
 ) -> Tracker {
+  claim result.is_focused == window.is_focused and result.now == now and result.options == options
+  claim every id: Text { result.visible_time(id) == 0s }
+
   ledger = Ledger()
   unread = Unread(layout.items, ledger)
   visit = Visit(layout.items, unread.first())
@@ -148,10 +151,12 @@ pub fn Tracker.new(
 // Reports something that happened at `now`. The time since the last update goes to what was showing
 // before this event. A time that's out of order counts as the latest one so far.
 pub fn Tracker.update(edit self, take event: Event, now: MonotonicTime) -> Place {
+  // An item is reported once, when it has had enough visible time in a focused window.
   claim reports_once(old @ledger, @ledger, result.newly_seen)
   claim credits_time(old self, @ledger, now)
   claim if (old self).reading_time(now) > 0s { sees_all_due(old self, @ledger) }
   claim if not old @is_focused { result.newly_seen.is_empty() }
+  claim @is_focused == (event is :focused or (old @is_focused and event is not :blurred))
   claim @options == old @options and @now == max(now, old @now)
 
   // The last section can be reached, however short it is.
@@ -163,7 +168,7 @@ pub fn Tracker.update(edit self, take event: Event, now: MonotonicTime) -> Place
   // A click takes the highlight, and keeps it throughout the jump. The clock's very last instant
   // is left out, since no time remains there for a jump.
   claim if @jump is some(clicked) { result.highlighted == clicked.section_id }
-  claim if @now < MonotonicTime.distant_future() { follows_jump(old self, event, self) }
+  claim if @now < MonotonicTime.distant_future() { keeps_jump(old self, event, self) }
 
   // The divider starts at the first unread item, and is above that item whenever the layout has it.
   claim if event is :new_visit or old @visit.anchor_id is none {
@@ -184,7 +189,9 @@ pub fn Tracker.update(edit self, take event: Event, now: MonotonicTime) -> Place
 
   newly_seen = @advance(max(now, @now))
   @drop_stale_jump()
+  distance = @jump_distance()
   @apply(event)
+  if @jump_distance() != distance { @prolong_jump() }
   @drop_stale_jump()
   @place(newly_seen)
 }
@@ -242,7 +249,7 @@ fn Tracker.apply(edit self, take event: Event) {
     :laid_out(layout, scroll) => @lay_out(layout, scroll)
     :focused => @is_focused = true
     :blurred => @is_focused = false
-    :clicked(id) => if @outline.find(id) is not none { @jump = @jump_to(id) }
+    :clicked(id) => @start_jump(id)
     :interrupted => if edit @jump is some(clicked) { clicked.ends_at = @now }
     :new_visit => @visit = Visit(@items, @unread.first())
     :tick => {}
@@ -262,15 +269,24 @@ fn Tracker.scroll_to(edit self, scroll: Position) {
   if scroll == @viewport.scroll { return }
   @pace.scroll((scroll - @viewport.scroll).abs(), @viewport.height, @now)
   @viewport.scroll = scroll
-  if @jump is some(clicked) {
-    @jump = if clicked.is_under_way(@now) { @jump_to(clicked.section_id) } else { none }
-  }
+  if @jump is some(clicked) and not clicked.is_under_way(@now) { @jump = none }
 }
 
-// A jump that ends if the window stays where it is now.
-fn Tracker.jump_to(self, section_id: Str) -> Jump {
-  is_at_target = @scroll_target(section_id) == @viewport.scroll
-  Jump { section_id, ends_at: @now + @options.jump.rest(is_at_target) }
+// Starts a jump, which will end if the window stays where it is now.
+fn Tracker.start_jump(edit self, section_id: Str) {
+  target = @scroll_target(section_id) else return
+  @jump = Jump { section_id, ends_at: @now + @options.jump.rest(target == @viewport.scroll) }
+}
+
+// How far the window is from the clicked entry's target. Either of them may move.
+fn Tracker.jump_distance(self) -> Int? {
+  clicked = try @jump
+  target = try @scroll_target(clicked.section_id)
+  target - @viewport.scroll
+}
+
+fn Tracker.prolong_jump(edit self) {
+  if @jump is some(clicked) and clicked.is_under_way(@now) { @start_jump(clicked.section_id) }
 }
 
 // After its jump, an entry keeps the highlight until the next scroll, since several short sections
@@ -358,18 +374,20 @@ spec fn sees_all_due(before: Tracker, after: Ledger) -> Bool {
   }
 }
 
-// A click starts a jump, and each scroll prolongs it. Only the reader or the loss of its section
+// A click starts a jump, and each movement prolongs it. Only the reader or the loss of its section
 // can cut it short. Once it's over, a scroll gives the highlight back to the reading line.
-spec fn follows_jump(before: Tracker, event: Event, after: Tracker) -> Bool {
-  if event is :clicked(id) and before.outline.find(id) is not none {
-    return after.has_fresh_jump(id)
-  }
-
+spec fn keeps_jump(before: Tracker, event: Event, after: Tracker) -> Bool {
+  if event is :clicked(id) and before.has_section(id) { return after.has_fresh_jump(id) }
   clicked = before.jump else return after.jump is none
-  has_moved = event is :scrolled(scroll) and scroll != before.viewport.scroll
-  if after.now >= clicked.ends_at { return not has_moved or after.jump is none }
-  if event is :interrupted or after.outline.find(clicked.section_id) is none { return true }
-  if has_moved { after.has_fresh_jump(clicked.section_id) } else { after.jump == clicked }
+  has_scrolled = event is :scrolled(scroll) and scroll != before.viewport.scroll
+  if after.now >= clicked.ends_at { return not has_scrolled or after.jump is none }
+  if event is :interrupted or not after.has_section(clicked.section_id) { return true }
+  is_still = after.jump_distance() == before.jump_distance()
+  if is_still { after.jump == clicked } else { after.has_fresh_jump(clicked.section_id) }
+}
+
+spec fn Tracker.has_section(self, id: Str) -> Bool {
+  any heading in @outline.headings { heading.id == id }
 }
 
 // Whether there's a jump to this section, which has a whole rest still to come.

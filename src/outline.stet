@@ -14,6 +14,7 @@ pub type Outline {
   index_of: Map<Text, Size>,
 }
   claim every id, i in @index_of { i < @headings.size and @headings[i].id == id }
+  claim every i, heading in @headings { @index_of.get(heading.id) == i }
   claim every i, heading in @headings {
     heading.extent.top <= @length
       and every j in 0..i { @headings[j].extent.top <= heading.extent.top }

@@ -56,11 +56,23 @@ test "a second click takes over, unless its section doesn't exist" {
   expect tracker.update(:clicked("index"), at(20ms)).highlighted == "usage"
 }
 
+const long_intro = Section { id: "intro", extent: Extent(0, 5000) }
+
+fn longer_manual() -> Layout {
+  Layout(6000, [long_intro, Section { id: "thanks", extent: Extent(5000, 6000) }])
+}
+
 test "a jump outlasts a new layout, unless that removes its section" {
   var tracker = open(manual())
   _ = tracker.update(:clicked("thanks"), at(0s))
-  intro = Section { id: "intro", extent: Extent(0, 5000) }
-  longer = Layout(6000, [intro, Section { id: "thanks", extent: Extent(5000, 6000) }])
-  expect tracker.update(:laid_out(longer, 0), at(10ms)).highlighted == "thanks"
-  expect tracker.update(:laid_out(Layout(5000, [intro]), 0), at(20ms)).highlighted == "intro"
+  expect tracker.update(:laid_out(longer_manual(), 0), at(10ms)).highlighted == "thanks"
+  expect tracker.update(:laid_out(Layout(5000, [long_intro]), 0), at(20ms)).highlighted == "intro"
+}
+
+test "a jump goes on if a picture loads and pushes its target away" {
+  var tracker = open(manual())
+  _ = tracker.update(:clicked("thanks"), at(0s))
+  _ = tracker.update(:scrolled(2600), at(0s))
+  _ = tracker.update(:laid_out(longer_manual(), 2600), at(200ms))
+  expect tracker.update(:scrolled(4000), at(600ms)).highlighted == "thanks"
 }
