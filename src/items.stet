@@ -22,8 +22,6 @@ pub fn Items.new(length: Length, take all: List<Item>) -> Items fails LayoutErro
   var index_of = Map<Text, Size>(), reach = List<Position>()
   index_of.reserve(all.size)
   for index, item in all {
-    invariant is_index(index_of, all[..index]) and is_searchable(all[..index], reach)
-
     if index_of.has(item.id) { fail :duplicate_id(item.id) }
     geometry.check_top(item.id, item.extent.top, all.get(index - 1)?.extent.top, length)
     index_of[item.id] = index

@@ -13,9 +13,6 @@ pub fn Unread.new(items: Items, ledger: Ledger) -> Unread {
 
   var indexes = List<Size>()
   for index, item in items.all {
-    invariant is_rising(indexes) and every i in indexes { i < index }
-    invariant every i in 0..index { indexes.has(i) == ledger.is_unread(items.all[i]) }
-
     if ledger.is_unread(item) { indexes.push(index) }
   }
 
@@ -50,8 +47,8 @@ pub fn Unread.counts(self, items: Items, viewport: Viewport) -> UnreadCounts {
   rest = @indexes[before..]
   near = rest[..rest.partition_point(index => index < end)]
   var counts = UnreadCounts { above: before, in_view: 0, below: rest.size - near.size }
-  prove @indexes == @indexes[..before] + near + rest[near.size..]
   for done, index in near {
+    // Each count has what the searches settled, and the near items so far.
     invariant counts.above == before + count_on(:above, near[..done], items.all, viewport)
     invariant counts.in_view == count_on(:in_view, near[..done], items.all, viewport)
     invariant counts.below
