@@ -7,6 +7,9 @@
   unread gets its divider when the first unread item arrives, since threads often load late. From
   then on it holds still.
 - **How much is "enough"?** The spec gives no numbers, so each is an option with a default.
+- **When is a jump over?** Here it's once the window has been still for 250 ms at the target, or for
+  a second anywhere else, or when the caller says that the reader took over. So a page that freezes
+  for over a second in mid-jump loses the highlight, unless the caller raises that option.
 
 ## Rules that must always hold
 1. I'm never told twice that an item was seen.
@@ -16,3 +19,18 @@
 4. The entry that I clicked stays highlighted for the whole jump.
 5. The unread divider stays above the same item for my whole visit.
 6. Every unread item is counted exactly once: above me, in view or below me.
+
+## Other rules that a user would notice
+- Under a title, or in a gap once the last section has scrolled away, the next heading is current if
+  it's in view. Otherwise nothing is.
+- A document that fits its window stays in its first section, unless another entry is clicked.
+- With less than a screenful of scrolling, or at the very end, a tiny section may be stepped over.
+- A click on an id that the layout doesn't have is ignored.
+- An item that's wholly behind a header counts as above, and one behind a footer as below. A cover
+  over the whole window stops visible time, and the counts then go by the whole window.
+- An item with no height is counted as unread, but is never seen.
+- An item that's marked as read gathers time. If it's later marked unread, that time still counts.
+- An item that a tracker has reported can't become unread again in that tracker.
+- If the divider's item is deleted, the divider stands above the next item that remains, and is
+  hidden if there's none. It returns to its item if that comes back.
+- A time that's out of order counts as the latest one so far.
