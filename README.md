@@ -94,5 +94,5 @@ pixel in every millisecond. Some indexes and sums are checked at run time.
 ## Speed
 
 In [bench/main.stet](bench/main.stet), an update takes about 1 µs with a thousand items. With a
-million it takes 15 µs, and about 1 ms at worst. A new layout takes time in proportion to its size:
+million it takes 20 µs, and about 2 ms at worst. A new layout takes time in proportion to its size:
 0.2 ms and 0.3 s for those two. A tracker remembers the id of every item that has been visible.
