@@ -42,11 +42,28 @@ test "a jump that never arrives gives the highlight back" {
   expect tracker.update(:tick, at(1100ms)).highlighted == "install"
 }
 
+test "a jump upward that never arrives gives the highlight back too" {
+  var tracker = open(manual())
+  _ = tracker.update(:scrolled(2600), at(0s))
+  _ = tracker.update(:clicked("intro"), at(0s))
+  _ = tracker.update(:scrolled(1500), at(100ms))
+  expect tracker.update(:tick, at(1099ms)).highlighted == "intro"
+  expect tracker.update(:tick, at(1100ms)).highlighted == "install"
+}
+
 test "the reader can interrupt a jump" {
   var tracker = open(manual())
   _ = tracker.update(:clicked("license"), at(0s))
   _ = tracker.update(:scrolled(1500), at(100ms))
   expect tracker.update(:interrupted, at(110ms)).highlighted == "install"
+}
+
+test "an interrupted entry that's in view keeps the highlight, but only until the next scroll" {
+  var tracker = open(manual())
+  _ = tracker.update(:clicked("thanks"), at(0s))
+  _ = tracker.update(:scrolled(2600), at(100ms))
+  expect tracker.update(:interrupted, at(110ms)).highlighted == "thanks"
+  expect tracker.update(:scrolled(2599), at(110ms)).highlighted == "license"
 }
 
 test "a second click takes over, unless its section doesn't exist" {

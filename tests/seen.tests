@@ -23,6 +23,14 @@ test "a tab that opens in the background sees nothing" {
   expect tracker.update(:tick, at(1h)).newly_seen == []
 }
 
+test "an item that's behind a dialog from the start isn't seen until the dialog closes" {
+  window = Window { height: 400, is_focused: true, covers: [Extent(100, 300)] }
+  var tracker = Tracker(thread(up_to(4)), window, at(0s))
+  expect tracker.update(:covered([]), at(1h)).newly_seen == ["0", "3"]
+  expect tracker.update(:tick, at(1h + 999ms)).newly_seen == []
+  expect tracker.update(:tick, at(1h + 1s)).newly_seen == ["1", "2"]
+}
+
 test "a long pause goes to what was showing, and not to what the next scroll brings" {
   var tracker = open(thread(up_to(20)))
   expect tracker.update(:scrolled(1000), at(1m)).newly_seen == ["0", "1", "2", "3"]
@@ -35,9 +43,13 @@ test "half of an item has to be uncovered" {
   expect tracker.update(:tick, at(1s)).newly_seen == ["1", "3"]
 }
 
+fn essay() -> Layout {
+  Layout(9000, items: [Item { id: "essay", extent: Extent(0, 9000) }])
+}
+
 test "an item that's taller than the window can be seen, but not through a slit" {
-  var tracker = open(Layout(9000, items: [Item { id: "essay", extent: Extent(0, 9000) }]))
-  _ = tracker.update(:covered([Extent(10, 390)]), at(0s))
+  var tracker = open(essay())
+  _ = tracker.update(:covered([each(Extent(10, 390), Extent(119, 400))]), at(0s))
   expect tracker.update(:covered([Extent(120, 400)]), at(1m)).newly_seen == []
   expect tracker.update(:tick, at(1m + 1s)).newly_seen == ["essay"]
 }
@@ -47,6 +59,14 @@ test "options set how much has to show, and for how long" {
   var tracker = open(thread(up_to(20)), options)
   _ = tracker.update(:resized(101), at(0s))
   expect tracker.update(:tick, at(1ms)).newly_seen == ["0", "1"]
+}
+
+test "an option sets how much of the window a tall item has to fill" {
+  window_percent = each(10, 80, 100)
+  var tracker = open(essay(), Options { exposure: Exposure { window_percent } })
+  _ = tracker.update(:covered([Extent(4 * window_percent - 1, 400)]), at(0s))
+  expect tracker.update(:covered([Extent(4 * window_percent, 400)]), at(1m)).newly_seen == []
+  expect tracker.update(:tick, at(1m + 1s)).newly_seen == ["essay"]
 }
 
 test "an item that was already read gathers time, but isn't reported" {
