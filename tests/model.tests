@@ -1,53 +1,142 @@
 // Runs generated visits through the tracker and through a model, which looks at every pixel of
 // every item in every millisecond. The world is tiny so that things often coincide.
 import reading {
-  Event, Extent, Item, JumpOptions, Layout, Options, PaceOptions, Place, Section, Tracker,
-  UnreadCounts, Window,
+  Divider, Event, Exposure, Extent, Item, JumpOptions, Layout, Options, PaceOptions, Place, Section,
+  Tracker, UnreadCounts, Window,
 }
-import ./helpers { at }
+import ./helpers { at, up_to }
 
 type Small = Int where 0 <= it <= 7
+type Row = Int where 0 <= it <= 12
+type Tenths = Int where 0 <= it <= 10
 
-// Each block is both an item and a section.
-data Block { number: Small, top: Small, height: Small, is_read: Bool }
+// Each block is both an item and a section. Sections nest by level, as Markdown's headings do.
+data Block { number: Small, level: Small, top: Row, height: Small, is_read: Bool }
+
+fn Block.id(self) -> Text { "{@number}" }
+fn Block.extent(self) -> Extent { Extent(@top, @top + @height) }
+
+data Cover { top: Small, height: Small }
+
+fn Cover.extent(self) -> Extent { Extent(@top, @top + @height) }
+
+// With more of them, the window would seldom have anything showing.
+type Covers = List<Cover> where it.size <= 2
 
 type Step =
-  | scroll(Small)
+  | scroll(Row)
+  // Scrolls to the clicked entry's target.
+  | arrive
   | resize(Small)
-  | cover(Small, Small)
+  | cover(Covers)
   | put(Block)
   | delete(Small)
+  // A whole new document, its length and the scroll position in it.
+  | reload(List<Block>, Row, Row)
   | focus(Bool)
   | click(Small)
   | interrupt
   | new_visit
   | wait
 
-const options = Options {
-  seen_after: 5ms,
-  pace: PaceOptions { time_per_window: 8ms, settle_after: 2ms },
-  jump: JumpOptions { rest_at_target: 2ms, rest_elsewhere: 6ms },
+// The options, with their times in milliseconds. Those that can't be 0 have 1 added.
+data Settings {
+  line: Tenths,
+  item_share: Tenths,
+  window_share: Tenths,
+  seen_after: Small,
+  time_per_window: Row,
+  settle_after: Small,
+  rest_at_target: Small,
+  rest_elsewhere: Small,
+}
+
+fn Settings.options(self) -> Options {
+  Options {
+    line_percent: @line * 10,
+    exposure: Exposure { item_percent: @item_share * 10, window_percent: @window_share * 10 },
+    seen_after: (@seen_after + 1) * 1ms,
+    pace: PaceOptions {
+      time_per_window: @time_per_window * 1ms,
+      settle_after: (@settle_after + 1) * 1ms,
+    },
+    jump: JumpOptions {
+      rest_at_target: (@rest_at_target + 1) * 1ms,
+      rest_elsewhere: (@rest_elsewhere + 1) * 1ms,
+    },
+  }
+}
+
+// How things stand when the visit begins.
+data Start {
+  settings: Settings,
+  blocks: List<Block>,
+  length: Row,
+  scroll: Row,
+  height: Small,
+  covers: Covers,
+  is_focused: Bool,
+}
+
+fn Start.model(self) -> Model {
+  var model = Model {
+    options: @settings.options(),
+    height: @height,
+    covers: @covers,
+    is_focused: @is_focused,
+  }
+
+  _ = model.perform(:reload(@blocks, @length, @scroll))
+  model
+}
+
+fn Start.tracker(self) -> Tracker {
+  covers = @covers.map(cover => cover.extent())
+  window = Window { height: @height, is_focused: @is_focused, scroll: @scroll, covers }
+  Tracker(@model().layout(), window, at(0s), @settings.options())
 }
 
 data Model {
+  options: Options,
   blocks: List<Block> = [],
+  length: Int = 0,
   scroll: Int = 0,
-  height: Int = 4,
-  cover: (Int, Int) = (0, 0),
-  is_focused: Bool = true,
+  height: Int,
+  covers: Covers,
+  is_focused: Bool,
   backlog: Duration = 0s,
   times: List<Duration> = List.filled(8, 0s),
   seen: List<Int> = [],
   anchor: Int? = none,
+  clicked: Int? = none,
+  // How much longer the window has to be still for the jump to be over.
+  rest_left: Duration = 0s,
+}
+
+fn nest(blocks: [Block]) -> List<Section> {
+  first = blocks.first() else return []
+  rest = blocks[1..]
+  end = rest.find_where(block => block.level <= first.level) else rest.size
+  var sections = nest(rest[end..])
+  sections.insert(0, Section {
+    id: first.id(),
+    extent: first.extent(),
+    children: nest(rest[..end]),
+  })
+
+  sections
 }
 
 fn Model.layout(self) -> Layout {
   items = @blocks.map(block => {
-    extent = Extent(block.top, block.top + block.height)
-    Item { id: "{block.number}", extent, is_read: block.is_read }
+    Item { id: block.id(), extent: block.extent(), is_read: block.is_read }
   })
 
-  Layout(10, items.map(item => Section { id: item.id, extent: item.extent }), items)
+  Layout(@length, nest(@blocks), items)
+}
+
+fn Model.block(self, number: Int?) -> Block? {
+  @blocks.first_where(block => block.number == number)
 }
 
 fn Model.unread(self) -> List<Block> {
@@ -55,65 +144,174 @@ fn Model.unread(self) -> List<Block> {
 }
 
 fn Model.open_rows(self) -> List<Int> {
-  List.filled_by(@height, row => row).filter(row => row < @cover.0 or row >= @cover.1)
+  up_to(@height)
+    .filter(row => not @covers.any(cover => cover.top <= row < cover.top + cover.height))
+}
+
+fn Model.first_row(self) -> Int { @open_rows().first() else 0 }
+fn Model.last_row(self) -> Int { @open_rows().last() else (@height - 1) }
+
+fn Model.is_visible(self, block: Block) -> Bool {
+  pixels = @open_rows().count(row => block.top <= @scroll + row < block.top + block.height)
+  if pixels == 0 { return false }
+  pixels * 100 / block.height >= @options.exposure.item_percent
+    or pixels * 100 / @height >= @options.exposure.window_percent
+}
+
+fn Model.is_above(self, block: Block) -> Bool {
+  top = @scroll + @first_row()
+  block.top < top and block.top + block.height <= top
+}
+
+fn Model.is_below(self, block: Block) -> Bool {
+  bottom = @scroll + @last_row() + 1
+  block.top >= bottom and block.top + block.height > bottom
+}
+
+fn Model.counts(self) -> UnreadCounts {
+  above = @unread().count(block => @is_above(block))
+  below = @unread().count(block => @is_below(block))
+  UnreadCounts { above, in_view: @unread().size - above - below, below }
+}
+
+fn Model.max_scroll(self) -> Int { max(@length - @height, 0) }
+
+// Scrolls down from the top until the block is in the first open row, or the document ends.
+fn Model.target(self, number: Int?) -> Int? {
+  block = try @block(number)
+  up_to(@max_scroll()).count(scroll => scroll + @first_row() < block.top)
+}
+
+fn Model.distance_to_go(self) -> Int? { @target(@clicked).map(target => target - @scroll) }
+
+// Follows the reading line down the window, as the document scrolls from its top to where it is.
+fn Model.line_row(self) -> Int {
+  var row = @first_row()
+  slide = @height - @first_row()
+  resting = @first_row() + max(@last_row() - @first_row(), 0) * @options.line_percent / 100
+  for scrolled in 1..=min(@scroll, @max_scroll()) {
+    if @max_scroll() < slide {
+      while (row + 1 - @first_row()) * @max_scroll() <= slide * scrolled { row += 1 }
+    } else if row < resting or @height - row > @max_scroll() - scrolled {
+      row += 1
+    }
+  }
+
+  row
+}
+
+fn Model.highlighted(self) -> Block? {
+  if @clicked is not none { return @block(@clicked) }
+  remaining = @blocks.filter(block => not @is_above(block))
+  reached = remaining.filter(block => block.top <= @scroll + @line_row())
+  if not reached.is_empty() { return reached.last() }
+  next = try remaining.first()
+  if @is_below(next) { none } else { next }
+}
+
+fn Model.path(self) -> List<Text> {
+  var open = List<Block>()
+  for block in @blocks {
+    open.retain(outer => outer.level < block.level)
+    open.push(block)
+    if block == @highlighted() { return open.map(each => each.id()) }
+  }
+
+  []
 }
 
 fn Model.pass_millisecond(edit self) {
-  flying = (@backlog - 2ms).clamp(0ms, 1ms)
+  flying = (@backlog - @options.pace.settle_after).clamp(0ms, 1ms)
   @backlog = max(@backlog - 1ms, 0s)
-  if not @is_focused { return }
-  for block in copy @blocks {
-    pixels = @open_rows().count(row => block.top <= @scroll + row < block.top + block.height)
-    if pixels > 0 and (pixels * 2 >= block.height or pixels * 10 >= @height * 3) and flying < 1ms {
-      @times[block.number] += 1ms - flying
-      if @times[block.number] >= 5ms and not block.is_read { _ = @seen.push_unique(block.number) }
+  @rest_left = max(@rest_left - 1ms, 0s)
+  @release_click()
+  if not @is_focused or flying == 1ms { return }
+  for block in @blocks.filter(block => @is_visible(block)) {
+    @times[block.number] += 1ms - flying
+    if @times[block.number] >= @options.seen_after and not block.is_read {
+      _ = @seen.push_unique(block.number)
     }
   }
 }
 
-fn Model.counts(self) -> UnreadCounts {
-  top = @scroll + (@open_rows().first() else 0)
-  bottom = @scroll + (@open_rows().last() else (@height - 1)) + 1
-  above = @unread().count(block => block.top < top and block.top + block.height <= top)
-  below = @unread().count(block => block.top >= bottom and block.top + block.height > bottom)
-  UnreadCounts { above, in_view: @unread().size - above - below, below }
+fn Model.release_click(edit self) {
+  is_kept = @block(@clicked) is some(block)
+    and (@rest_left > 0s or not (@is_above(block) or @is_below(block)))
+
+  if not is_kept {
+    @clicked = none
+    @rest_left = 0s
+  }
+}
+
+fn Model.start_rest(edit self) {
+  rests = @options.jump
+  @rest_left = if @distance_to_go() == 0 { rests.rest_at_target } else { rests.rest_elsewhere }
+}
+
+fn Model.scroll_to(edit self, scroll: Int) -> Event {
+  if @height > 0 {
+    added = @options.pace.time_per_window * (scroll - @scroll).abs() / @height
+    @backlog = min(@backlog + added, @options.pace.settle_after * 2)
+  }
+
+  if scroll != @scroll and @rest_left == 0s { @clicked = none }
+  @scroll = scroll
+  :scrolled(scroll)
+}
+
+fn Model.put(edit self, block: Block) {
+  @blocks.retain(other => other.number != block.number)
+  @blocks.push(block)
+  @blocks.sort_by(other => other.top)
+  @length = max(@length, block.top)
 }
 
 // Takes a step, and returns the event that tells the tracker of it.
 fn Model.perform(edit self, step: Step) -> Event {
+  distance = @distance_to_go()
   event: Event = match step {
-    :scroll(to) => {
-      if @height > 0 {
-        @backlog = min(@backlog + 8ms * (to - 1 - @scroll).abs() / @height, 4ms)
-      }
-
-      @scroll = to - 1
-      :scrolled(@scroll)
-    }
+    :scroll(to) => @scroll_to(to - 1)
+    :arrive => @scroll_to(@target(@clicked) else @scroll)
     :resize(height) => {
       @height = height
       :resized(height)
     }
-    :cover(top, size) => {
-      @cover = (top, top + size)
-      :covered([Extent(top, top + size)])
+    :cover(covers) => {
+      @covers = covers
+      :covered(covers.map(cover => cover.extent()))
     }
     :put(block) => {
-      @blocks.retain(other => other.number != block.number)
-      @blocks.push(block)
-      @blocks.sort_by(other => other.top)
+      @put(block)
       :laid_out(@layout(), @scroll)
     }
     :delete(number) => {
       @blocks.retain(block => block.number != number)
       :laid_out(@layout(), @scroll)
     }
+    :reload(blocks, length, scroll) => {
+      @blocks = []
+      @length = length
+      @scroll = scroll
+      for block in blocks { @put(block) }
+      :laid_out(@layout(), @scroll)
+    }
     :focus(is_focused) => {
       @is_focused = is_focused
       if is_focused { :focused } else { :blurred }
     }
-    :click(number) => :clicked("{number}")
-    :interrupt => :interrupted
+    :click(number) => {
+      if @block(number) is not none {
+        @clicked = number
+        @start_rest()
+      }
+
+      :clicked("{number}")
+    }
+    :interrupt => {
+      @rest_left = 0s
+      :interrupted
+    }
     :new_visit => {
       @anchor = none
       :new_visit
@@ -121,49 +319,47 @@ fn Model.perform(edit self, step: Step) -> Event {
     :wait => :tick
   }
 
+  if @rest_left > 0s and @distance_to_go() != distance { @start_rest() }
+  @release_click()
   if @anchor is none { @anchor = @unread().first()?.number }
   event
 }
 
-fn open_empty() -> Tracker {
-  Tracker(Layout(10), Window { height: 4, is_focused: true }, at(0s), options)
-}
-
 // Each step comes after a pause of that many milliseconds.
-fn script(blocks: [Block], steps: [(Small, Step)]) -> List<(Small, Step)> {
-  var all = List<(Small, Step)>()
-  for block in blocks { all.push((0, :put(block))) }
-  all.extend(steps)
-  all
-}
-
-test "the tracker agrees with the model" (blocks: List<Block>, steps: List<(Small, Step)>) {
-  var tracker = open_empty(), model = Model {}, now = at(0s)
-  for (pause, step) in script(blocks, steps) {
-    seen_before = model.seen.size
+test "the tracker agrees with the model" (start: Start, steps: List<(Small, Step)>) {
+  var tracker = start.tracker(), model = start.model(), now = at(0s)
+  for (pause, step) in steps {
+    unread = model.unread()
     for _ in 0..pause { model.pass_millisecond() }
     now += pause * 1ms
     place = tracker.update(model.perform(step), now)
 
-    newly_seen = model.seen[seen_before..].map(number => "{number}")
-    expect place.newly_seen.sorted() == newly_seen.sorted()
-    for number, time in model.times { expect tracker.visible_time("{number}") == time }
-    expect place.is_flying == (model.backlog > 2ms)
+    newly_seen = unread.filter(block => model.seen.has(block.number))
+    expect place.newly_seen == newly_seen.map(block => block.id())
+    for number, time in model.times {
+      expect tracker.visible_time("{number}") == time
+      expect tracker.has_seen("{number}") == model.seen.has(number)
+      expect tracker.scroll_target("{number}") == model.target(number)
+    }
+
+    expect place.highlighted == model.highlighted().map(block => block.id())
+    expect place.path == model.path()
+    expect place.is_flying == (model.backlog > model.options.pace.settle_after)
     expect place.unread == model.counts()
     if model.anchor is none { expect place.divider is none }
-    if model.blocks.first_where(block => block.number == model.anchor) is some(block) {
-      expect place.divider?.item_id == "{block.number}" and place.divider?.position == block.top
+    if model.block(model.anchor) is some(block) {
+      expect place.divider == Divider { item_id: block.id(), position: block.top }
     }
   }
 }
 
 test "polling changes nothing, and finds nothing before the time to wake" (
-  blocks: List<Block>,
+  start: Start,
   steps: List<(Small, Step)>,
 ) {
-  var quiet = open_empty(), polled = open_empty(), model = Model {}, now = at(0s)
+  var quiet = start.tracker(), polled = start.tracker(), model = start.model(), now = at(0s)
   var latest = polled.update(:tick, now)
-  for (pause, step) in script(blocks, steps) {
+  for (pause, step) in steps {
     var seen = List<Text>()
     for _ in 0..pause {
       now += 1ms
