@@ -32,5 +32,6 @@
 - An item that's marked as read gathers time. If it's later marked unread, that time still counts.
 - An item that a tracker has reported can't become unread again in that tracker.
 - If the divider's item is deleted, the divider stands above the next item that remains, and is
-  hidden if there's none. It returns to its item if that comes back.
+  hidden if there's none. It returns to its item if that comes back. A hidden divider also returns
+  with any of the items that were below it, as after a reload.
 - A time that's out of order counts as the latest one so far.

@@ -10,6 +10,8 @@ pub type Visit {
   pub readonly anchor_id: Text?,
   // The index of the item below the divider, which is the anchor unless that has been deleted.
   index: Size?,
+  // The items that were below the divider, while all are gone. A reload may bring one back.
+  lost_ids: List<Text> = [],
 }
 
 pub fn Visit.new(items: Items, first_unread: Size?) -> Visit {
@@ -19,7 +21,14 @@ pub fn Visit.new(items: Items, first_unread: Size?) -> Visit {
 // Finds the divider's place again in a new layout.
 pub fn Visit.follow(edit self, before: Items, after: Items, first_unread: Size?) {
   if @anchor_id is some(id) {
-    @index = after.find(id) else @first_survivor(before, after)
+    index = after.find(id) else @first_survivor(before, after)
+    if index is not none {
+      @lost_ids = []
+    } else if @index is some(last_index) {
+      @lost_ids = before.all[last_index..].map(item => item.id)
+    }
+
+    @index = index
   } else {
     self = Visit(after, first_unread)
   }
@@ -27,6 +36,12 @@ pub fn Visit.follow(edit self, before: Items, after: Items, first_unread: Size?)
 
 // The new index of the first item below the divider that's still there.
 fn Visit.first_survivor(self, before: Items, after: Items) -> Size? {
+  claim if result is some(index) { index < after.all.size }
+
+  for id in @lost_ids {
+    if after.find(id) is some(index) { return index }
+  }
+
   for item in before.all[try @index..] {
     if after.find(item.id) is some(index) { return index }
   }

@@ -44,3 +44,15 @@ test "it comes back with its item after a reload" {
   expect tracker.update(:laid_out(thread([]), 0), at(1m)).divider is none
   expect tracker.update(:laid_out(thread(up_to(9), 4), 0), at(2m)).divider == above("1", 100)
 }
+
+test "it comes back after a reload even if its item has been deleted" {
+  var tracker = open(thread(up_to(4), first_unread: 1))
+  is_deleted_first = each(true, false)
+  if is_deleted_first {
+    _ = tracker.update(:laid_out(thread([0, 2, 3], 1), 0), at(1m))
+  }
+
+  expect tracker.update(:laid_out(thread([]), 0), at(2m)).divider is none
+  expect tracker.update(:laid_out(thread([0], 1), 0), at(3m)).divider is none
+  expect tracker.update(:laid_out(thread([0, 2, 3], 1), 0), at(4m)).divider == above("2", 100)
+}

@@ -108,6 +108,8 @@ data Model {
   times: List<Duration> = List.filled(8, 0s),
   seen: List<Int> = [],
   anchor: Int? = none,
+  // The blocks from the divider down, when it was last showing.
+  below_divider: List<Int> = [],
   clicked: Int? = none,
   // How much longer the window has to be still for the jump to be over.
   rest_left: Duration = 0s,
@@ -267,6 +269,22 @@ fn Model.put(edit self, block: Block) {
   @length = max(@length, block.top)
 }
 
+fn Model.divider(self) -> Divider? {
+  block = try @block(@below_divider.first())
+  Divider { item_id: block.id(), position: block.top }
+}
+
+fn Model.place_divider(edit self) {
+  if @anchor is none { @anchor = @unread().first()?.number }
+  numbers: List<Int> = @blocks.map(block => Int(block.number))
+  for candidate in [@anchor else return] + @below_divider {
+    if numbers.find(candidate) is some(index) {
+      @below_divider = numbers[index..]
+      return
+    }
+  }
+}
+
 // Takes a step, and returns the event that tells the tracker of it.
 fn Model.perform(edit self, step: Step) -> Event {
   distance = @distance_to_go()
@@ -314,6 +332,7 @@ fn Model.perform(edit self, step: Step) -> Event {
     }
     :new_visit => {
       @anchor = none
+      @below_divider = []
       :new_visit
     }
     :wait => :tick
@@ -321,7 +340,7 @@ fn Model.perform(edit self, step: Step) -> Event {
 
   if @rest_left > 0s and @distance_to_go() != distance { @start_rest() }
   @release_click()
-  if @anchor is none { @anchor = @unread().first()?.number }
+  @place_divider()
   event
 }
 
@@ -346,10 +365,7 @@ test "the tracker agrees with the model" (start: Start, steps: List<(Small, Step
     expect place.path == model.path()
     expect place.is_flying == (model.backlog > model.options.pace.settle_after)
     expect place.unread == model.counts()
-    if model.anchor is none { expect place.divider is none }
-    if model.block(model.anchor) is some(block) {
-      expect place.divider == Divider { item_id: block.id(), position: block.top }
-    }
+    expect place.divider == model.divider()
   }
 }
 
