@@ -18,6 +18,8 @@ pub fn Extent.new(top: Position, bottom: Position) -> Extent {
 
 pub fn Extent.size(self) -> Int { @bottom - @top }
 
+pub spec fn Extent.has(self, position: Int) -> Bool { @top <= position < @bottom }
+
 // Why a list of sections or items was refused. Each case holds the id of the one at fault.
 pub type LayoutError = duplicate_id(Text) | out_of_order(Text) | past_end(Text)
 

@@ -4,15 +4,14 @@ import ./geometry { Extent, Length, Position }
 pub type Viewport {
   pub scroll: Position,
   pub readonly height: Length,
-  covers: List<Extent>,
+  pub readonly covers: List<Extent>,
   // The stretches that nothing covers, from the top down. Like the covers, they're measured from
   // the window's top edge, so scrolling doesn't change them.
   openings: List<Extent>,
 }
   claim every opening in @openings { 0 <= opening.top < opening.bottom <= @height }
-  claim every i in 0..@openings.size {
-    every j in 0..i { @openings[j].bottom <= @openings[i].top }
-  }
+  claim are_apart(@openings)
+  claim are_uncovered_rows(@openings, @height, @covers)
 
 pub fn Viewport.new(scroll: Position, height: Length, take covers: List<Extent>) -> Viewport {
   openings = find_openings(height, covers)
@@ -26,8 +25,22 @@ pub fn Viewport.cover(edit self, take covers: List<Extent>) {
 }
 
 fn find_openings(height: Length, covers: [Extent]) -> List<Extent> {
+  claim are_uncovered_rows(result, height, covers)
+
   var openings = List<Extent>(), top: Length = 0
-  for cover in covers.sorted_by(cover => cover.top) {
+  sorted = covers.sorted_by(cover => cover.top)
+  prove every row: Int { is_in_any(sorted, row) == is_in_any(covers, row) }
+  for done, cover in sorted {
+    invariant every earlier in sorted[..done] { earlier.size() == 0 or earlier.bottom <= top }
+    invariant every opening in openings {
+      every later in sorted[done..] { opening.bottom <= later.top }
+    }
+
+    invariant every row: Int {
+      is_in_any(openings, row)
+        == (0 <= row < min(top, height) and not is_in_any(sorted[..done], row))
+    }
+
     if cover.size() == 0 { continue }
     bottom = min(cover.top, height)
     if top < bottom { openings.push(Extent(top, bottom)) }
@@ -43,6 +56,12 @@ fn find_openings(height: Length, covers: [Extent]) -> List<Extent> {
 pub fn Viewport.frame(self) -> Extent {
   claim 0 <= result.top and result.bottom <= @height
   claim if @height > 0 { result.top < result.bottom }
+  claim every row: Int {
+    if @is_open(row) { result.has(row) }
+  }
+
+  claim (@is_open(result.top) and @is_open(result.bottom - 1))
+    or (result == Extent(0, @height) and every row: Int { not @is_open(row) })
 
   if @openings.is_empty() { return Extent(0, @height) }
   Extent(@openings[0].top, @openings[@openings.size - 1].bottom)
@@ -64,8 +83,63 @@ pub fn Viewport.side_of(self, extent: Extent) -> Side {
 // How much of this part of the document is on screen and uncovered.
 pub fn Viewport.shown(self, extent: Extent) -> Int {
   claim if extent.bottom <= @top() or extent.top >= @bottom() { result == 0 }
+  claim result == @open_rows_of(extent)
 
+  proof overlaps_count_rows(@openings, extent.top - @scroll, extent.bottom - @scroll)
   @openings.sum(opening => {
     max(min(extent.bottom - @scroll, opening.bottom) - max(extent.top - @scroll, opening.top), 0)
   })
+}
+
+// Whether this row, counted from the window's top edge, is in the window and under no cover.
+pub spec fn Viewport.is_open(self, row: Int) -> Bool {
+  0 <= row < @height and not is_in_any(@covers, row)
+}
+
+// Goes through this part of the document a row at a time, and counts those that are open.
+pub spec fn Viewport.open_rows_of(self, extent: Extent) -> Int {
+  range_list(extent.top - @scroll, extent.bottom - @scroll).count(row => @is_open(row))
+}
+
+spec fn is_in_any(extents: [Extent], row: Int) -> Bool {
+  any extent in extents { extent.has(row) }
+}
+
+spec fn are_uncovered_rows(openings: [Extent], height: Int, covers: [Extent]) -> Bool {
+  every row: Int {
+    is_in_any(openings, row) == (0 <= row < height and not is_in_any(covers, row))
+  }
+}
+
+spec fn are_apart(openings: [Extent]) -> Bool {
+  every i in 0..openings.size {
+    every j in 0..i { openings[j].bottom <= openings[i].top }
+  }
+}
+
+spec fn overlap(opening: Extent, top: Int, bottom: Int) -> Int {
+  max(min(bottom, opening.bottom) - max(top, opening.top), 0)
+}
+
+// Openings don't overlap each other, so adding up what each shows counts no row twice.
+proof fn overlaps_count_rows(openings: [Extent], top: Int, bottom: Int) {
+  require are_apart(openings)
+
+  claim openings.sum(opening => overlap(opening, top, bottom))
+    == range_list(top, bottom).count(row => is_in_any(openings, row))
+  decreases max(bottom - top, 0)
+
+  if bottom <= top { return }
+  overlaps_count_rows(openings, top, bottom - 1)
+  one_more_row(openings, top, bottom - 1)
+}
+
+proof fn one_more_row(openings: [Extent], top: Int, row: Int) {
+  require top <= row
+  require are_apart(openings)
+
+  claim openings.sum(opening => overlap(opening, top, row + 1))
+    == openings.sum(opening => overlap(opening, top, row)) + Int(is_in_any(openings, row))
+
+  if not openings.is_empty() { one_more_row(openings[..openings.size - 1], top, row) }
 }
