@@ -34,6 +34,10 @@ pub type Layout { outline: Outline, items: Items }
 // The length is all that scrolls, including any padding. Both lists go from the top down.
 pub fn Layout.new(length: Length, sections: [Section] = [], take items: List<Item> = []) -> Layout
     fails LayoutError {
+  claim if succeeds {
+    result.items.all == old items and result.outline.length == length
+  }
+
   Layout { outline: Outline(length, sections), items: Items(length, items) }
 }
 
@@ -128,7 +132,11 @@ pub fn Tracker.new(
   options: Options = Options {},
 ) -> Tracker {
   claim result.is_focused == window.is_focused and result.now == now and result.options == options
-  claim every id: Text { result.visible_time(id) == 0s }
+  claim result.viewport.scroll == window.scroll and result.viewport.height == window.height
+  claim result.viewport.covers == window.covers and result.has_layout(old layout)
+  claim every id: Text { result.visible_time(id) == 0s and not result.has_seen(id) }
+  claim result.jump is none
+  claim result.visit.anchor_id == result.items.all.first_where(item => not item.is_read)?.id
 
   ledger = Ledger()
   unread = Unread(layout.items, ledger)
@@ -151,16 +159,23 @@ pub fn Tracker.new(
 // Reports something that happened at `now`. The time since the last update goes to what was showing
 // before this event. A time that's out of order counts as the latest one so far.
 pub fn Tracker.update(edit self, take event: Event, now: MonotonicTime) -> Place {
+  // The rules below go by what the caller last reported.
+  claim @is_focused == (event is :focused or (old @is_focused and event is not :blurred))
+  claim @options == old @options and @now == max(now, old @now)
+  claim follows_window(old @viewport, event, @viewport)
+  claim if event is :laid_out(layout, _) {
+    @has_layout(layout)
+  } else {
+    identical(@outline, old @outline) and identical(@items, old @items)
+  }
+
   // An item is reported once, when it has had enough visible time in a focused window.
   claim reports_once(old @ledger, @ledger, result.newly_seen)
   claim credits_time(old self, @ledger, now)
   claim if (old self).reading_time(now) > 0s { sees_all_due(old self, @ledger) }
   claim if not old @is_focused { result.newly_seen.is_empty() }
-  claim @is_focused == (event is :focused or (old @is_focused and event is not :blurred))
-  claim @options == old @options and @now == max(now, old @now)
 
   // The last section can be reached, however short it is.
-  claim if event is :scrolled(scroll) { @viewport.scroll == scroll }
   claim if @jump is none and @outline.is_at_last_section(@viewport) {
     result.highlighted == @outline.headings.last()?.id
   }
@@ -337,6 +352,21 @@ fn Tracker.wake_at(self) -> MonotonicTime? {
 
 // The claims above use these definitions, which are never compiled.
 
+spec fn Tracker.has_layout(self, layout: Layout) -> Bool {
+  identical(@outline, layout.outline) and identical(@items, layout.items)
+}
+
+spec fn follows_window(before: Viewport, event: Event, after: Viewport) -> Bool {
+  scroll = match event {
+    :scrolled(position) | :laid_out(_, position) => position
+    else => before.scroll
+  }
+
+  after.scroll == scroll
+    and after.height == (if event is :resized(height) { height } else { before.height })
+    and after.covers == (if event is :covered(covers) { covers } else { before.covers })
+}
+
 // The report has just the ids that became seen, once each, and nothing became unseen.
 spec fn reports_once(before: Ledger, after: Ledger, report: [Text]) -> Bool {
   every id: Text {
@@ -351,7 +381,7 @@ spec fn Tracker.reading_time(self, until: MonotonicTime) -> Duration {
 
 spec fn Tracker.shows(self, id: Str) -> Bool {
   any item in @items.all {
-    item.id == id and items.is_visible(item, @viewport, @options.exposure)
+    item.id == id and items.shows_enough(item, @viewport, @options.exposure)
   }
 }
 

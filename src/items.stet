@@ -51,6 +51,8 @@ pub fn Items.near(self, viewport: Viewport) -> (Size, Size) {
 pub data Exposure { item_percent: Percent = 50, window_percent: Percent = 30 }
 
 pub fn is_visible(item: Item, viewport: Viewport, exposure: Exposure) -> Bool {
+  claim result == shows_enough(item, viewport, exposure)
+
   shown = viewport.shown(item.extent)
   needed =
     min(item.extent.size() * exposure.item_percent, viewport.height * exposure.window_percent)
@@ -61,18 +63,26 @@ pub fn is_visible(item: Item, viewport: Viewport, exposure: Exposure) -> Bool {
 // The indexes of the visible items, from the top down.
 pub fn Items.visible(self, viewport: Viewport, exposure: Exposure) -> List<Size> {
   claim is_rising(result) and every i in result { @near(viewport).0 <= i < @near(viewport).1 }
-  claim every i, item in @all { result.has(i) == is_visible(item, viewport, exposure) }
+  claim every i, item in @all { result.has(i) == shows_enough(item, viewport, exposure) }
 
   (start, end) = @near(viewport)
   var indexes = List<Size>()
   for index in start..end {
     invariant is_rising(indexes) and every i in indexes { i < index }
-    invariant every i in 0..index { indexes.has(i) == is_visible(@all[i], viewport, exposure) }
+    invariant every i in 0..index { indexes.has(i) == shows_enough(@all[i], viewport, exposure) }
 
     if is_visible(@all[index], viewport, exposure) { indexes.push(index) }
   }
 
   indexes
+}
+
+// What it means to be visible, by a count of uncovered rows that shares no code with `is_visible`.
+pub spec fn shows_enough(item: Item, viewport: Viewport, exposure: Exposure) -> Bool {
+  rows = viewport.open_rows_of(item.extent)
+  has_item_share = rows * 100 >= (item.extent.bottom - item.extent.top) * exposure.item_percent
+  has_window_share = rows * 100 >= viewport.height * exposure.window_percent
+  rows > 0 and (has_item_share or has_window_share)
 }
 
 pub spec fn is_rising(indexes: [Size]) -> Bool {

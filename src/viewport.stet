@@ -75,6 +75,15 @@ pub type Side = above | in_view | below
 
 // An extent with no height, such as a bare anchor, is in view while it's on an edge of the frame.
 pub fn Viewport.side_of(self, extent: Extent) -> Side {
+  claim if extent.size() > 0 and any row: Int { @is_open(row) } {
+    (result == :above) == (every row: Int {
+      if @is_open(row) { extent.bottom <= @scroll + row }
+    })
+      and (result == :below) == (every row: Int {
+        if @is_open(row) { extent.top > @scroll + row }
+      })
+  }
+
   if extent.top < @top() and extent.bottom <= @top() { return :above }
   if extent.top >= @bottom() and extent.bottom > @bottom() { return :below }
   :in_view
