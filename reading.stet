@@ -120,6 +120,8 @@ pub type Tracker {
   claim if @visit.anchor_id is none { @unread.first() is none }
   claim if @jump is some(clicked) { @outline.find(clicked.section_id) is not none }
   claim @unread.matches(@items, @ledger) and @visit.matches(@items)
+  // Flying never outlasts the scrolling by more than the option allows.
+  claim @pace.options == @options.pace and @pace.flying_time(@now) <= @options.pace.settle_after
   // Nothing is seen until it has had enough visible time.
   claim every id: Text {
     if @ledger.has_seen(id) { @ledger.visible_time(id) >= @options.seen_after }
@@ -135,7 +137,7 @@ pub fn Tracker.new(
   claim result.viewport.scroll == window.scroll and result.viewport.height == window.height
   claim result.viewport.covers == window.covers and result.has_layout(old layout)
   claim every id: Text { result.visible_time(id) == 0s and not result.has_seen(id) }
-  claim result.jump is none
+  claim result.jump is none and result.pace.backlog(now) == 0s
   claim result.visit.anchor_id == result.items.all.first_where(item => not item.is_read)?.id
 
   ledger = Ledger()
@@ -174,6 +176,10 @@ pub fn Tracker.update(edit self, take event: Event, now: MonotonicTime) -> Place
   claim credits_time(old self, @ledger, now)
   claim if (old self).reading_time(now) > 0s { sees_all_due(old self, @ledger) }
   claim if not old @is_focused { result.newly_seen.is_empty() }
+
+  // The reader is flying when they've fallen too far behind, which only scrolling can cause.
+  claim follows_pace(old self, event, self)
+  claim result.is_flying == (@pace.flying_time(@now) > 0s)
 
   // The last section can be reached, however short it is.
   claim if @jump is none and @outline.is_at_last_section(@viewport) {
@@ -224,6 +230,8 @@ pub fn Tracker.scroll_target(self, section_id: Str) -> Length? {
 
 // Lets time pass with the window as it is, and returns the items that this makes seen.
 fn Tracker.advance(edit self, now: MonotonicTime) -> List<Text> {
+  proved require now >= @now
+
   claim reports_once(old @ledger, @ledger, result)
   claim if not @is_focused { result.is_empty() }
   claim identical(self, Tracker { ..old self, now, ledger: @ledger, unread: @unread })
@@ -367,6 +375,11 @@ spec fn follows_window(before: Viewport, event: Event, after: Viewport) -> Bool 
     and after.covers == (if event is :covered(covers) { covers } else { before.covers })
 }
 
+spec fn follows_pace(before: Tracker, event: Event, after: Tracker) -> Bool {
+  distance = if event is :scrolled(scroll) { (scroll - before.viewport.scroll).abs() } else { 0 }
+  pace.adds_scroll(before.pace, distance, before.viewport.height, after.now, after.pace)
+}
+
 // The report has just the ids that became seen, once each, and nothing became unseen.
 spec fn reports_once(before: Ledger, after: Ledger, report: [Text]) -> Bool {
   every id: Text {
@@ -376,7 +389,7 @@ spec fn reports_once(before: Ledger, after: Ledger, report: [Text]) -> Bool {
 
 // How much of the time from the last update until then is spent focused and not flying.
 spec fn Tracker.reading_time(self, until: MonotonicTime) -> Duration {
-  if @is_focused { max(min(until - @now, until - @pace.reading_from()), 0s) } else { 0s }
+  if @is_focused { max(until - @now - @pace.flying_time(@now), 0s) } else { 0s }
 }
 
 spec fn Tracker.shows(self, id: Str) -> Bool {
