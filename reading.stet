@@ -102,15 +102,16 @@ pub data Place {
   wake_at: MonotonicTime?,
 }
 
+// The internal fields are for the claims in proved.stet to read.
 pub type Tracker {
-  options: Options,
+  internal readonly options: Options,
   outline: Outline,
   items: Items,
-  viewport: Viewport,
+  internal readonly viewport: Viewport,
   is_focused: Bool,
   // The latest time that has been reported.
-  now: MonotonicTime,
-  pace: Pace,
+  internal readonly now: MonotonicTime,
+  internal readonly pace: Pace,
   // The last click, for as long as its entry keeps the highlight.
   jump: Jump?,
   ledger: Ledger,
@@ -175,7 +176,17 @@ pub fn Tracker.update(edit self, take event: Event, now: MonotonicTime) -> Place
   claim reports_once(old @ledger, @ledger, result.newly_seen)
   claim credits_time(old self, @ledger, now)
   claim if (old self).reading_time(now) > 0s { sees_all_due(old self, @ledger) }
+  claim every id in result.newly_seen { (old self).was_reading(id, now) }
   claim if not old @is_focused { result.newly_seen.is_empty() }
+
+  // Whatever the options, an item that's all covered or off screen gains no time and isn't
+  // reported.
+  claim every item in old @items.all {
+    if (old @viewport).hides(item.extent) {
+      @visible_time(item.id) == (old self).visible_time(item.id)
+        and not result.newly_seen.has(item.id)
+    }
+  }
 
   // The reader is flying when they've fallen too far behind, which only scrolling can cause.
   claim follows_pace(old self, event, self)
@@ -233,7 +244,7 @@ fn Tracker.advance(edit self, now: MonotonicTime) -> List<Text> {
   proved require now >= @now
 
   claim reports_once(old @ledger, @ledger, result)
-  claim if not @is_focused { result.is_empty() }
+  claim every id in result { (old self).was_reading(id, now) }
   claim identical(self, Tracker { ..old self, now, ledger: @ledger, unread: @unread })
   claim credits_time(old self, @ledger, now)
   claim if (old self).reading_time(now) > 0s { sees_all_due(old self, @ledger) }
@@ -245,6 +256,7 @@ fn Tracker.advance(edit self, now: MonotonicTime) -> List<Text> {
   visible = @items.visible(@viewport, @options.exposure)
   for done, index in visible {
     invariant reports_once(old @ledger, @ledger, newly_seen)
+    invariant every id in newly_seen { (old self).was_reading(id, now) }
     invariant every at in visible[..done] { not is_due(@items.all[at], @ledger, @options) }
     invariant every at, item in @items.all {
       visible.has(at) or @ledger.is_unread(item) == (old @ledger).is_unread(item)
@@ -396,6 +408,13 @@ spec fn Tracker.shows(self, id: Str) -> Bool {
   any item in @items.all {
     item.id == id and items.shows_enough(item, @viewport, @options.exposure)
   }
+}
+
+// Whether this is an item that isn't marked as read, and was showing for some reading time.
+spec fn Tracker.was_reading(self, id: Str, until: MonotonicTime) -> Bool {
+  @reading_time(until) > 0s
+    and @shows(id)
+    and any item in @items.all { item.id == id and not item.is_read }
 }
 
 // Each item that was showing has gained the reading time, and no other has gained any.

@@ -110,6 +110,10 @@ pub spec fn Viewport.open_rows_of(self, extent: Extent) -> Int {
   range_list(extent.top - @scroll, extent.bottom - @scroll).count(row => @is_open(row))
 }
 
+pub spec fn Viewport.hides(self, extent: Extent) -> Bool {
+  every row in extent.top - @scroll..extent.bottom - @scroll { not @is_open(row) }
+}
+
 spec fn is_in_any(extents: [Extent], row: Int) -> Bool {
   any extent in extents { extent.has(row) }
 }

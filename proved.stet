@@ -1,0 +1,159 @@
+// Rules about a whole run of updates. Each function is here for its claims, and nothing calls it.
+import ./reading { Event, Position, Tracker }
+
+// Returns every id that's reported as seen.
+pub fn play(edit tracker: Tracker, steps: [(Event, MonotonicTime)]) -> List<Text> {
+  // However the layout and the clock behave, no id comes twice, or without its visible time.
+  claim every id: Text { result.count(each => each == id) <= 1 }
+  claim every id in result { tracker.visible_time(id) >= tracker.options.seen_after }
+
+  var reported = List<Text>()
+  for (event, time) in steps {
+    invariant every id: Text {
+      reported.count(each => each == id) <= Int(tracker.has_seen(id))
+    }
+
+    reported.extend(tracker.update(event, time).newly_seen)
+  }
+
+  reported
+}
+
+// A pause, and then a scroll to this position.
+pub data Move { pause: Duration, scroll: Position } where pause >= 0s
+
+// Returns whether the tracker ever says that the reader is flying.
+pub fn ever_flies(edit tracker: Tracker, moves: [Move]) -> Bool {
+  spec start = old tracker
+  spec pace = start.options.pace
+
+  require tracker.viewport.height > 0
+
+  // Nobody passes for a reader while they get further ahead of the reading speed than
+  // `settle_after` allows, however small or frequent their scrolls are. Each scroll may be rounded
+  // down by 1 µs.
+  claim if not result and has_time_left(tracker) {
+    distance(start, moves, moves.size) * pace.time_per_window.micros()
+      <= (elapsed(start, tracker) + pace.settle_after.micros() + moves.size) * start.viewport.height
+  }
+
+  // A reader who keeps to that speed, in small steps, is never taken to be flying.
+  claim if start.pace.flying_time(start.now) == 0s and is_gentle(start, moves) { not result }
+
+  for done, move in moves {
+    invariant has_moved(start, moves, done, tracker)
+    invariant if done > 0 {
+      tracker.pace.flying_time(tracker.now) == 0s
+    } else {
+      identical(tracker, start)
+    }
+
+    invariant if has_time_left(tracker) {
+      total_skim(start, moves, done)
+        <= elapsed(start, tracker) + tracker.pace.backlog(tracker.now).micros()
+    }
+
+    prove if is_gentle(start, moves) {
+      skim(start, moves, done) <= min(move.pause, pace.settle_after).micros()
+    }
+
+    if tracker.update(:scrolled(move.scroll), tracker.now + move.pause).is_flying { return true }
+  }
+
+  proof skims_add_up(start, moves, moves.size)
+  false
+}
+
+// Keeps scrolling, with no pause that's long enough for the flying to end.
+pub fn keep_flying(edit tracker: Tracker, moves: [Move]) {
+  spec start = old tracker
+
+  require tracker.viewport.height > 0
+  proved require every i, move in moves {
+    move.pause <= tracker.pace.flying_time(tracker.now)
+      and stride(tracker, moves, i) * tracker.options.pace.time_per_window.micros()
+        >= move.pause.micros() * tracker.viewport.height
+  }
+
+  // No item gains any time, even one that a shaken page never takes out of view.
+  claim if has_time_left(tracker) { gains_no_time(start, tracker) }
+
+  for done, move in moves {
+    invariant has_moved(start, moves, done, tracker)
+    invariant if has_time_left(tracker) {
+      gains_no_time(start, tracker)
+        and tracker.pace.flying_time(tracker.now) >= start.pace.flying_time(start.now)
+    }
+
+    prove skim(start, moves, done) >= move.pause.micros()
+    _ = tracker.update(:scrolled(move.scroll), tracker.now + move.pause)
+  }
+}
+
+// Whether the clock, which ends after 18,000 years, has room for a whole backlog.
+spec fn has_time_left(tracker: Tracker) -> Bool {
+  (MonotonicTime.distant_future() - tracker.now).micros()
+    >= 2 * tracker.options.pace.settle_after.micros()
+}
+
+spec fn elapsed(start: Tracker, end: Tracker) -> Int { (end.now - start.now).micros() }
+
+spec fn gains_no_time(start: Tracker, end: Tracker) -> Bool {
+  every id: Text { end.visible_time(id) == start.visible_time(id) }
+}
+
+// Where the window is after this many of the moves.
+spec fn scroll_after(start: Tracker, moves: [Move], done: Int) -> Int {
+  moves.get(done - 1)?.scroll else start.viewport.scroll
+}
+
+spec fn has_moved(start: Tracker, moves: [Move], done: Int, tracker: Tracker) -> Bool {
+  tracker.options == start.options
+    and tracker.viewport.height == start.viewport.height
+    and tracker.viewport.scroll == scroll_after(start, moves, done)
+}
+
+// How far one move goes, in either direction.
+spec fn stride(start: Tracker, moves: [Move], index: Int) -> Int {
+  (scroll_after(start, moves, index + 1) - scroll_after(start, moves, index)).abs()
+}
+
+spec fn distance(start: Tracker, moves: [Move], done: Int) -> Int {
+  if done <= 0 {
+    0
+  } else {
+    distance(start, moves, done - 1) + stride(start, moves, done - 1)
+  }
+}
+
+// Whether each move could be skimmed in the pause before it, and within `settle_after`.
+spec fn is_gentle(start: Tracker, moves: [Move]) -> Bool {
+  pace = start.options.pace
+  every i, move in moves {
+    stride(start, moves, i) * pace.time_per_window.micros()
+      <= min(move.pause, pace.settle_after).micros() * start.viewport.height
+  }
+}
+
+// The microseconds that one move adds to the backlog.
+spec fn skim(start: Tracker, moves: [Move], index: Int) -> Int {
+  if start.viewport.height == 0 { return 0 }
+  start.options.pace.time_per_window.micros() * stride(start, moves, index) / start.viewport.height
+}
+
+spec fn total_skim(start: Tracker, moves: [Move], done: Int) -> Int {
+  if done <= 0 {
+    0
+  } else {
+    total_skim(start, moves, done - 1) + skim(start, moves, done - 1)
+  }
+}
+
+proof fn skims_add_up(start: Tracker, moves: [Move], done: Int) {
+  require start.viewport.height > 0 and done >= 0
+
+  claim distance(start, moves, done) * start.options.pace.time_per_window.micros()
+    <= (total_skim(start, moves, done) + done) * start.viewport.height
+
+  if done > 0 { skims_add_up(start, moves, done - 1) }
+}
