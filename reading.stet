@@ -437,15 +437,28 @@ spec fn sees_all_due(before: Tracker, after: Ledger) -> Bool {
 }
 
 // A click starts a jump, and each movement prolongs it. Only the reader or the loss of its section
-// can cut it short. Once it's over, a scroll gives the highlight back to the reading line.
+// can cut it short. Once it's over, the entry keeps the highlight until there's a scroll or its
+// section is out of view.
 spec fn keeps_jump(before: Tracker, event: Event, after: Tracker) -> Bool {
   if event is :clicked(id) and before.has_section(id) { return after.has_fresh_jump(id) }
   clicked = before.jump else return after.jump is none
+  if not after.has_section(clicked.section_id) { return after.jump is none }
+  has_rested = after.now >= clicked.ends_at
+  if not has_rested and event is not :interrupted {
+    is_still = after.jump_distance() == before.jump_distance()
+    return if is_still { after.jump == clicked } else { after.has_fresh_jump(clicked.section_id) }
+  }
+
   has_scrolled = event is :scrolled(scroll) and scroll != before.viewport.scroll
-  if after.now >= clicked.ends_at { return not has_scrolled or after.jump is none }
-  if event is :interrupted or not after.has_section(clicked.section_id) { return true }
-  is_still = after.jump_distance() == before.jump_distance()
-  if is_still { after.jump == clicked } else { after.has_fresh_jump(clicked.section_id) }
+  is_in_view = before.has_in_view(clicked.section_id) and after.has_in_view(clicked.section_id)
+  if has_scrolled or not is_in_view { return after.jump is none }
+  after.jump is some(kept) and kept.section_id == clicked.section_id and kept.ends_at <= after.now
+}
+
+spec fn Tracker.has_in_view(self, id: Str) -> Bool {
+  any heading in @outline.headings {
+    heading.id == id and @viewport.side_of(heading.extent) == :in_view
+  }
 }
 
 spec fn Tracker.has_section(self, id: Str) -> Bool {

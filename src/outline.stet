@@ -70,6 +70,9 @@ pub fn Outline.current(self, viewport: Viewport, line_percent: Percent) -> Size?
 // The scroll position that puts a heading just below any header, or as near as the document goes.
 pub fn Outline.scroll_target(self, index: Size, viewport: Viewport) -> Length {
   claim result == 0 or result + viewport.height <= @length
+  claim result == 0 or result + viewport.frame().top <= @headings[index].extent.top
+  claim result + viewport.height >= @length
+    or result + viewport.frame().top >= @headings[index].extent.top
 
   (@headings[index].extent.top - viewport.frame().top).clamp(0, @max_scroll(viewport))
 }
