@@ -24,7 +24,8 @@
 - Under a title, or in a gap once the last section has scrolled away, the next heading is current if
   it's in view. Otherwise nothing is.
 - A document that fits its window stays in its first section, unless another entry is clicked.
-- With less than a screenful of scrolling, or at the very end, a tiny section may be stepped over.
+- Within a screenful of either end, a section that's one unit tall may be stepped over. With less
+  than a screenful of scrolling, so may a taller one.
 - A click on an id that the layout doesn't have is ignored.
 - An item that's wholly behind a header counts as above, and one behind a footer as below. A cover
   over the whole window stops visible time, and the counts then go by the whole window.

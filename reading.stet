@@ -192,6 +192,11 @@ pub fn Tracker.update(edit self, take event: Event, now: MonotonicTime) -> Place
   claim follows_pace(old self, event, self)
   claim result.is_flying == (@pace.flying_time(@now) > 0s)
 
+  // Unless an entry has been clicked, the highlight goes by the reading line.
+  claim if @jump is none {
+    result.highlighted == @outline.id_of(@outline.at_line(@viewport, @options.line_percent))
+  }
+
   // The last section can be reached, however short it is.
   claim if @jump is none and @outline.is_at_last_section(@viewport) {
     result.highlighted == @outline.headings.last()?.id

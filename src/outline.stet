@@ -2,6 +2,8 @@
 import ./geometry { Extent, LayoutError, Length, Percent }
 import ./viewport { Viewport }
 
+part proofs/turns
+
 pub data Section { id: Text, extent: Extent, children: List<Section> = [] }
 
 // The parent is an index into the outline's headings.
@@ -53,12 +55,13 @@ pub fn Outline.path(self, index: Size) -> List<Text> {
 // The last heading that has reached the reading line, among sections that haven't scrolled away.
 // Failing that, as under a title, it's the next heading if that's in view.
 pub fn Outline.current(self, viewport: Viewport, line_percent: Percent) -> Size? {
+  claim result == @at_line(viewport, line_percent)
   claim if @is_at_last_section(viewport) { result == @headings.size - 1 }
   claim if result is some(index) {
     index < @headings.size and viewport.side_of(@headings[index].extent) != :above
   }
 
-  line = viewport.scroll + line_offset(viewport, @max_scroll(viewport), line_percent)
+  line = @reading_line(viewport, line_percent)
   reached = @headings.partition_point(heading => heading.extent.top <= line)
   last = @headings[..reached].find_last_where(heading => viewport.side_of(heading.extent) != :above)
   if last is not none { return last }
@@ -78,6 +81,21 @@ pub fn Outline.scroll_target(self, index: Size, viewport: Viewport) -> Length {
 }
 
 pub fn Outline.max_scroll(self, viewport: Viewport) -> Length { max(@length - viewport.height, 0) }
+
+fn Outline.reading_line(self, viewport: Viewport, line_percent: Percent) -> Int {
+  spec window_bottom = viewport.scroll + viewport.height
+
+  claim viewport.top() <= result <= window_bottom
+  claim if viewport.scroll <= 0 or @length <= viewport.height { result == viewport.top() }
+  claim if viewport.height < @length <= window_bottom { result == window_bottom }
+
+  // It's at rest whenever there's a screenful to scroll in both directions.
+  claim if 0 < viewport.height <= min(viewport.scroll, @length - window_bottom) {
+    result == viewport.top() + (viewport.frame().size() - 1) * line_percent / 100
+  }
+
+  viewport.scroll + line_offset(viewport, @max_scroll(viewport), line_percent)
+}
 
 // How far the reading line is below the window's top edge. A fixed line could never meet the
 // headings in the first or the last screenful. So it starts at the top of the frame, slides down to
@@ -102,4 +120,46 @@ pub spec fn Outline.is_at_last_section(self, viewport: Viewport) -> Bool {
     and @headings.last() is some(last)
     and last.extent.top >= viewport.frame().top
     and viewport.scroll == @scroll_target(@headings.size - 1, viewport)
+}
+
+// The current heading, found by going through all of them.
+pub spec fn Outline.at_line(self, viewport: Viewport, line_percent: Percent) -> Int? {
+  line = @reading_line(viewport, line_percent)
+  last = @headings.find_last_where(heading => {
+    heading.extent.top <= line and viewport.side_of(heading.extent) != :above
+  })
+
+  if last is not none { return last }
+  next = try @headings.find_where(heading => heading.extent.top > line)
+  if viewport.side_of(@headings[next].extent) is :in_view { next } else { none }
+}
+
+pub spec fn Outline.id_of(self, index: Int?) -> Text? { @headings.get(try index)?.id }
+
+// Every section can be made current by scrolling, unless it's so short that the line steps over it.
+pub proof fn gets_a_turn(outline: Outline, index: Size, viewport: Viewport, line_percent: Percent) {
+  require 0 < viewport.height < outline.length and index < outline.headings.size
+  require outline.headings[index].extent.top >= viewport.frame().top
+  require outline.own_height(index) >= outline.line_step(viewport)
+
+  claim any scroll: Length {
+    scroll <= outline.max_scroll(viewport)
+      and outline.at_line(viewport.scrolled_to(scroll), line_percent) == index
+  }
+
+  top = outline.headings[index].extent.top
+  arrival = outline.arrival(top, outline.max_scroll(viewport), viewport, line_percent)
+  arrives(outline, top, outline.max_scroll(viewport), viewport, line_percent)
+  prove outline.at_line(viewport.scrolled_to(arrival), line_percent) == index
+}
+
+// How much of a section comes before the next heading, which may be its own child's.
+spec fn Outline.own_height(self, index: Size) -> Int {
+  extent = @headings.get(index)?.extent else return 0
+  min(extent.bottom, @headings.get(index + 1)?.extent.top else extent.bottom) - extent.top
+}
+
+// The most that the line moves for one unit of scrolling. It's 2 if there's a screenful to scroll.
+spec fn Outline.line_step(self, viewport: Viewport) -> Int {
+  1 + viewport.height.ceil_div(max(@length - viewport.height, 1))
 }

@@ -110,6 +110,8 @@ pub spec fn Viewport.open_rows_of(self, extent: Extent) -> Int {
   range_list(extent.top - @scroll, extent.bottom - @scroll).count(row => @is_open(row))
 }
 
+pub spec fn Viewport.scrolled_to(self, scroll: Position) -> Viewport { Viewport { ..self, scroll } }
+
 pub spec fn Viewport.hides(self, extent: Extent) -> Bool {
   every row in extent.top - @scroll..extent.bottom - @scroll { not @is_open(row) }
 }
