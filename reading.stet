@@ -35,7 +35,9 @@ pub type Layout { outline: Outline, items: Items }
 pub fn Layout.new(length: Length, sections: [Section] = [], take items: List<Item> = []) -> Layout
     fails LayoutError {
   claim if succeeds {
-    result.items.all == old items and result.outline.length == length
+    result.items.all == old items
+      and result.outline.length == length
+      and result.outline.lists(sections)
   }
 
   Layout { outline: Outline(length, sections), items: Items(length, items) }
@@ -195,6 +197,12 @@ pub fn Tracker.update(edit self, take event: Event, now: MonotonicTime) -> Place
   // Unless an entry has been clicked, the highlight goes by the reading line.
   claim if @jump is none {
     result.highlighted == @outline.id_of(@outline.at_line(@viewport, @options.line_percent))
+  }
+
+  claim if result.highlighted is some(id) {
+    @outline.is_path_to(id, result.path)
+  } else {
+    result.path.is_empty()
   }
 
   // The last section can be reached, however short it is.

@@ -23,13 +23,22 @@ pub type Outline {
   }
 
 pub fn Outline.new(length: Length, sections: [Section]) -> Outline {
+  claim if succeeds { result.lists(sections) }
+
   var outline = Outline { length, headings: [], index_of: Map() }
   outline.add(sections, none)
   outline
 }
 
 fn Outline.add(edit self, sections: [Section], parent: Size?) fails LayoutError {
-  for section in sections {
+  claim @length == old @length
+  claim if succeeds {
+    entries(@headings) == with_sections(entries(old @headings), sections, parent)
+  }
+
+  for done, section in sections {
+    invariant entries(@headings) == with_sections(entries(old @headings), sections[..done], parent)
+
     if @index_of.has(section.id) { fail :duplicate_id(section.id) }
     geometry.check_top(section.id, section.extent.top, @headings.last()?.extent.top, @length)
     index = @headings.size
@@ -43,8 +52,16 @@ pub fn Outline.find(self, id: Str) -> Size? { @index_of.get(id) }
 
 // The ids from the outermost section that holds this one, down to its own.
 pub fn Outline.path(self, index: Size) -> List<Text> {
+  claim @is_path_to(@headings[index].id, result)
+
   var ids: List<Text> = [@headings[index].id], at = index
   while @headings[at].parent is some(parent) {
+    invariant ids.size > 0
+      and at < @headings.size
+      and ids[0] == @headings[index].id
+      and ids[ids.size - 1] == @headings[at].id
+    invariant every i in 1..ids.size { @parent_id(ids[i - 1]) == ids[i] }
+
     ids.push(@headings[parent].id)
     at = parent
   }
@@ -135,6 +152,36 @@ pub spec fn Outline.at_line(self, viewport: Viewport, line_percent: Percent) -> 
 }
 
 pub spec fn Outline.id_of(self, index: Int?) -> Text? { @headings.get(try index)?.id }
+
+spec fn Outline.parent_id(self, id: Str) -> Text? {
+  heading = try @headings.get(try @find(id))
+  @id_of(try heading.parent)
+}
+
+// Whether the path starts at a section with no parent, and goes from parent to child to this id.
+pub spec fn Outline.is_path_to(self, id: Str, path: [Text]) -> Bool {
+  path.last() == id
+    and @parent_id(path[0]) is none
+    and every i in 1..path.size { @parent_id(path[i]) == path[i - 1] }
+}
+
+// Whether the headings are just these sections and all that they hold, each with its own parent.
+pub spec fn Outline.lists(self, sections: [Section]) -> Bool {
+  entries(@headings) == with_sections([], sections, none)
+}
+
+spec data Entry { id: Text, extent: Extent, parent: Int? }
+
+spec fn entries(headings: [Heading]) -> [Entry] {
+  headings.map(heading => Entry { id: heading.id, extent: heading.extent, parent: heading.parent })
+}
+
+spec fn with_sections(listed: [Entry], sections: [Section], parent: Int?) -> [Entry] {
+  last = sections.last() else return listed
+  earlier = with_sections(listed, sections[..sections.size - 1], parent)
+  entry = Entry { id: last.id, extent: last.extent, parent }
+  with_sections(earlier + [entry], last.children, earlier.size)
+}
 
 // Every section can be made current by scrolling, unless it's so short that the line steps over it.
 pub proof fn gets_a_turn(outline: Outline, index: Size, viewport: Viewport, line_percent: Percent) {
