@@ -229,6 +229,15 @@ pub fn Tracker.update(edit self, take event: Event, now: MonotonicTime) -> Place
     }
   }
 
+  // Even after a deletion, it leaves an item that's still there only to go back to its first one.
+  claim if event is not :new_visit and result.divider?.item_id != @visit.anchor_id {
+    every item in @items.all {
+      if item.id == (old @visit).divider(old @items)?.item_id {
+        result.divider == Divider { item_id: item.id, position: item.extent.top }
+      }
+    }
+  }
+
   // Each unread item is counted once, on its own side of the window.
   claim unread.are_right(result.unread, @items, @ledger, @viewport)
 

@@ -13,6 +13,7 @@ pub type Visit {
   // The items that were below the divider, while all are gone. A reload may bring one back.
   lost_ids: List<Text> = [],
 }
+  claim @index is none or @lost_ids.is_empty()
 
 pub fn Visit.new(items: Items, first_unread: Size?) -> Visit {
   Visit { anchor_id: first_unread.map(index => items.all[index].id), index: first_unread }
@@ -37,6 +38,11 @@ pub fn Visit.follow(edit self, before: Items, after: Items, first_unread: Size?)
 // The new index of the first item below the divider that's still there.
 fn Visit.first_survivor(self, before: Items, after: Items) -> Size? {
   claim if result is some(index) { index < after.all.size }
+  claim if @index is some(index)
+      and before.all.get(index) is some(item)
+      and after.find(item.id) is not none {
+    result == after.find(item.id)
+  }
 
   for id in @lost_ids {
     if after.find(id) is some(index) { return index }
