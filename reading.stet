@@ -241,6 +241,9 @@ pub fn Tracker.update(edit self, take event: Event, now: MonotonicTime) -> Place
   // Each unread item is counted once, on its own side of the window.
   claim unread.are_right(result.unread, @items, @ledger, @viewport)
 
+  // A caller that sleeps until `wake_at` is late for nothing, and isn't woken for nothing.
+  claim @wakes_in_time(result.wake_at)
+
   newly_seen = @advance(max(now, @now))
   @drop_stale_jump()
   distance = @jump_distance()
@@ -375,17 +378,42 @@ fn Tracker.place(self, take newly_seen: List<Text>) -> Place {
 }
 
 fn Tracker.wake_at(self) -> MonotonicTime? {
+  claim @wakes_in_time(result)
+
   reading_from = max(@now, @pace.reading_from())
   var times: List<MonotonicTime> = [reading_from]
   if @jump is some(clicked) { times.push(clicked.ends_at) }
   if @is_focused {
-    for index in @items.visible(@viewport, @options.exposure) {
+    visible = @items.visible(@viewport, @options.exposure)
+    for done, index in visible {
+      invariant times.has(reading_from) and if @jump is some(clicked) { times.has(clicked.ends_at) }
+      invariant every time in times {
+        time <= @now or time == MonotonicTime.distant_future() or @changes_by(time)
+      }
+
+      invariant every at in visible[..done] {
+        if @ledger.is_unread(@items.all[at]) { times.has(@due_at(@items.all[at])) }
+      }
+
       item = @items.all[index]
       if not @ledger.is_unread(item) { continue }
 
       // An item may have had all of its time while it was marked as read.
       remaining = max(@options.seen_after - @visible_time(item.id), 1us)
+      prove @due_at(item) == MonotonicTime.distant_future() or @sees_by(item, @due_at(item))
       times.push(reading_from + remaining)
+    }
+  }
+
+  prove every item in @items.all {
+    every time: MonotonicTime {
+      if @sees_by(item, time) { times.has(@due_at(item)) and @now < @due_at(item) <= time }
+    }
+  }
+
+  prove every time: MonotonicTime {
+    if @changes_by(time) {
+      any each in times { @now < each <= time }
     }
   }
 
@@ -497,4 +525,30 @@ spec fn Tracker.has_fresh_jump(self, id: Str) -> Bool {
   }
 
   @jump is some(clicked) and clicked.section_id == id and clicked.ends_at == @now + rest
+}
+
+// Whether waiting until then would end the flying or a jump, or make an item seen.
+spec fn Tracker.changes_by(self, time: MonotonicTime) -> Bool {
+  if 0s < @pace.flying_time(@now) <= time - @now { return true }
+  if @jump is some(clicked) and @now < clicked.ends_at <= time { return true }
+  any item in @items.all { @sees_by(item, time) }
+}
+
+spec fn Tracker.sees_by(self, item: Item, time: MonotonicTime) -> Bool {
+  items.shows_enough(item, @viewport, @options.exposure)
+    and @ledger.is_unread(item)
+    and @reading_time(time) > 0s
+    and @visible_time(item.id) + @reading_time(time) >= @options.seen_after
+}
+
+// Whether this is the first time at which waiting changes anything, or else the end of the clock.
+spec fn Tracker.wakes_in_time(self, wake_at: MonotonicTime?) -> Bool {
+  wake = wake_at else return every time: MonotonicTime { not @changes_by(time) }
+  wake > @now
+    and (@changes_by(wake) or wake == MonotonicTime.distant_future())
+    and every time: MonotonicTime { time >= wake or not @changes_by(time) }
+}
+
+spec fn Tracker.due_at(self, item: Item) -> MonotonicTime {
+  max(@now, @pace.reading_from()) + max(@options.seen_after - @visible_time(item.id), 1us)
 }
