@@ -164,6 +164,9 @@ pub fn Tracker.new(
 // Reports something that happened at `now`. The time since the last update goes to what was showing
 // before this event. A time that's out of order counts as the latest one so far.
 pub fn Tracker.update(edit self, take event: Event, now: MonotonicTime) -> Place {
+  claim never panics
+  claim terminates
+
   // The rules below go by what the caller last reported.
   claim @is_focused == (event is :focused or (old @is_focused and event is not :blurred))
   claim @options == old @options and @now == max(now, old @now)
@@ -223,6 +226,7 @@ pub fn Tracker.update(edit self, take event: Event, now: MonotonicTime) -> Place
   }
 
   claim if @visit.anchor_id is none { result.divider is none }
+  claim result.divider?.item_id == @visit.item_id(@items)
   claim every item in @items.all {
     if item.id == @visit.anchor_id {
       result.divider == Divider { item_id: item.id, position: item.extent.top }
@@ -232,7 +236,7 @@ pub fn Tracker.update(edit self, take event: Event, now: MonotonicTime) -> Place
   // Even after a deletion, it leaves an item that's still there only to go back to its first one.
   claim if event is not :new_visit and result.divider?.item_id != @visit.anchor_id {
     every item in @items.all {
-      if item.id == (old @visit).divider(old @items)?.item_id {
+      if item.id == (old @visit).item_id(old @items) {
         result.divider == Divider { item_id: item.id, position: item.extent.top }
       }
     }

@@ -18,6 +18,9 @@ pub type Outline {
   claim every id, i in @index_of { i < @headings.size and @headings[i].id == id }
   claim every i, heading in @headings { @index_of.get(heading.id) == i }
   claim every i, heading in @headings {
+    if heading.parent is some(parent) { parent < i }
+  }
+  claim every i, heading in @headings {
     heading.extent.top <= @length
       and every j in 0..i { @headings[j].extent.top <= heading.extent.top }
   }
@@ -31,6 +34,8 @@ pub fn Outline.new(length: Length, sections: [Section]) -> Outline {
 }
 
 fn Outline.add(edit self, sections: [Section], parent: Size?) fails LayoutError {
+  proved require if parent is some(index) { index < @headings.size }
+
   claim @length == old @length
   claim if succeeds {
     entries(@headings) == with_sections(entries(old @headings), sections, parent)
@@ -61,6 +66,7 @@ pub fn Outline.path(self, index: Size) -> List<Text> {
       and ids[0] == @headings[index].id
       and ids[ids.size - 1] == @headings[at].id
     invariant every i in 1..ids.size { @parent_id(ids[i - 1]) == ids[i] }
+    decreases at
 
     ids.push(@headings[parent].id)
     at = parent

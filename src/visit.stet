@@ -60,6 +60,8 @@ pub fn Visit.divider(self, items: Items) -> Divider? {
   Divider { item_id: item.id, position: item.extent.top }
 }
 
+pub spec fn Visit.item_id(self, items: Items) -> Text? { items.all.get(try @index)?.id }
+
 // Whether the index has been worked out for these items.
 pub spec fn Visit.matches(self, items: Items) -> Bool {
   id = @anchor_id else return @index is none
