@@ -39,6 +39,18 @@ test "a notch of the wheel doesn't interrupt reading" {
   expect tracker.update(:tick, at(1s)).newly_seen == ["1", "2", "3"]
 }
 
+test "one scroll of just over a quarter of the window is flying, for a moment" {
+  var tracker = open(thread(up_to(20)))
+  place = tracker.update(:scrolled(101), at(0s))
+  expect place.is_flying and place.wake_at == at(2500us)
+}
+
+test "a window a second is reading, and a little more than that becomes flying" {
+  var steady = open(thread(up_to(200))), hurried = open(thread(up_to(200)))
+  expect glide(edit steady, 400, 20).all(place => not place.is_flying)
+  expect glide(edit hurried, 450, 20).last()?.is_flying == true
+}
+
 test "reading starts again soon after a leap, however long the leap was" {
   var tracker = open(thread(up_to(200)))
   expect tracker.update(:scrolled(each(400, 19_000)), at(0s)).is_flying
