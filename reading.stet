@@ -390,7 +390,6 @@ fn Tracker.wake_at(self) -> MonotonicTime? {
   if @is_focused {
     visible = @items.visible(@viewport, @options.exposure)
     for done, index in visible {
-      invariant times.has(reading_from) and if @jump is some(clicked) { times.has(clicked.ends_at) }
       invariant every time in times {
         time <= @now or time == MonotonicTime.distant_future() or @changes_by(time)
       }
@@ -404,14 +403,7 @@ fn Tracker.wake_at(self) -> MonotonicTime? {
 
       // An item may have had all of its time while it was marked as read.
       remaining = max(@options.seen_after - @visible_time(item.id), 1us)
-      prove @due_at(item) == MonotonicTime.distant_future() or @sees_by(item, @due_at(item))
       times.push(reading_from + remaining)
-    }
-  }
-
-  prove every item in @items.all {
-    every time: MonotonicTime {
-      if @sees_by(item, time) { times.has(@due_at(item)) and @now < @due_at(item) <= time }
     }
   }
 

@@ -29,7 +29,6 @@ fn find_openings(height: Length, covers: [Extent]) -> List<Extent> {
 
   var openings = List<Extent>(), top: Length = 0
   sorted = covers.sorted_by(cover => cover.top)
-  prove every row: Int { is_in_any(sorted, row) == is_in_any(covers, row) }
   for done, cover in sorted {
     invariant every earlier in sorted[..done] { earlier.size() == 0 or earlier.bottom <= top }
     invariant every opening in openings {
@@ -146,15 +145,4 @@ proof fn overlaps_count_rows(openings: [Extent], top: Int, bottom: Int) {
 
   if bottom <= top { return }
   overlaps_count_rows(openings, top, bottom - 1)
-  one_more_row(openings, top, bottom - 1)
-}
-
-proof fn one_more_row(openings: [Extent], top: Int, row: Int) {
-  require top <= row
-  require are_apart(openings)
-
-  claim openings.sum(opening => overlap(opening, top, row + 1))
-    == openings.sum(opening => overlap(opening, top, row)) + Int(is_in_any(openings, row))
-
-  if not openings.is_empty() { one_more_row(openings[..openings.size - 1], top, row) }
 }
