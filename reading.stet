@@ -265,6 +265,10 @@ pub fn Tracker.has_seen(self, item_id: Str) -> Bool { @ledger.has_seen(item_id) 
 
 // Where to scroll for a section, or none if the layout doesn't have it.
 pub fn Tracker.scroll_target(self, section_id: Str) -> Length? {
+  claim every index, heading in @outline.headings {
+    if heading.id == section_id { result == @outline.scroll_target(index, @viewport) }
+  }
+
   @outline.scroll_target(try @outline.find(section_id), @viewport)
 }
 
@@ -491,7 +495,7 @@ spec fn keeps_jump(before: Tracker, event: Event, after: Tracker) -> Bool {
   if not after.has_section(clicked.section_id) { return after.jump is none }
   has_rested = after.now >= clicked.ends_at
   if not has_rested and event is not :interrupted {
-    is_still = after.jump_distance() == before.jump_distance()
+    is_still = after.distance_to(clicked.section_id) == before.distance_to(clicked.section_id)
     return if is_still { after.jump == clicked } else { after.has_fresh_jump(clicked.section_id) }
   }
 
@@ -499,6 +503,11 @@ spec fn keeps_jump(before: Tracker, event: Event, after: Tracker) -> Bool {
   is_in_view = before.has_in_view(clicked.section_id) and after.has_in_view(clicked.section_id)
   if has_scrolled or not is_in_view { return after.jump is none }
   after.jump is some(kept) and kept.section_id == clicked.section_id and kept.ends_at <= after.now
+}
+
+spec fn Tracker.distance_to(self, id: Str) -> Int? {
+  target = try @scroll_target(id)
+  target - @viewport.scroll
 }
 
 spec fn Tracker.has_in_view(self, id: Str) -> Bool {

@@ -10,7 +10,12 @@ pub fn Ledger.visible_time(self, id: Str) -> Duration { @times.get(id) else 0s }
 
 pub fn Ledger.has_seen(self, id: Str) -> Bool { @seen.has(id) }
 
-pub fn Ledger.is_unread(self, item: Item) -> Bool { not item.is_read and not @has_seen(item.id) }
+pub fn Ledger.is_unread(self, item: Item) -> Bool {
+  // The claims on reports, counts and the divider all call this.
+  claim result == not (item.is_read or @has_seen(item.id))
+
+  not item.is_read and not @has_seen(item.id)
+}
 
 // Adds to an item's time, and returns true if that makes it seen.
 pub fn Ledger.credit(edit self, item: Item, elapsed: Duration, seen_after: Duration) -> Bool {
