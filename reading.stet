@@ -184,8 +184,7 @@ pub fn Tracker.update(edit self, take event: Event, now: MonotonicTime) -> Place
   claim every id in result.newly_seen { (old self).was_reading(id, now) }
   claim if not old @is_focused { result.newly_seen.is_empty() }
 
-  // Whatever the options, an item that's all covered or off screen gains no time and isn't
-  // reported.
+  // Whatever the options, what's all covered or off screen gains no time and isn't reported.
   claim every item in old @items.all {
     if (old @viewport).hides(item.extent) {
       @visible_time(item.id) == (old self).visible_time(item.id)
@@ -265,8 +264,13 @@ pub fn Tracker.has_seen(self, item_id: Str) -> Bool { @ledger.has_seen(item_id) 
 
 // Where to scroll for a section, or none if the layout doesn't have it.
 pub fn Tracker.scroll_target(self, section_id: Str) -> Length? {
-  claim every index, heading in @outline.headings {
-    if heading.id == section_id { result == @outline.scroll_target(index, @viewport) }
+  claim every heading in @outline.headings {
+    if heading.id == section_id {
+      result == max(
+        min(heading.extent.top - @viewport.frame().top, @outline.length - @viewport.height),
+        0,
+      )
+    }
   }
 
   @outline.scroll_target(try @outline.find(section_id), @viewport)
@@ -348,6 +352,10 @@ fn Tracker.start_jump(edit self, section_id: Str) {
 
 // How far the window is from the clicked entry's target. Either of them may move.
 fn Tracker.jump_distance(self) -> Int? {
+  claim if @jump is some(latest) and @scroll_target(latest.section_id) is some(position) {
+    result is some(distance) and @viewport.scroll + distance == position
+  }
+
   clicked = try @jump
   target = try @scroll_target(clicked.section_id)
   target - @viewport.scroll
@@ -495,7 +503,7 @@ spec fn keeps_jump(before: Tracker, event: Event, after: Tracker) -> Bool {
   if not after.has_section(clicked.section_id) { return after.jump is none }
   has_rested = after.now >= clicked.ends_at
   if not has_rested and event is not :interrupted {
-    is_still = after.distance_to(clicked.section_id) == before.distance_to(clicked.section_id)
+    is_still = after.jump_distance() == before.jump_distance()
     return if is_still { after.jump == clicked } else { after.has_fresh_jump(clicked.section_id) }
   }
 
@@ -503,11 +511,6 @@ spec fn keeps_jump(before: Tracker, event: Event, after: Tracker) -> Bool {
   is_in_view = before.has_in_view(clicked.section_id) and after.has_in_view(clicked.section_id)
   if has_scrolled or not is_in_view { return after.jump is none }
   after.jump is some(kept) and kept.section_id == clicked.section_id and kept.ends_at <= after.now
-}
-
-spec fn Tracker.distance_to(self, id: Str) -> Int? {
-  target = try @scroll_target(id)
-  target - @viewport.scroll
 }
 
 spec fn Tracker.has_in_view(self, id: Str) -> Bool {
