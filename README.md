@@ -72,24 +72,49 @@ The numbers are the defaults, and `Options` changes them.
 
 ## What's proved
 
-For every layout, option, event and time, in a call of `update` that returns:
+These hold for every layout, option, event and time. `update` always returns and never panics, short
+of running out of memory. It goes by the window, covers, focus and layout that you last reported.
 
-- No item is reported twice, or before it has had enough visible time. An unread item that has had
-  its time is reported in the update that gives it that time.
-- A visible item gains exactly the time that was spent focused and not flying, and no other item
-  gains any. Judging what's visible, and when the reader is flying, is only tested.
-- The last section is highlighted at its `scroll_target`, however short it is, unless a clicked
-  entry has the highlight. This leaves out a document that doesn't scroll, a window with no height,
-  and a heading that's behind a header even at the very top.
-- A clicked entry is highlighted until its jump has rested, unless the reader interrupts or clicks
-  another, or its section is removed.
-- The divider starts above the first unread item, and is above that item for the whole visit,
-  whenever the layout has it. Where it goes if the item is deleted is only tested.
-- Each unread item is counted exactly once. Judging which side of the window it's on is only tested.
+- **Seen.** No item is reported twice, or before it has had enough visible time. An unread item that
+  has had its time is reported in the update that gives it that time.
+- **Visible.** An item gains exactly the time that was spent focused and not flying, if enough of
+  its rows are in the window and under no cover. No other item gains any. One that's all covered or
+  off screen isn't reported, whatever the options.
+- **Flying.** Only scrolling causes it, and it ends within `settle_after`. Scrolling that gets more
+  than that ahead of the reading speed is flying, however it's split into events (to within 1 µs
+  each). Scrolling within that speed, in small steps, never starts it. Nothing gains time while a
+  reader who's flying keeps to that speed or more, if no pause is longer than the flying had left to
+  run at the start. These claims on runs of scrolls, in [proved.stet](proved.stet), leave out a
+  window with no height, and the end of the clock, 18,000 years on.
+- **The highlight.** Without a click, it's on the last heading that has reached the reading line and
+  whose section hasn't scrolled away, or else on the next one if that's in view. The line starts at
+  the top, rests at `line_percent` and ends at the bottom. Its exact course as it slides is only
+  tested. The path has every section that holds the highlighted one, as you nested them.
+- **Reaching a section.** The last one is highlighted at its `scroll_target`, however short it is,
+  unless a clicked entry has the highlight. Any section is highlighted at some scroll position, if
+  2 units of it come before the next heading. With less than a screenful of scrolling, it needs 1
+  more than the window's height divided by the scrolling, rounded up. Both leave out a document that
+  doesn't scroll, a window with no height, and a heading that's behind a header even at the top.
+- **Jumps.** A clicked entry is highlighted until its jump has rested, unless the reader interrupts
+  or clicks another, or its section is removed. After a rest or an interruption, it keeps the
+  highlight just until there's a scroll or its section is out of view. This leaves out the clock's
+  last instant.
+- **The divider** starts above the first unread item, and is above that item for the whole visit,
+  whenever the layout has it. Which item stands in for a deleted one is only tested. The divider
+  stays with that one until it's deleted too, or the first comes back.
+- **Counts.** Each unread item is counted exactly once: as above or below if it's above or below
+  every uncovered row, and otherwise as in view. For an item or a section with no height, or a
+  window with no uncovered row, which side it's on is only tested.
+- **`wake_at`** is the first time at which waiting would make an item seen, or end flying or a jump.
+  If that's past the end of the clock, it's the clock's last instant.
 
-The rest is only tested: building a layout, taking in new layouts, sizes and covers, choosing among
-the other headings, and `wake_at`. Generated visits are compared with a model that looks at every
-pixel in every millisecond. Some indexes and sums are checked at run time.
+The rest is only tested: the options' defaults, the order of `newly_seen`, and which layouts are
+refused. Building a layout isn't proved never to panic, and recurses once for each level of nesting.
+The ranges of positions, extents and options are checked at run time, where you make them.
+
+Generated visits, each with its own options, window and nested sections, are compared with a model
+that looks at every pixel in every millisecond. That covers all of a Place but `wake_at`, which is
+compared with polling.
 
 ## Speed
 
