@@ -56,3 +56,18 @@ test "it comes back after a reload even if its item has been deleted" {
   expect tracker.update(:laid_out(thread([0], 1), 0), at(3m)).divider is none
   expect tracker.update(:laid_out(thread([0, 2, 3], 1), 0), at(4m)).divider == above("2", 100)
 }
+
+test "it's back where it was after a reload that brings the newest messages first" {
+  var tracker = open(thread(up_to(4), first_unread: 1))
+  expect tracker.update(:laid_out(thread([0, 2, 3], 1), 0), at(0s)).divider == above("2", 100)
+  _ = tracker.update(:laid_out(thread([]), 0), at(0s))
+  _ = tracker.update(:laid_out(thread([3]), 0), at(0s))
+  expect tracker.update(:laid_out(thread([0, 2, 3], 1), 0), at(0s)).divider == above("2", 100)
+}
+
+test "it isn't lost if its item is deleted while the later messages are reloading" {
+  var tracker = open(thread(up_to(4), first_unread: 1))
+  _ = tracker.update(:laid_out(thread([0, 1], 1), 0), at(0s))
+  _ = tracker.update(:laid_out(thread([0], 1), 0), at(0s))
+  expect tracker.update(:laid_out(thread([0, 2, 3], 1), 0), at(0s)).divider == above("2", 100)
+}
