@@ -71,3 +71,18 @@ test "it isn't lost if its item is deleted while the later messages are reloadin
   _ = tracker.update(:laid_out(thread([0], 1), 0), at(0s))
   expect tracker.update(:laid_out(thread([0, 2, 3], 1), 0), at(0s)).divider == above("2", 100)
 }
+
+type Number = Int where 0 <= it < 8
+
+test "whichever messages come and go, it's above the first that was ever below it" (
+  first_unread: Number,
+  loads: List<List<Number>>,
+) {
+  var tracker = open(thread(up_to(8), first_unread))
+  for step, load in loads {
+    numbers = up_to(8).filter(number => load.any(loaded => loaded == number))
+    row = numbers.find_where(number => number >= first_unread)
+    place = tracker.update(:laid_out(thread(numbers, first_unread), 0), at(step * 400ms))
+    expect place.divider == row.map(index => above("{numbers[index]}", index * 100))
+  }
+}
