@@ -33,6 +33,6 @@
 - An item that's marked as read gathers time. If it's later marked unread, that time still counts.
 - An item that a tracker has reported can't become unread again in that tracker.
 - If the divider's item is deleted, the divider stands above the next item that remains, and is
-  hidden if there's none. It returns to its item if that comes back. A hidden divider also returns
-  with any of the items that were below it, as after a reload.
+  hidden if there's none. It returns to its item if that comes back. Until then, any item that was
+  below it is below it again on its return, however a reload is split into pages.
 - A time that's out of order counts as the latest one so far.

@@ -101,7 +101,8 @@ of running out of memory. It goes by the window, covers, focus and layout that y
   last instant.
 - **The divider** starts above the first unread item, and is above that item for the whole visit,
   whenever the layout has it. Which item stands in for a deleted one is only tested. The divider
-  stays with that one until it's deleted too, or the first comes back.
+  stays with that one until it's deleted too, or an item that was below the divider comes back.
+  While there's a stand-in, every such item is below the divider again on its return.
 - **Counts.** Each unread item is counted exactly once: as above or below if it's above or below
   every uncovered row, and otherwise as in view. For an item or a section with no height, or a
   window with no uncovered row, which side it's on is only tested.
@@ -120,4 +121,5 @@ compared with polling.
 
 In [bench/main.stet](bench/main.stet), an update takes about 1 µs with a thousand items. With a
 million it takes 20 µs, and about 2 ms at worst. A new layout takes time in proportion to its size:
-0.2 ms and 0.3 s for those two. A tracker remembers the id of every item that has been visible.
+0.2 ms and 0.3 s for those two. A tracker remembers the id of every item that has been visible, and
+for one visit, of every item that has left the layout from below the divider.

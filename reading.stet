@@ -227,18 +227,14 @@ pub fn Tracker.update(edit self, take event: Event, now: MonotonicTime) -> Place
   claim if @visit.anchor_id is none { result.divider is none }
   claim result.divider?.item_id == @visit.item_id(@items)
   claim every item in @items.all {
-    if item.id == @visit.anchor_id {
+    if item.id == @visit.anchor_id or item.id == @visit.item_id(@items) {
       result.divider == Divider { item_id: item.id, position: item.extent.top }
     }
   }
 
-  // Even after a deletion, it leaves an item that's still there only to go back to its first one.
-  claim if event is not :new_visit and result.divider?.item_id != @visit.anchor_id {
-    every item in @items.all {
-      if item.id == (old @visit).item_id(old @items) {
-        result.divider == Divider { item_id: item.id, position: item.extent.top }
-      }
-    }
+  // Nor does it drift after a deletion, in whatever order the items leave and come back.
+  claim if event is not :new_visit and old @visit.anchor_id is not none {
+    visit.holds_still(old @visit, old @items, @visit, @items)
   }
 
   // Each unread item is counted once, on its own side of the window.

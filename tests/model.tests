@@ -108,8 +108,10 @@ data Model {
   times: List<Duration> = List.filled(8, 0s),
   seen: List<Int> = [],
   anchor: Int? = none,
-  // The blocks from the divider down, when it was last showing.
+  // The blocks from the divider down.
   below_divider: List<Int> = [],
+  // For each number, whether its block was below the divider when it was last in the document.
+  was_below: List<Bool> = List.filled(8, false),
   clicked: Int? = none,
   // How much longer the window has to be still for the jump to be over.
   rest_left: Duration = 0s,
@@ -277,12 +279,15 @@ fn Model.divider(self) -> Divider? {
 fn Model.place_divider(edit self) {
   if @anchor is none { @anchor = @unread().first()?.number }
   numbers: List<Int> = @blocks.map(block => Int(block.number))
-  for candidate in [@anchor else return] + @below_divider {
-    if numbers.find(candidate) is some(index) {
-      @below_divider = numbers[index..]
-      return
-    }
-  }
+  anchor = @anchor else return
+  survivor = @below_divider.first_where(number => numbers.has(number))
+  stand_in = numbers.find_where(number => {
+    number == survivor or (@was_below[number] and not @below_divider.has(number))
+  })
+
+  first = numbers.find(anchor) else stand_in else numbers.size
+  @below_divider = numbers[first..]
+  for index, number in numbers { @was_below[number] = index >= first }
 }
 
 // Takes a step, and returns the event that tells the tracker of it.
@@ -333,6 +338,7 @@ fn Model.perform(edit self, step: Step) -> Event {
     :new_visit => {
       @anchor = none
       @below_divider = []
+      @was_below = List.filled(8, false)
       :new_visit
     }
     :wait => :tick
