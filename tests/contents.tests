@@ -57,3 +57,18 @@ test "with less than a screenful of scrolling, the sections share what there is"
     expect tracker.update(:scrolled(scroll), at(0s)).highlighted == "{scroll / 20}"
   }
 }
+
+test "a section isn't highlighted until it comes out from behind the keyboard" {
+  sections = [
+    Section { id: "usage", extent: Extent(0, 2900) },
+    Section { id: "thanks", extent: Extent(2900, 2980) },
+    Section { id: "license", extent: Extent(2980, 3000) },
+  ]
+
+  // The document is padded by the keyboard's height.
+  var tracker = open(Layout(3200, sections))
+  _ = tracker.update(:covered([Extent(200, 400)]), at(0s))
+  expect tracker.update(:scrolled(2700), at(0s)).highlighted == "usage"
+  expect tracker.update(:scrolled(2770), at(0s)).highlighted == "thanks"
+  expect tracker.update(:scrolled(2800), at(0s)).highlighted == "license"
+}
