@@ -201,6 +201,11 @@ pub fn Tracker.update(edit self, take event: Event, now: MonotonicTime) -> Place
     result.highlighted == @outline.id_of(@outline.at_line(@viewport, @options.line_percent))
   }
 
+  // It doesn't run ahead of the reader, unless a footer hides a heading even at the very end.
+  claim if @jump is none and result.highlighted is some(id) and @outline.clears_footer(@viewport) {
+    @has_in_view(id)
+  }
+
   claim if result.highlighted is some(id) {
     @outline.is_path_to(id, result.path)
   } else {

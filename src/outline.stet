@@ -84,6 +84,10 @@ pub fn Outline.current(self, viewport: Viewport, line_percent: Percent) -> Size?
     index < @headings.size and viewport.side_of(@headings[index].extent) != :above
   }
 
+  claim if result is some(index) and @clears_footer(viewport) {
+    viewport.side_of(@headings[index].extent) == :in_view
+  }
+
   line = @reading_line(viewport, line_percent)
   reached = @headings.partition_point(heading => heading.extent.top <= line)
   last = @headings[..reached].find_last_where(heading => viewport.side_of(heading.extent) != :above)
@@ -143,6 +147,13 @@ pub spec fn Outline.is_at_last_section(self, viewport: Viewport) -> Bool {
     and @headings.last() is some(last)
     and last.extent.top >= viewport.frame().top
     and viewport.scroll == @scroll_target(@headings.size - 1, viewport)
+}
+
+// Whether the window has any height, and scrolling to the end brings every heading above its
+// footer.
+pub spec fn Outline.clears_footer(self, viewport: Viewport) -> Bool {
+  end = max(@length - viewport.height, 0) + viewport.frame().bottom
+  viewport.height > 0 and every heading in @headings { heading.extent.top < end }
 }
 
 // The current heading, found by going through all of them.
