@@ -62,6 +62,7 @@ The numbers are the defaults, and `Options` changes them.
 
 - **A heading is current** once it reaches a line a quarter of the way down the uncovered window.
   The line slides to the edges near the document's ends, so that short sections there get a turn.
+  It only goes behind a footer if the last heading can't be scrolled out from there.
 - **An item is visible** if half of it shows, or if it fills 30% of the window. It's **seen** after
   a second of that in all, while the window has focus and the reader isn't flying past.
 - **Flying past** is scrolling faster than a window a second, for more than a wheel's notch. It ends
@@ -87,9 +88,11 @@ of running out of memory. It goes by the window, covers, focus and layout that y
   run at the start. These claims on runs of scrolls, in [proved.stet](proved.stet), leave out a
   window with no height, and the end of the clock, 18,000 years on.
 - **The highlight.** Without a click, it's on the last heading that has reached the reading line and
-  whose section hasn't scrolled away, or else on the next one if that's in view. The line starts at
-  the top, rests at `line_percent` and ends at the bottom. Its exact course as it slides is only
-  tested. The path has every section that holds the highlighted one, as you nested them.
+  whose section hasn't scrolled away, or else on the next one if that's in view. So it's in view
+  itself, if the window has any height and every heading can be scrolled above the footer. The line
+  starts at the top, ends at the bottom, and rests at `line_percent` while there's a screenful to
+  scroll both ways. The rest of its course is only tested. The path has every section that holds the
+  highlighted one, as you nested them.
 - **Reaching a section.** The last one is highlighted at its `scroll_target`, however short it is,
   unless a clicked entry has the highlight. Any section is highlighted at some scroll position, if
   2 units of it come before the next heading. With less than a screenful of scrolling, it needs 1

@@ -1,5 +1,5 @@
 // A document's nested sections, and which of them the reader is in.
-import ./geometry { Extent, LayoutError, Length, Percent }
+import ./geometry { Extent, LayoutError, Length, Percent, Position }
 import ./viewport { Viewport }
 
 part proofs/turns
@@ -114,30 +114,43 @@ fn Outline.reading_line(self, viewport: Viewport, line_percent: Percent) -> Int 
 
   claim viewport.top() <= result <= window_bottom
   claim if viewport.scroll <= 0 or @length <= viewport.height { result == viewport.top() }
-  claim if viewport.height < @length <= window_bottom { result == window_bottom }
+  claim if @clears_footer(viewport) { result <= viewport.bottom() }
+  claim if @clears_footer(viewport) and window_bottom < @length { result < viewport.bottom() }
+  claim if viewport.height < @length <= window_bottom {
+    result == if @clears_footer(viewport) { viewport.bottom() } else { window_bottom }
+  }
 
   // It's at rest whenever there's a screenful to scroll in both directions.
   claim if 0 < viewport.height <= min(viewport.scroll, @length - window_bottom) {
     result == viewport.top() + (viewport.frame().size() - 1) * line_percent / 100
   }
 
-  viewport.scroll + line_offset(viewport, @max_scroll(viewport), line_percent)
+  viewport.scroll + @line_offset(viewport, line_percent)
 }
 
 // How far the reading line is below the window's top edge. A fixed line could never meet the
 // headings in the first or the last screenful. So it starts at the top of the frame, slides down to
-// its resting place, and slides on to the window's bottom edge as the end comes up.
-fn line_offset(viewport: Viewport, max_scroll: Length, line_percent: Percent) -> Int {
+// its resting place, and slides on to the bottom as the end comes up.
+fn Outline.line_offset(self, viewport: Viewport, line_percent: Percent) -> Int {
   frame = viewport.frame()
+  max_scroll = @max_scroll(viewport)
   if max_scroll == 0 or frame.size() == 0 { return frame.top }
   scrolled = viewport.scroll.clamp(0, max_scroll)
-  slide = viewport.height - frame.top
+  end = @line_end(viewport)
+  slide = end - frame.top
 
   // With too little scrolling for a rest, the whole slide is spread over what there is.
   if max_scroll < slide { return frame.top + Int(i128(slide) * scrolled / max_scroll) }
 
   resting = frame.top + (frame.size() - 1) * line_percent / 100
-  max(min(frame.top + scrolled, resting), viewport.height - (max_scroll - scrolled))
+  max(min(frame.top + scrolled, resting), end - (max_scroll - scrolled))
+}
+
+// Where the line stops. It only goes behind a footer to meet a heading that never comes out.
+fn Outline.line_end(self, viewport: Viewport) -> Position {
+  bottom = viewport.frame().bottom
+  last = @headings.last() else return bottom
+  if last.extent.top < @max_scroll(viewport) + bottom { bottom } else { viewport.height }
 }
 
 // Whether the document scrolls, and the window is at its last section's scroll target. That leaves

@@ -191,12 +191,14 @@ fn Model.distance_to_go(self) -> Int? { @target(@clicked).map(target => target -
 // Follows the reading line down the window, as the document scrolls from its top to where it is.
 fn Model.line_row(self) -> Int {
   var row = @first_row()
-  slide = @height - @first_row()
+  is_any_hidden = @blocks.any(block => block.top > @max_scroll() + @last_row())
+  end = if is_any_hidden { @height } else { @last_row() + 1 }
+  slide = end - @first_row()
   resting = @first_row() + max(@last_row() - @first_row(), 0) * @options.line_percent / 100
   for scrolled in 1..=min(@scroll, @max_scroll()) {
     if @max_scroll() < slide {
       while (row + 1 - @first_row()) * @max_scroll() <= slide * scrolled { row += 1 }
-    } else if row < resting or @height - row > @max_scroll() - scrolled {
+    } else if row < resting or end - row > @max_scroll() - scrolled {
       row += 1
     }
   }

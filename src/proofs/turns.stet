@@ -55,7 +55,7 @@ proof fn line_moves_steadily(
 
   claim 1 <= step <= outline.line_step(viewport)
 
-  slide = viewport.height - viewport.frame().top
+  slide = outline.line_end(viewport) - viewport.frame().top
   shares_are_even(slide, viewport.height, scroll, max(outline.max_scroll(viewport), 1))
 }
 
