@@ -93,3 +93,21 @@ test "a jump goes on if a picture loads and pushes its target away" {
   _ = tracker.update(:laid_out(longer_manual(), 2600), at(200ms))
   expect tracker.update(:scrolled(4000), at(600ms)).highlighted == "thanks"
 }
+
+test "a jump from a contents drawer that hides the page still clears the header" {
+  sections = [
+    Section { id: "note", extent: Extent(1000, 1050) },
+    Section { id: "usage", extent: Extent(1050, 3000) },
+  ]
+
+  header = Extent(0, 60)
+  drawer = each(Extent(0, 400), Extent(60, 400))
+  var tracker = open(Layout(3000, sections))
+  _ = tracker.update(:covered([header, drawer]), at(0s))
+  _ = tracker.update(:clicked("note"), at(0s))
+  target = tracker.scroll_target("note") else panic("the layout has that section")
+  _ = tracker.update(:scrolled(target), at(0s))
+  _ = tracker.update(:covered([header]), at(100ms))
+  expect tracker.update(:tick, at(1m)).highlighted == "note"
+  expect target == 940
+}
