@@ -27,8 +27,9 @@
 - Within a screenful of either end, a section that's one unit tall may be stepped over. With less
   than a screenful of scrolling, so may a taller one.
 - A click on an id that the layout doesn't have is ignored.
-- An item that's wholly behind a header counts as above, and one behind a footer as below. A cover
-  over the whole window stops visible time, and the counts then go by the whole window.
+- An item that's wholly behind a header counts as above, and one behind a footer as below.
+- While the whole window is covered, visible time stops. The highlight, the counts and scroll targets
+  then ignore any cover that hides more than half of it, or every cover if that leaves nothing open.
 - An item with no height is counted as unread, but is never seen.
 - An item that's marked as read gathers time. If it's later marked unread, that time still counts.
 - An item that a tracker has reported can't become unread again in that tracker.

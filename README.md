@@ -108,7 +108,8 @@ of running out of memory. It goes by the window, covers, focus and layout that y
   While there's a stand-in, every such item is below the divider again on its return.
 - **Counts.** Each unread item is counted exactly once: as above or below if it's above or below
   every uncovered row, and otherwise as in view. For an item or a section with no height, or a
-  window with no uncovered row, which side it's on is only tested.
+  window with no uncovered row, which side it's on is only tested. So is where such a window's header
+  and footer are taken to be, which the highlight and scroll targets go by too.
 - **`wake_at`** is the first time at which waiting would make an item seen, or end flying or a jump.
   If that's past the end of the clock, it's the clock's last instant.
 

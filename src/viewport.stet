@@ -8,14 +8,19 @@ pub type Viewport {
   // The stretches that nothing covers, from the top down. Like the covers, they're measured from
   // the window's top edge, so scrolling doesn't change them.
   openings: List<Extent>,
+  // The frame as it would be without any dialog.
+  page: Extent,
 }
   claim every opening in @openings { 0 <= opening.top < opening.bottom <= @height }
   claim are_apart(@openings)
   claim are_uncovered_rows(@openings, @height, @covers)
+  claim 0 <= @page.top and @page.bottom <= @height and (@page.size() > 0 or @height == 0)
 
 pub fn Viewport.new(scroll: Position, height: Length, take covers: List<Extent>) -> Viewport {
   openings = find_openings(height, covers)
-  Viewport { scroll, height, covers, openings }
+  bars = covers.filter(cover => not is_dialog(cover, height))
+  page = span(find_openings(height, bars)) else Extent(0, height)
+  Viewport { scroll, height, covers, openings, page }
 }
 
 pub fn Viewport.resize(edit self, height: Length) { self = Viewport(@scroll, height, @covers) }
@@ -25,7 +30,8 @@ pub fn Viewport.cover(edit self, take covers: List<Extent>) {
 }
 
 fn find_openings(height: Length, covers: [Extent]) -> List<Extent> {
-  claim are_uncovered_rows(result, height, covers)
+  claim are_uncovered_rows(result, height, covers) and are_apart(result)
+  claim every opening in result { 0 <= opening.top < opening.bottom <= height }
 
   var openings = List<Extent>(), top: Length = 0
   sorted = covers.sorted_by(cover => cover.top)
@@ -50,8 +56,17 @@ fn find_openings(height: Length, covers: [Extent]) -> List<Extent> {
   openings
 }
 
+// A cover that hides most of the window is too large to be a header or a footer.
+fn is_dialog(cover: Extent, height: Length) -> Bool {
+  2 * (min(cover.bottom, height) - max(cover.top, 0)) > height
+}
+
+fn span(openings: [Extent]) -> Extent? {
+  Extent((try openings.first()).top, (try openings.last()).bottom)
+}
+
 // What lies between any header and any footer, measured from the window's top edge. If everything
-// is covered, as by a dialog, it's the whole window, so that the reader still has a place.
+// is covered, it goes by the page behind the dialog, so that the reader still has their place.
 pub fn Viewport.frame(self) -> Extent {
   claim 0 <= result.top and result.bottom <= @height
   claim if @height > 0 { result.top < result.bottom }
@@ -60,10 +75,9 @@ pub fn Viewport.frame(self) -> Extent {
   }
 
   claim (@is_open(result.top) and @is_open(result.bottom - 1))
-    or (result == Extent(0, @height) and every row: Int { not @is_open(row) })
+    or (result == @page and every row: Int { not @is_open(row) })
 
-  if @openings.is_empty() { return Extent(0, @height) }
-  Extent(@openings[0].top, @openings[@openings.size - 1].bottom)
+  span(@openings) else @page
 }
 
 // The frame's edges as positions in the document.

@@ -12,6 +12,12 @@ test "a window that's all covered shows nothing, and its frame is the whole wind
   expect viewport.frame() == Extent(0, 600)
 }
 
+test "in a window that's all covered, a header may take up to half" {
+  expect Viewport(0, 600, [Extent(-900, 300), Extent(0, 600)]).frame() == Extent(300, 600)
+  expect Viewport(0, 600, [Extent(0, 301), Extent(0, 600)]).frame() == Extent(0, 600)
+  expect Viewport(0, 600, [Extent(0, 300), Extent(300, 600)]).frame() == Extent(0, 600)
+}
+
 test "covers outlast a resize" {
   var viewport = Viewport(0, 100, [Extent(150, 200)])
   viewport.resize(200)

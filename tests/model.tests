@@ -19,6 +19,7 @@ fn Block.extent(self) -> Extent { Extent(@top, @top + @height) }
 data Cover { top: Small, height: Small }
 
 fn Cover.extent(self) -> Extent { Extent(@top, @top + @height) }
+fn Cover.has(self, row: Int) -> Bool { @top <= row < @top + @height }
 
 // With more of them, the window would seldom have anything showing.
 type Covers = List<Cover> where it.size <= 2
@@ -147,13 +148,22 @@ fn Model.unread(self) -> List<Block> {
   @blocks.filter(block => not block.is_read and not @seen.has(block.number))
 }
 
-fn Model.open_rows(self) -> List<Int> {
-  up_to(@height)
-    .filter(row => not @covers.any(cover => cover.top <= row < cover.top + cover.height))
+fn Model.rows_clear_of(self, covers: [Cover]) -> List<Int> {
+  up_to(@height).filter(row => not covers.any(cover => cover.has(row)))
 }
 
-fn Model.first_row(self) -> Int { @open_rows().first() else 0 }
-fn Model.last_row(self) -> Int { @open_rows().last() else (@height - 1) }
+fn Model.open_rows(self) -> List<Int> { @rows_clear_of(@covers) }
+
+// The rows that hold the reader's place, which they keep behind a dialog.
+fn Model.page_rows(self) -> List<Int> {
+  if not @open_rows().is_empty() { return @open_rows() }
+  @rows_clear_of(
+    @covers.filter(cover => up_to(@height).count(row => cover.has(row)) <= @height / 2)
+  )
+}
+
+fn Model.first_row(self) -> Int { @page_rows().first() else 0 }
+fn Model.last_row(self) -> Int { @page_rows().last() else (@height - 1) }
 
 fn Model.is_visible(self, block: Block) -> Bool {
   pixels = @open_rows().count(row => block.top <= @scroll + row < block.top + block.height)
