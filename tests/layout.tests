@@ -1,4 +1,5 @@
 import reading { Extent, Item, Layout, LayoutError, Section }
+import ./helpers { at, open }
 
 type Small = Int where -2 <= it <= 5
 
@@ -42,4 +43,15 @@ test "a refusal names the id that's at fault" {
   expect LayoutError.duplicate_id("a").text() == `the id "a" is used twice`
   expect LayoutError.out_of_order("a").text() == `"a" starts above the one that's listed before it`
   expect LayoutError.past_end("a").text() == `"a" starts past the end of the document`
+}
+
+test "sections may nest to any depth, as in a long chain of replies" {
+  depth = 1_000_000
+  var sections = List<Section>()
+  for level in reverse 0..depth {
+    sections = [Section { id: "{level}", extent: Extent(level, depth), children: sections }]
+  }
+
+  var tracker = open(Layout(depth, sections))
+  expect tracker.update(:scrolled(depth - 400), at(0s)).path.size == depth
 }
