@@ -34,6 +34,8 @@ pub type Layout { outline: Outline, items: Items }
 // The length is all that scrolls, including any padding. Both lists go from the top down.
 pub fn Layout.new(length: Length, sections: [Section] = [], take items: List<Item> = []) -> Layout
     fails LayoutError {
+  claim never panics
+  claim terminates
   claim if succeeds {
     result.items.all == old items
       and result.outline.length == length
