@@ -73,8 +73,9 @@ The numbers are the defaults, and `Options` changes them.
 
 ## What's proved
 
-These hold for every layout, option, event and time. `update` always returns and never panics, short
-of running out of memory. It goes by the window, covers, focus and layout that you last reported.
+These hold for every layout, option, event and time. `Layout` and `update` always finish and never
+panic, short of running out of memory. `update` goes by the window, covers, focus and layout that you
+last reported.
 
 - **Seen.** No item is reported twice, or before it has had enough visible time. An unread item that
   has had its time is reported in the update that gives it that time.
@@ -114,8 +115,7 @@ of running out of memory. It goes by the window, covers, focus and layout that y
   If that's past the end of the clock, it's the clock's last instant.
 
 The rest is only tested: the options' defaults, the order of `newly_seen`, and which layouts are
-refused. Building a layout isn't proved never to panic, and recurses once for each level of nesting.
-The ranges of positions, extents and options are checked at run time, where you make them.
+refused. The ranges of positions, extents and options are checked at run time, where you make them.
 
 Generated visits, each with its own options, window and nested sections, are compared with a model
 that looks at every pixel in every millisecond. That covers all of a Place but `wake_at`, which is

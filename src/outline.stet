@@ -25,32 +25,47 @@ pub type Outline {
       and every j in 0..i { @headings[j].extent.top <= heading.extent.top }
   }
 
-pub fn Outline.new(length: Length, sections: [Section]) -> Outline {
-  claim if succeeds { result.lists(sections) }
+// Sections with the same parent, which are still to be listed.
+data Siblings { sections: [Section], parent: Size? }
 
+pub fn Outline.new(length: Length, sections: [Section]) -> Outline {
+  claim if succeeds { result.lists(sections) and result.length == length }
+
+  // This keeps its own stack, since a chain of replies can nest deeper than calls can.
   var outline = Outline { length, headings: [], index_of: Map() }
-  outline.add(sections, none)
+  var pending: List<Siblings> = [Siblings { sections, parent: none }]
+  while pending.pop() is some(next) {
+    invariant with_pending(entries(outline.headings), pending) == with_sections([], sections, none)
+    invariant every siblings in pending {
+      if siblings.parent is some(parent) { parent < outline.headings.size }
+    }
+
+    decreases (with_sections([], sections, none).size - outline.headings.size, pending.size)
+
+    if next.sections.is_empty() { continue }
+    proof first_comes_first(entries(outline.headings), next.sections, next.parent)
+    index = outline.headings.size
+    outline.add(next.sections[0], next.parent)
+    pending.push(Siblings { sections: next.sections[1..], parent: next.parent })
+    pending.push(Siblings { sections: next.sections[0].children, parent: index })
+  }
+
   outline
 }
 
-fn Outline.add(edit self, sections: [Section], parent: Size?) fails LayoutError {
+// Lists a section, without its children.
+fn Outline.add(edit self, section: Section, parent: Size?) fails LayoutError {
   proved require if parent is some(index) { index < @headings.size }
 
   claim @length == old @length
   claim if succeeds {
-    entries(@headings) == with_sections(entries(old @headings), sections, parent)
+    entries(@headings) == entries(old @headings) + [entry_of(section, parent)]
   }
 
-  for done, section in sections {
-    invariant entries(@headings) == with_sections(entries(old @headings), sections[..done], parent)
-
-    if @index_of.has(section.id) { fail :duplicate_id(section.id) }
-    geometry.check_top(section.id, section.extent.top, @headings.last()?.extent.top, @length)
-    index = @headings.size
-    @index_of[section.id] = index
-    @headings.push(Heading { id: section.id, extent: section.extent, parent })
-    @add(section.children, index)
-  }
+  if @index_of.has(section.id) { fail :duplicate_id(section.id) }
+  geometry.check_top(section.id, section.extent.top, @headings.last()?.extent.top, @length)
+  @index_of[section.id] = @headings.size
+  @headings.push(Heading { id: section.id, extent: section.extent, parent })
 }
 
 pub fn Outline.find(self, id: Str) -> Size? { @index_of.get(id) }
@@ -206,11 +221,37 @@ spec fn entries(headings: [Heading]) -> [Entry] {
   headings.map(heading => Entry { id: heading.id, extent: heading.extent, parent: heading.parent })
 }
 
+spec fn entry_of(section: Section, parent: Int?) -> Entry {
+  Entry { id: section.id, extent: section.extent, parent }
+}
+
 spec fn with_sections(listed: [Entry], sections: [Section], parent: Int?) -> [Entry] {
+  claim result.size >= listed.size
+
   last = sections.last() else return listed
   earlier = with_sections(listed, sections[..sections.size - 1], parent)
-  entry = Entry { id: last.id, extent: last.extent, parent }
-  with_sections(earlier + [entry], last.children, earlier.size)
+  with_sections(earlier + [entry_of(last, parent)], last.children, earlier.size)
+}
+
+spec fn with_pending(listed: [Entry], pending: [Siblings]) -> [Entry] {
+  claim result.size >= listed.size
+
+  next = pending.last() else return listed
+  with_pending(with_sections(listed, next.sections, next.parent), pending[..pending.size - 1])
+}
+
+// Listing sections is listing the first, then its children, and then the rest.
+proof fn first_comes_first(listed: [Entry], sections: [Section], parent: Int?) {
+  require sections.size > 0
+
+  spec first = sections[0]
+  spec with_first = with_sections(listed + [entry_of(first, parent)], first.children, listed.size)
+
+  claim with_sections(listed, sections, parent) == with_sections(with_first, sections[1..], parent)
+
+  if sections.size > 1 {
+    first_comes_first(listed, sections[..sections.size - 1], parent)
+  }
 }
 
 // Every section can be made current by scrolling, unless it's so short that the line steps over it.
