@@ -49,12 +49,14 @@ describes every field.
 | `:focused`, `:blurred` | Focus changes. Also report `:blurred` before the device sleeps. |
 | `:laid_out(layout, position)` | Items arrive, move, go or are read elsewhere. This isn't scrolling. |
 | `:clicked(id)` | A contents entry is clicked. Then scroll to `tracker.scroll_target(id)`. |
-| `:interrupted` | The reader uses the wheel, a touch or a key, which ends a jump at once. |
+| `:interrupted` | The reader uses the wheel, the scrollbar, a touch or a key, which ends a jump. |
 | `:new_visit` | The reader comes back, and the divider should move on. |
-| `:tick` | The last Place's `wake_at` has come. There's no need to poll. |
+| `:tick` | You need the first Place, or the last one's `wake_at` has come. There's no need to poll. |
 
 Every update returns a Place. Save its `newly_seen` each time, since you won't be told again. A list
 that only draws the rows on screen should still lay out all its items, with estimated extents.
+If the reader scrolls as the layout changes, report `:scrolled` first, or it won't count as flying.
+When they come back, report any new layout before `:new_visit`, which fixes the divider's place.
 
 ## How it decides
 
@@ -68,14 +70,15 @@ The numbers are the defaults, and `Options` changes them.
 - **Flying past** is scrolling faster than a window a second, for more than a wheel's notch. It ends
   within 250 ms of the scrolling.
 - **A jump lasts** until the window has been still for 250 ms at its target, or a second elsewhere.
-  If its section is then in view, the entry stays highlighted until the next scroll.
+  That wait starts again if the target moves. If its section is then in view, the entry stays
+  highlighted until the next scroll.
 - **The divider** goes above the first item that's found unread in a visit.
 
 ## What's proved
 
 These hold for every layout, option, event and time. `Layout` and `update` always finish and never
-panic, short of running out of memory. `update` goes by the window, covers, focus and layout that you
-last reported.
+panic, short of running out of memory. `update` goes by the window, covers, focus and layout that
+you last reported.
 
 - **Seen.** No item is reported twice, or before it has had enough visible time. An unread item that
   has had its time is reported in the update that gives it that time.
@@ -109,13 +112,14 @@ last reported.
   While there's a stand-in, every such item is below the divider again on its return.
 - **Counts.** Each unread item is counted exactly once: as above or below if it's above or below
   every uncovered row, and otherwise as in view. For an item or a section with no height, or a
-  window with no uncovered row, which side it's on is only tested. So is where such a window's header
-  and footer are taken to be, which the highlight and scroll targets go by too.
+  window with no uncovered row, which side it's on is only tested. So is where such a window's
+  header and footer are taken to be, which the highlight and scroll targets go by too.
 - **`wake_at`** is the first time at which waiting would make an item seen, or end flying or a jump.
   If that's past the end of the clock, it's the clock's last instant.
 
 The rest is only tested: the options' defaults, the order of `newly_seen`, and which layouts are
-refused. The ranges of positions, extents and options are checked at run time, where you make them.
+refused. The ranges of positions, extents and options are checked at run time, where you make
+them.
 
 Generated visits, each with its own options, window and nested sections, are compared with a model
 that looks at every pixel in every millisecond. That covers all of a Place but `wake_at`, which is
@@ -125,5 +129,8 @@ compared with polling.
 
 In [bench/main.stet](bench/main.stet), an update takes about 1 µs with a thousand items. With a
 million it takes 20 µs, and about 2 ms at worst. A new layout takes time in proportion to its size:
-0.2 ms and 0.3 s for those two. A tracker remembers the id of every item that has been visible, and
-for one visit, of every item that has left the layout from below the divider.
+0.2 ms and 0.3 s for those two. A tracker remembers the id of every item that has been visible,
+and for one visit, of every item that has left the layout from below the divider.
+
+Two cases make each update go through a whole list. One item that runs beside a million others costs
+7 ms, and being past the end of a million sections costs 3 ms.

@@ -82,7 +82,8 @@ pub type Event =
   | blurred
   // The id of a contents entry. Report this first, and then scroll to its `scroll_target`.
   | clicked(Text)
-  // The reader took over the scrolling, by a wheel, a touch or a key. That ends a jump at once.
+  // The reader took over the scrolling, by a wheel, a scrollbar, a touch or a key. That ends a
+  // jump.
   | interrupted
   // The reader has come back, so the divider moves to the first item that's still unread.
   | new_visit
