@@ -65,8 +65,9 @@ The numbers are the defaults, and `Options` changes them.
 - **A heading is current** once it reaches a line a quarter of the way down the uncovered window.
   The line slides to the edges near the document's ends, so that short sections there get a turn.
   It only goes behind a footer if the last heading can't be scrolled out from there.
-- **An item is visible** if half of it shows, or if it fills 30% of the window. It's **seen** after
-  a second of that in all, while the window has focus and the reader isn't flying past.
+- **An item is visible** if half of it shows, or if it fills 30% of the uncovered rows. If over half
+  of the window is covered, that's 30% of half its height. It's **seen** after a second of that in
+  all, while the window has focus and the reader isn't flying past.
 - **Flying past** is scrolling faster than a window a second, for more than a wheel's notch. It ends
   within 250 ms of the scrolling.
 - **A jump lasts** until the window has been still for 250 ms at its target, or a second elsewhere.

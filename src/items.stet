@@ -47,17 +47,18 @@ pub fn Items.near(self, viewport: Viewport) -> (Size, Size) {
 }
 
 // How much of an item has to show. Either share is enough, since a tall item may never get half of
-// itself on screen.
+// itself on screen. The window's share is of its uncovered rows, or of half its height if that's
+// more, so that the space above a keyboard is enough and a sliver beside a dialog isn't.
 pub data Exposure { item_percent: Percent = 50, window_percent: Percent = 30 }
 
 pub fn is_visible(item: Item, viewport: Viewport, exposure: Exposure) -> Bool {
   claim result == shows_enough(item, viewport, exposure)
 
-  shown = viewport.shown(item.extent)
-  needed =
-    min(item.extent.size() * exposure.item_percent, viewport.height * exposure.window_percent)
-
-  shown > 0 and shown * 100 >= needed
+  // These are in half rows, so that half of an odd height isn't rounded.
+  shown = 2 * viewport.shown(item.extent)
+  whole = 2 * item.extent.size()
+  room = max(2 * viewport.open_height, viewport.height)
+  shown > 0 and shown * 100 >= min(whole * exposure.item_percent, room * exposure.window_percent)
 }
 
 // The indexes of the visible items, from the top down.
@@ -81,7 +82,9 @@ pub fn Items.visible(self, viewport: Viewport, exposure: Exposure) -> List<Size>
 pub spec fn shows_enough(item: Item, viewport: Viewport, exposure: Exposure) -> Bool {
   rows = viewport.open_rows_of(item.extent)
   has_item_share = rows * 100 >= (item.extent.bottom - item.extent.top) * exposure.item_percent
-  has_window_share = rows * 100 >= viewport.height * exposure.window_percent
+  has_window_share = rows * 100 >= viewport.open_rows() * exposure.window_percent
+    and rows * 200 >= viewport.height * exposure.window_percent
+
   rows > 0 and (has_item_share or has_window_share)
 }
 

@@ -8,19 +8,24 @@ pub type Viewport {
   // The stretches that nothing covers, from the top down. Like the covers, they're measured from
   // the window's top edge, so scrolling doesn't change them.
   openings: List<Extent>,
+  // How many rows they have in all.
+  pub readonly open_height: Length,
   // The frame as it would be without any dialog.
   page: Extent,
 }
   claim every opening in @openings { 0 <= opening.top < opening.bottom <= @height }
   claim are_apart(@openings)
   claim are_uncovered_rows(@openings, @height, @covers)
+  claim @open_height == range_list(0, @height).count(row => not is_in_any(@covers, row))
   claim 0 <= @page.top and @page.bottom <= @height and (@page.size() > 0 or @height == 0)
 
 pub fn Viewport.new(scroll: Position, height: Length, take covers: List<Extent>) -> Viewport {
   openings = find_openings(height, covers)
+  proof overlaps_count_rows(openings, 0, height)
+  open_height = openings.sum(opening => opening.size())
   bars = covers.filter(cover => not is_dialog(cover, height))
   page = span(find_openings(height, bars)) else Extent(0, height)
-  Viewport { scroll, height, covers, openings, page }
+  Viewport { scroll, height, covers, openings, open_height, page }
 }
 
 pub fn Viewport.resize(edit self, height: Length) { self = Viewport(@scroll, height, @covers) }
@@ -122,6 +127,8 @@ pub spec fn Viewport.is_open(self, row: Int) -> Bool {
 pub spec fn Viewport.open_rows_of(self, extent: Extent) -> Int {
   range_list(extent.top - @scroll, extent.bottom - @scroll).count(row => @is_open(row))
 }
+
+pub spec fn Viewport.open_rows(self) -> Int { range_list(0, @height).count(row => @is_open(row)) }
 
 pub spec fn Viewport.scrolled_to(self, scroll: Position) -> Viewport { Viewport { ..self, scroll } }
 

@@ -169,7 +169,8 @@ fn Model.is_visible(self, block: Block) -> Bool {
   pixels = @open_rows().count(row => block.top <= @scroll + row < block.top + block.height)
   if pixels == 0 { return false }
   pixels * 100 / block.height >= @options.exposure.item_percent
-    or pixels * 100 / @height >= @options.exposure.window_percent
+    or min(pixels * 100 / @open_rows().size, pixels * 200 / @height)
+      >= @options.exposure.window_percent
 }
 
 fn Model.is_above(self, block: Block) -> Bool {

@@ -1,4 +1,4 @@
-import reading { Exposure, Extent, Item, Layout, Options, Tracker, Window }
+import reading { Exposure, Extent, Item, Layout, Length, Options, Tracker, Window }
 import ./helpers { at, open, thread, up_to }
 
 test "an item is reported after a second in view, and only once" {
@@ -49,9 +49,45 @@ fn essay() -> Layout {
 
 test "an item that's taller than the window can be seen, but not through a slit" {
   var tracker = open(essay())
-  _ = tracker.update(:covered([each(Extent(10, 390), Extent(119, 400))]), at(0s))
-  expect tracker.update(:covered([Extent(120, 400)]), at(1m)).newly_seen == []
+  _ = tracker.update(:covered([each(Extent(10, 390), Extent(59, 400))]), at(0s))
+  expect tracker.update(:covered([Extent(60, 400)]), at(1m)).newly_seen == []
   expect tracker.update(:tick, at(1m + 1s)).newly_seen == ["essay"]
+}
+
+// Whether an item is seen after a second in such a window. If it isn't by then, it never is.
+fn is_seen(
+  extent: Extent,
+  height: Length,
+  covers: [Extent],
+  options: Options = Options {},
+) -> Bool {
+  layout = Layout(2000, items: [Item { id: "message", extent }])
+  var tracker = Tracker(layout, Window { height, is_focused: true, covers }, at(0s), options)
+  expect tracker.update(:tick, at(999ms)).newly_seen == []
+  newly_seen = tracker.update(:tick, at(1s)).newly_seen
+  expect tracker.update(:tick, at(60s)).newly_seen == []
+  newly_seen == ["message"]
+}
+
+test "a message between a header and a keyboard needs 30% of half the window" {
+  covers = [Extent(0, 50), Extent(150, 400)]
+  expect is_seen(Extent(90, 390), 400, covers)
+  expect not is_seen(Extent(91, 390), 400, covers)
+}
+
+test "with over half of the window uncovered, it needs 30% of the uncovered rows" {
+  covers = [each(Extent(0, 100), Extent(300, 400))]
+  expect is_seen(Extent(590, 2000), 800, covers)
+  expect not is_seen(Extent(591, 2000), 800, covers)
+}
+
+test "the slivers beside a dialog aren't enough" {
+  expect not is_seen(Extent(0, 2000), 800, [Extent(40, 760)])
+}
+
+test "half of an odd height isn't rounded, down or up" {
+  expect not is_seen(Extent(0, 2000), 401, [Extent(60, 401)])
+  expect is_seen(Extent(0, 2000), 413, [Extent(62, 413)])
 }
 
 test "options set how much has to show, and for how long" {
@@ -64,9 +100,16 @@ test "options set how much has to show, and for how long" {
 test "an option sets how much of the window a tall item has to fill" {
   window_percent = each(10, 80, 100)
   var tracker = open(essay(), Options { exposure: Exposure { window_percent } })
-  _ = tracker.update(:covered([Extent(4 * window_percent - 1, 400)]), at(0s))
-  expect tracker.update(:covered([Extent(4 * window_percent, 400)]), at(1m)).newly_seen == []
+  _ = tracker.update(:covered([Extent(2 * window_percent - 1, 400)]), at(0s))
+  expect tracker.update(:covered([Extent(2 * window_percent, 400)]), at(1m)).newly_seen == []
   expect tracker.update(:tick, at(1m + 1s)).newly_seen == ["essay"]
+}
+
+test "that share is of the whole window if nothing covers it" {
+  window_percent = each(10, 80, 100)
+  options = Options { exposure: Exposure { window_percent } }
+  expect is_seen(Extent(400 - 4 * window_percent, 2000), 400, [], options)
+  expect not is_seen(Extent(401 - 4 * window_percent, 2000), 400, [], options)
 }
 
 test "an item that was already read gathers time, but isn't reported" {
