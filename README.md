@@ -68,6 +68,7 @@ The numbers are the defaults, and `Options` changes them.
 - **An item is visible** if half of it shows, or if it fills 30% of the uncovered rows. If over half
   of the window is covered, that's 30% of half its height. It's **seen** after a second of that in
   all, while the window has focus and the reader isn't flying past.
+- **An item is unread** until it's seen or marked as read, except while it has no height.
 - **Flying past** is scrolling faster than a window a second, for more than a wheel's notch. It ends
   within 250 ms of the scrolling.
 - **A jump lasts** until the window has been still for 250 ms at its target, or a second elsewhere.

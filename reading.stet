@@ -144,7 +144,8 @@ pub fn Tracker.new(
   claim result.viewport.covers == window.covers and result.has_layout(old layout)
   claim every id: Text { result.visible_time(id) == 0s and not result.has_seen(id) }
   claim result.jump is none and result.pace.backlog(now) == 0s
-  claim result.visit.anchor_id == result.items.all.first_where(item => not item.is_read)?.id
+  claim result.visit.anchor_id
+    == result.items.all.first_where(item => not item.is_read and item.extent.size() > 0)?.id
 
   ledger = Ledger()
   unread = Unread(layout.items, ledger)

@@ -10,11 +10,12 @@ pub fn Ledger.visible_time(self, id: Str) -> Duration { @times.get(id) else 0s }
 
 pub fn Ledger.has_seen(self, id: Str) -> Bool { @seen.has(id) }
 
+// An item with no height can't be seen, so it isn't unread until it has some.
 pub fn Ledger.is_unread(self, item: Item) -> Bool {
   // The claims on reports, counts and the divider all call this.
-  claim result == not (item.is_read or @has_seen(item.id))
+  claim result == not (item.is_read or @has_seen(item.id) or item.extent.top == item.extent.bottom)
 
-  not item.is_read and not @has_seen(item.id)
+  not item.is_read and item.extent.size() > 0 and not @has_seen(item.id)
 }
 
 // Adds to an item's time, and returns true if that makes it seen.

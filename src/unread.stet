@@ -3,7 +3,8 @@ import ./items { Item, Items, is_rising }
 import ./ledger { Ledger }
 import ./viewport { Side, Viewport }
 
-// An item that's wholly behind a header is above, and one wholly behind a footer is below.
+// An item that's wholly behind a header is above, and one wholly behind a footer is below. One with
+// no height isn't counted.
 pub data UnreadCounts { above: Size, in_view: Size, below: Size }
 
 pub type Unread { indexes: List<Size> }

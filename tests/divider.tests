@@ -1,7 +1,4 @@
-import reading { Divider }
-import ./helpers { at, open, thread, up_to }
-
-fn above(item_id: Str, position: Int) -> Divider { Divider { item_id, position } }
+import ./helpers { above, at, open, thread, up_to }
 
 test "the divider stays above the first unread item after that has been seen" {
   var tracker = open(thread(up_to(9), first_unread: 2))

@@ -13,13 +13,14 @@ test "no size, position, time or option overflows" (
     if extent.top <= length { items.push(Item { id: "{items.size}", extent }) }
   }
 
+  with_height = items.count(item => item.extent.top < item.extent.bottom)
   sections = items.map(item => Section { id: item.id, extent: item.extent })
   var tracker = Tracker(Layout(length, sections, items), window, at(0s), options)
   var seen = tracker.update(:clicked("0"), at(0s)).newly_seen.size
   for (scroll, time) in steps {
     place = tracker.update(:scrolled(scroll), at(time))
     seen += place.newly_seen.size
-    expect seen + place.unread.above + place.unread.in_view + place.unread.below == items.size
+    expect seen + place.unread.above + place.unread.in_view + place.unread.below == with_height
   }
 }
 

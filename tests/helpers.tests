@@ -1,4 +1,4 @@
-import reading { Extent, Item, Layout, Options, Section, Tracker, Window }
+import reading { Divider, Extent, Item, Layout, Options, Place, Section, Tracker, Window }
 
 // The tests count time from an arbitrary start.
 pub fn at(elapsed: Duration) -> MonotonicTime { MonotonicTime.distant_past() + 24h + elapsed }
@@ -20,6 +20,12 @@ pub fn up_to(count: Size) -> List<Int> { List.filled_by(count, number => number)
 pub fn open(take layout: Layout, options: Options = Options {}) -> Tracker {
   Tracker(layout, Window { height: 400, is_focused: true }, at(0s), options)
 }
+
+pub fn counts(place: Place) -> (Int, Int, Int) {
+  (place.unread.above, place.unread.in_view, place.unread.below)
+}
+
+pub fn above(item_id: Str, position: Int) -> Divider { Divider { item_id, position } }
 
 pub fn manual() -> Layout {
   Layout(3000, [

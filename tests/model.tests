@@ -145,7 +145,7 @@ fn Model.block(self, number: Int?) -> Block? {
 }
 
 fn Model.unread(self) -> List<Block> {
-  @blocks.filter(block => not block.is_read and not @seen.has(block.number))
+  @blocks.filter(block => block.height > 0 and not block.is_read and not @seen.has(block.number))
 }
 
 fn Model.rows_clear_of(self, covers: [Cover]) -> List<Int> {

@@ -1,9 +1,5 @@
-import reading { Extent, Item, Layout, Place }
-import ./helpers { at, open, thread, up_to }
-
-fn counts(place: Place) -> (Int, Int, Int) {
-  (place.unread.above, place.unread.in_view, place.unread.below)
-}
+import reading { Extent, Item, Layout }
+import ./helpers { at, counts, open, thread, up_to }
 
 test "unread items are above, in view or below" {
   var tracker = open(thread(up_to(20), first_unread: 2))
@@ -41,8 +37,8 @@ test "a short item can be above while the tall one beside it is in view" {
   expect counts(tracker.update(:scrolled(500), at(0s))) == (1, 1, 0)
 }
 
-test "a collapsed item on the window's edge is in view, whatever is beside it" {
+test "a collapsed item on the window's edge isn't counted, whatever is beside it" {
   collapsed = Item { id: "collapsed", extent: Extent(0, 0) }
   var tracker = open(Layout(100, items: [Item { id: "open", extent: Extent(0, 100) }, collapsed]))
-  expect counts(tracker.update(:resized(0), at(0s))) == (0, 1, 1)
+  expect counts(tracker.update(:resized(0), at(0s))) == (0, 0, 1)
 }
