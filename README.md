@@ -74,7 +74,9 @@ The numbers are the defaults, and `Options` changes them.
 - **A jump lasts** until the window has been still for 250 ms at its target, or a second elsewhere.
   That wait starts again if the target moves. If its section is then in view, the entry stays
   highlighted until the next scroll.
-- **The divider** goes above the first item that's found unread in a visit.
+- **The divider** goes above the first item that's found unread in a visit. If that item and all
+  below it are deleted, it goes above the first unread **arrival**: an item that's new to this visit,
+  and listed after all those that aren't. So history that loads above known items doesn't take it.
 
 ## What's proved
 
@@ -132,7 +134,7 @@ compared with polling.
 In [bench/main.stet](bench/main.stet), an update takes about 1 µs with a thousand items. With a
 million it takes 20 µs, and about 2 ms at worst. A new layout takes time in proportion to its size:
 0.2 ms and 0.3 s for those two. A tracker remembers the id of every item that has been visible,
-and for one visit, of every item that has left the layout from below the divider.
+and for one visit, of every item that has left the layout.
 
 Two cases make each update go through a whole list. One item that runs beside a million others costs
 7 ms, and being past the end of a million sections costs 3 ms.

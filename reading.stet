@@ -146,6 +146,7 @@ pub fn Tracker.new(
   claim result.jump is none and result.pace.backlog(now) == 0s
   claim result.visit.anchor_id
     == result.items.all.first_where(item => not item.is_read and item.extent.size() > 0)?.id
+  claim result.visit.has_had_only(result.items)
 
   ledger = Ledger()
   unread = Unread(layout.items, ledger)
@@ -246,6 +247,18 @@ pub fn Tracker.update(edit self, take event: Event, now: MonotonicTime) -> Place
     visit.holds_still(old @visit, old @items, @visit, @items)
   }
 
+  // A divider that would be hidden goes to the first unread arrival, which moves no other. What's
+  // an arrival goes by all the layouts of this visit.
+  claim if event is :laid_out(_, _) and old @visit.anchor_id is not none {
+    visit.admits_arrivals(old @visit, old @items, @visit, @items, @ledger)
+  }
+
+  claim match event {
+    :new_visit => @visit.has_had_only(@items)
+    :laid_out(_, _) => visit.remembers(old @visit, old @items, @visit, @items)
+    else => identical(@visit, old @visit)
+  }
+
   // Each unread item is counted once, on its own side of the window.
   claim unread.are_right(result.unread, @items, @ledger, @viewport)
 
@@ -335,7 +348,7 @@ fn Tracker.apply(edit self, take event: Event) {
 
 fn Tracker.lay_out(edit self, take layout: Layout, scroll: Position) {
   @unread = Unread(layout.items, @ledger)
-  @visit.follow(@items, layout.items, @unread.first())
+  @visit.follow(@items, layout.items, @unread.first(), @ledger)
   if @jump is some(clicked) and layout.outline.find(clicked.section_id) is none { @jump = none }
   @outline = layout.outline
   @items = layout.items

@@ -1,6 +1,7 @@
 // Where the unread divider stands during one visit.
 import ./geometry { Position }
 import ./items { Items }
+import ./ledger { Ledger }
 
 // Draw it just above this item. The position is the item's top.
 pub data Divider { item_id: Text, position: Position }
@@ -10,8 +11,9 @@ pub type Visit {
   pub readonly anchor_id: Text?,
   // The index of the item below the divider, which is the anchor unless that has been deleted.
   index: Size?,
-  // The items that were below the divider when they last left the layout, as in a reload.
-  lost_ids: Set<Text> = Set(),
+  // Every item that has left the layout in this visit, as in a reload, and whether it was below the
+  // divider when it last did.
+  was_below: Map<Text, Bool> = Map(),
 }
 
 pub fn Visit.new(items: Items, first_unread: Size?) -> Visit {
@@ -19,24 +21,31 @@ pub fn Visit.new(items: Items, first_unread: Size?) -> Visit {
 }
 
 // Finds the divider's place again in a new layout.
-pub fn Visit.follow(edit self, before: Items, after: Items, first_unread: Size?) {
+pub fn Visit.follow(edit self, before: Items, after: Items, first_unread: Size?, ledger: Ledger) {
+  claim remembers(old self, before, self, after)
   claim if old @anchor_id is not none { holds_still(old self, before, self, after) }
+  claim if old @anchor_id is not none { admits_arrivals(old self, before, self, after, ledger) }
 
-  if @anchor_id is some(id) {
-    index = after.find(id) else @stand_in(before, after)
-    @note_departures(before, after)
-    @index = index
+  index = if @anchor_id is some(id) {
+    after.find(id) else @stand_in(before, after) else @first_arrival(before, after, ledger)
   } else {
-    self = Visit(after, first_unread)
+    first_unread
   }
+
+  @note_departures(before, after)
+  @index = index
+  if @anchor_id is none { @anchor_id = index.map(at => after.all[at].id) }
 }
 
 // The new index of the first item that belongs below the divider, whether it stayed or came back.
 fn Visit.stand_in(self, before: Items, after: Items) -> Size? {
   survivor = @first_survivor(before, after)
   higher = after.all[..survivor else after.all.size]
-  higher.find_where(item => @lost_ids.has(item.id) and before.find(item.id) is none) else survivor
+  higher.find_where(item => @left_from_below(item.id) and before.find(item.id) is none)
+    else survivor
 }
+
+fn Visit.left_from_below(self, id: Str) -> Bool { @was_below.get(id) == true }
 
 // The new index of the first item below the divider that's still there.
 fn Visit.first_survivor(self, before: Items, after: Items) -> Size? {
@@ -54,27 +63,35 @@ fn Visit.first_survivor(self, before: Items, after: Items) -> Size? {
   none
 }
 
+// The index of the first unread item after all those that this visit has had. A new item that's
+// above one of those is older history.
+fn Visit.first_arrival(self, before: Items, after: Items, ledger: Ledger) -> Size? {
+  last_known =
+    after.all.find_last_where(item => before.find(item.id) is not none or @was_below.has(item.id))
+
+  start = if last_known is some(index) { index + 1 } else { 0 }
+  start + try after.all[start..].find_where(item => ledger.is_unread(item))
+}
+
 fn Visit.note_departures(edit self, before: Items, after: Items) {
   claim every id: Text {
-    if after.find(id) is none { @lost_ids.has(id) == (old self).has_below(before, id) }
+    if after.find(id) is none {
+      @was_below.has(id) == (old self).has_had(before, id)
+        and @left_from_below(id) == (old self).has_below(before, id)
+    }
   }
 
   for index, item in before.all {
     invariant every id: Text {
-      @lost_ids.has(id)
-        == if before.find(id) is some(at) and at < index and after.find(id) is none {
-          (old self).has_below(before, id)
-        } else {
-          (old @lost_ids).has(id)
-        }
+      if before.find(id) is some(at) and at < index and after.find(id) is none {
+        @was_below.get(id) == (old self).has_below(before, id)
+      } else {
+        @was_below.get(id) == (old @was_below).get(id)
+      }
     }
 
     if after.find(item.id) is not none { continue }
-    if @index is some(first) and first <= index {
-      @lost_ids.add(item.id)
-    } else {
-      _ = @lost_ids.swap_remove(item.id)
-    }
+    @was_below[item.id] = @index is some(first) and first <= index
   }
 }
 
@@ -87,7 +104,7 @@ pub spec fn Visit.item_id(self, items: Items) -> Text? { items.all.get(try @inde
 
 // Whether the item is below the divider, or was when it left the layout.
 spec fn Visit.has_below(self, items: Items, id: Str) -> Bool {
-  index = items.find(id) else return @lost_ids.has(id)
+  index = items.find(id) else return @left_from_below(id)
   @index is some(first) and first <= index
 }
 
@@ -113,6 +130,58 @@ pub spec fn holds_still(earlier: Visit, before: Items, later: Visit, after: Item
 
 spec fn Visit.has_lost(self, items: Items, id: Str) -> Bool {
   items.find(id) is none and @has_below(items, id)
+}
+
+// Whether any layout of this visit has had the item, up to and including this one.
+pub spec fn Visit.has_had(self, items: Items, id: Str) -> Bool {
+  items.find(id) is not none or @was_below.has(id)
+}
+
+// Whether the visit knows of this layout's items and no others, as it does when it begins.
+pub spec fn Visit.has_had_only(self, items: Items) -> Bool {
+  every id: Text { @has_had(items, id) == (items.find(id) is not none) }
+}
+
+// A visit learns of each new layout's items, and forgets none.
+pub spec fn remembers(earlier: Visit, before: Items, later: Visit, after: Items) -> Bool {
+  every id: Text {
+    later.has_had(after, id) == (earlier.has_had(before, id) or after.find(id) is not none)
+  }
+}
+
+// While the layout has the anchor or any item from below the divider, the divider is above one of
+// those. Otherwise it's above the first unread arrival, and hidden if there's none.
+pub spec fn admits_arrivals(
+  earlier: Visit,
+  before: Items,
+  later: Visit,
+  after: Items,
+  ledger: Ledger,
+) -> Bool {
+  if any item in after.all { earlier.keeps_divider(before, item.id) } {
+    return later.item_id(after) is some(id) and earlier.keeps_divider(before, id)
+  }
+
+  first = later.index else after.all.size
+  (later.index is none or earlier.is_unread_arrival(before, after, ledger, first))
+    and every i in 0..first { not earlier.is_unread_arrival(before, after, ledger, i) }
+}
+
+spec fn Visit.keeps_divider(self, items: Items, id: Str) -> Bool {
+  @anchor_id == id or @has_below(items, id)
+}
+
+// An arrival is new to the visit, and so is every item that's listed after it.
+spec fn Visit.is_unread_arrival(
+  self,
+  before: Items,
+  after: Items,
+  ledger: Ledger,
+  index: Int,
+) -> Bool {
+  item = after.all.get(index) else return false
+  ledger.is_unread(item)
+    and every i in index..after.all.size { not @has_had(before, after.all[i].id) }
 }
 
 // Whether the index has been worked out for these items.

@@ -113,6 +113,8 @@ data Model {
   below_divider: List<Int> = [],
   // For each number, whether its block was below the divider when it was last in the document.
   was_below: List<Bool> = List.filled(8, false),
+  // The numbers in each layout of this visit so far.
+  layouts: List<List<Int>> = [],
   clicked: Int? = none,
   // How much longer the window has to be still for the jump to be over.
   rest_left: Duration = 0s,
@@ -289,16 +291,26 @@ fn Model.divider(self) -> Divider? {
   Divider { item_id: block.id(), position: block.top }
 }
 
+fn Model.is_known(self, block: Block) -> Bool { @layouts.any(numbers => numbers.has(block.number)) }
+
+fn Model.is_arrival(self, block: Block) -> Bool {
+  index = @blocks.find(block) else return false
+  known = @blocks.filter(other => @is_known(other))
+  not @is_known(block) and known.all(other => @blocks[..index].has(other))
+}
+
 fn Model.place_divider(edit self) {
   if @anchor is none { @anchor = @unread().first()?.number }
   numbers: List<Int> = @blocks.map(block => Int(block.number))
+  arrival = @blocks.find_where(block => @is_arrival(block) and @unread().has(block))
+  @layouts.push(numbers)
   anchor = @anchor else return
   survivor = @below_divider.first_where(number => numbers.has(number))
   stand_in = numbers.find_where(number => {
     number == survivor or (@was_below[number] and not @below_divider.has(number))
   })
 
-  first = numbers.find(anchor) else stand_in else numbers.size
+  first = numbers.find(anchor) else stand_in else arrival else numbers.size
   @below_divider = numbers[first..]
   for index, number in numbers { @was_below[number] = index >= first }
 }
@@ -352,6 +364,7 @@ fn Model.perform(edit self, step: Step) -> Event {
       @anchor = none
       @below_divider = []
       @was_below = List.filled(8, false)
+      @layouts = []
       :new_visit
     }
     :wait => :tick
