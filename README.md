@@ -72,8 +72,8 @@ The numbers are the defaults, and `Options` changes them.
 - **Flying past** is scrolling faster than a window a second, for more than a wheel's notch. It ends
   within 250 ms of the scrolling.
 - **A jump lasts** until the window has been still for 250 ms at its target, or a second elsewhere.
-  That wait starts again if the target moves. If its section is then in view, the entry stays
-  highlighted until the next scroll.
+  That wait starts again if the target moves. The entry then stays highlighted until the next
+  scroll, for as long as its section is in view or the window is exactly at its target.
 - **The divider** goes above the first item that's found unread in a visit. If that item and all
   below it are deleted, it goes above the first unread **arrival**: an item that's new to this visit,
   and listed after all those that aren't. So history that loads above known items doesn't take it.

@@ -384,10 +384,10 @@ fn Tracker.prolong_jump(edit self) {
 }
 
 // After its jump, an entry keeps the highlight until the next scroll, since several short sections
-// may share one scroll position. But it has to be in view.
+// may share one scroll position. But it has to be in view, or as near to that as scrolling gets.
 fn Tracker.drop_stale_jump(edit self) {
   clicked = @jump else return
-  if clicked.is_under_way(@now) { return }
+  if clicked.is_under_way(@now) or @jump_distance() == 0 { return }
   index = @outline.find(clicked.section_id) else panic("a jump's section is in the outline")
   if @viewport.side_of(@outline.headings[index].extent) is not :in_view { @jump = none }
 }
@@ -513,8 +513,8 @@ spec fn sees_all_due(before: Tracker, after: Ledger) -> Bool {
 }
 
 // A click starts a jump, and each movement prolongs it. Only the reader or the loss of its section
-// can cut it short. Once it's over, the entry keeps the highlight until there's a scroll or its
-// section is out of view.
+// can cut it short. Once it's over, the entry keeps the highlight until there's a scroll, or its
+// section is out of view and the window is off its target.
 spec fn keeps_jump(before: Tracker, event: Event, after: Tracker) -> Bool {
   if event is :clicked(id) and before.has_section(id) { return after.has_fresh_jump(id) }
   clicked = before.jump else return after.jump is none
@@ -526,9 +526,13 @@ spec fn keeps_jump(before: Tracker, event: Event, after: Tracker) -> Bool {
   }
 
   has_scrolled = event is :scrolled(scroll) and scroll != before.viewport.scroll
-  is_in_view = before.has_in_view(clicked.section_id) and after.has_in_view(clicked.section_id)
-  if has_scrolled or not is_in_view { return after.jump is none }
+  is_held = before.can_hold(clicked.section_id) and after.can_hold(clicked.section_id)
+  if has_scrolled or not is_held { return after.jump is none }
   after.jump is some(kept) and kept.section_id == clicked.section_id and kept.ends_at <= after.now
+}
+
+spec fn Tracker.can_hold(self, id: Str) -> Bool {
+  @has_in_view(id) or @scroll_target(id) == @viewport.scroll
 }
 
 spec fn Tracker.has_in_view(self, id: Str) -> Bool {

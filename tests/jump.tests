@@ -1,4 +1,4 @@
-import reading { Extent, Layout, Position, Section }
+import reading { Extent, Layout, Position, Section, Tracker, Window }
 import ./helpers { at, manual, open }
 
 test "a clicked entry is highlighted at once, and wherever its jump goes" (path: List<Position>) {
@@ -110,4 +110,56 @@ test "a jump from a contents drawer that hides the page still clears the header"
   _ = tracker.update(:covered([header]), at(100ms))
   expect tracker.update(:tick, at(1m)).highlighted == "note"
   expect target == 940
+}
+
+// The reader has just clicked d, which is behind the footer even at its target of 4200.
+fn click_behind_footer() -> Tracker {
+  sections = [
+    Section { id: "c", extent: Extent(0, 4900) },
+    Section { id: "d", extent: Extent(4900, 4960) },
+    Section { id: "e", extent: Extent(4960, 5000) },
+  ]
+
+  window = Window { height: 800, is_focused: true, covers: [Extent(680, 800)] }
+  var tracker = Tracker(Layout(5000, sections), window, at(0s))
+  _ = tracker.update(:clicked("d"), at(0s))
+  tracker
+}
+
+test "an entry that's stuck behind a footer keeps the highlight until the next scroll" {
+  var tracker = click_behind_footer()
+  _ = tracker.update(:scrolled(4200), at(100ms))
+  if each(false, true) {
+    expect tracker.update(:interrupted, at(110ms)).highlighted == "d"
+  }
+
+  expect tracker.update(:tick, at(5s)).highlighted == "d"
+  expect tracker.update(:scrolled(4000), at(6s)).highlighted == "c"
+  expect tracker.update(:scrolled(4200), at(7s)).highlighted == "e"
+}
+
+test "it doesn't if the window rests just off its target" {
+  var tracker = click_behind_footer()
+  _ = tracker.update(:scrolled(each(4199, 4201)), at(100ms))
+  expect tracker.update(:tick, at(5s)).highlighted == "e"
+}
+
+test "it loses the highlight for good if its target then moves" {
+  var tracker = click_behind_footer()
+  _ = tracker.update(:scrolled(4200), at(100ms))
+  expect tracker.update(:resized(799), at(5s)).highlighted == "e"
+  expect tracker.update(:resized(800), at(6s)).highlighted == "e"
+}
+
+test "an entry that's stuck behind a header keeps the highlight too" {
+  sections = [
+    Section { id: "title", extent: Extent(0, 40) },
+    Section { id: "body", extent: Extent(40, 3000) },
+  ]
+
+  var tracker = open(Layout(3000, sections))
+  _ = tracker.update(:covered([Extent(0, 60)]), at(0s))
+  _ = tracker.update(:clicked("title"), at(0s))
+  expect tracker.update(:tick, at(1h)).highlighted == "title"
+  expect tracker.update(:scrolled(1), at(1h)).highlighted == "body"
 }

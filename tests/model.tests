@@ -255,7 +255,9 @@ fn Model.pass_millisecond(edit self) {
 
 fn Model.release_click(edit self) {
   is_kept = @block(@clicked) is some(block)
-    and (@rest_left > 0s or not (@is_above(block) or @is_below(block)))
+    and (@rest_left > 0s
+      or @target(@clicked) == @scroll
+      or not (@is_above(block) or @is_below(block)))
 
   if not is_kept {
     @clicked = none
