@@ -18,13 +18,13 @@ pub type Viewport {
   claim are_uncovered_rows(@openings, @height, @covers)
   claim @open_height == range_list(0, @height).count(row => not is_in_any(@covers, row))
   claim 0 <= @page.top and @page.bottom <= @height and (@page.size() > 0 or @height == 0)
+  claim is_page(@page, @height, @covers)
 
 pub fn Viewport.new(scroll: Position, height: Length, take covers: List<Extent>) -> Viewport {
   openings = find_openings(height, covers)
   proof overlaps_count_rows(openings, 0, height)
   open_height = openings.sum(opening => opening.size())
-  bars = covers.filter(cover => not is_dialog(cover, height))
-  page = span(find_openings(height, bars)) else Extent(0, height)
+  page = find_page(height, covers)
   Viewport { scroll, height, covers, openings, open_height, page }
 }
 
@@ -61,6 +61,17 @@ fn find_openings(height: Length, covers: [Extent]) -> List<Extent> {
   openings
 }
 
+fn find_page(height: Length, covers: [Extent]) -> Extent {
+  claim is_page(result, height, covers)
+
+  bars = covers.filter(cover => not is_dialog(cover, height))
+  openings = find_openings(height, bars)
+  prove every row: Int { is_in_any(openings, row) == is_page_row(row, height, covers) }
+  page = span(openings) else return Extent(0, height)
+  prove is_page_row(page.top, height, covers)
+  page
+}
+
 // A cover that hides most of the window is too large to be a header or a footer.
 fn is_dialog(cover: Extent, height: Length) -> Bool {
   2 * (min(cover.bottom, height) - max(cover.top, 0)) > height
@@ -80,7 +91,7 @@ pub fn Viewport.frame(self) -> Extent {
   }
 
   claim (@is_open(result.top) and @is_open(result.bottom - 1))
-    or (result == @page and every row: Int { not @is_open(row) })
+    or (is_page(result, @height, @covers) and every row: Int { not @is_open(row) })
 
   span(@openings) else @page
 }
@@ -143,6 +154,27 @@ spec fn is_in_any(extents: [Extent], row: Int) -> Bool {
 spec fn are_uncovered_rows(openings: [Extent], height: Int, covers: [Extent]) -> Bool {
   every row: Int {
     is_in_any(openings, row) == (0 <= row < height and not is_in_any(covers, row))
+  }
+}
+
+// Whether this runs from the page's first row to its last, or is the whole window if it has none.
+spec fn is_page(extent: Extent, height: Int, covers: [Extent]) -> Bool {
+  if every row: Int { not is_page_row(row, height, covers) } {
+    return extent.top == 0 and extent.bottom == height
+  }
+
+  is_page_row(extent.top, height, covers)
+    and is_page_row(extent.bottom - 1, height, covers)
+    and every row: Int {
+      if is_page_row(row, height, covers) { extent.has(row) }
+    }
+}
+
+// Whether this row is in the window, and each cover on it hides more than half of the window. It
+// shares no code with `is_dialog`, so that a slip there can't change both.
+spec fn is_page_row(row: Int, height: Int, covers: [Extent]) -> Bool {
+  0 <= row < height and every cover in covers {
+    if cover.has(row) { overlap(cover, 0, height) > height / 2 }
   }
 }
 

@@ -22,6 +22,8 @@ pub fn Visit.new(items: Items, first_unread: Size?) -> Visit {
 
 // Finds the divider's place again in a new layout.
 pub fn Visit.follow(edit self, before: Items, after: Items, first_unread: Size?, ledger: Ledger) {
+  proved require @matches(before) and if first_unread is some(first) { first < after.all.size }
+
   claim remembers(old self, before, self, after)
   claim if old @anchor_id is not none { holds_still(old self, before, self, after) }
   claim if old @anchor_id is not none { admits_arrivals(old self, before, self, after, ledger) }
@@ -39,6 +41,12 @@ pub fn Visit.follow(edit self, before: Items, after: Items, first_unread: Size?,
 
 // The new index of the first item that belongs below the divider, whether it stayed or came back.
 fn Visit.stand_in(self, before: Items, after: Items) -> Size? {
+  claim if result is some(index) {
+    index < after.all.size and @has_below(before, after.all[index].id)
+  } else {
+    every item in after.all { not @has_below(before, item.id) }
+  }
+
   survivor = @first_survivor(before, after)
   higher = after.all[..survivor else after.all.size]
   higher.find_where(item => @left_from_below(item.id) and before.find(item.id) is none)
@@ -66,6 +74,8 @@ fn Visit.first_survivor(self, before: Items, after: Items) -> Size? {
 // The index of the first unread item after all those that this visit has had. A new item that's
 // above one of those is older history.
 fn Visit.first_arrival(self, before: Items, after: Items, ledger: Ledger) -> Size? {
+  claim @is_first_arrival(before, after, ledger, result)
+
   last_known =
     after.all.find_last_where(item => before.find(item.id) is not none or @was_below.has(item.id))
 
@@ -162,13 +172,24 @@ pub spec fn admits_arrivals(
     return later.item_id(after) is some(id) and earlier.keeps_divider(before, id)
   }
 
-  first = later.index else after.all.size
-  (later.index is none or earlier.is_unread_arrival(before, after, ledger, first))
-    and every i in 0..first { not earlier.is_unread_arrival(before, after, ledger, i) }
+  earlier.is_first_arrival(before, after, ledger, later.index)
 }
 
 spec fn Visit.keeps_divider(self, items: Items, id: Str) -> Bool {
   @anchor_id == id or @has_below(items, id)
+}
+
+// Whether this is the index of the first unread arrival, or is none and there's no such item.
+spec fn Visit.is_first_arrival(
+  self,
+  before: Items,
+  after: Items,
+  ledger: Ledger,
+  index: Int?,
+) -> Bool {
+  first = index else after.all.size
+  (index is none or @is_unread_arrival(before, after, ledger, first))
+    and every i in 0..first { not @is_unread_arrival(before, after, ledger, i) }
 }
 
 // An arrival is new to the visit, and so is every item that's listed after it.

@@ -1,4 +1,4 @@
-import reading { Extent, Item, Layout, Place, Section }
+import reading { Extent, Item, Layout, Place, Section, Tracker, Window }
 import ./helpers { at, open }
 
 type BarHeight = Int where 0 <= it < 100
@@ -25,4 +25,17 @@ test "a dialog that hides the page stops its time, and changes nothing else" (
   _ = tracker.update(:covered(bars + [dialog]), at(0s))
   expect tracker.update(:tick, at(1h)) == Place { ..before, wake_at: none }
   expect tracker.scroll_target("50") == target
+}
+
+test "behind a dialog, a scroll target clears a header of up to half the window" {
+  inner = Section { id: "x", extent: Extent(2000, 4900) }
+  sections = [
+    Section { id: "c", extent: Extent(0, 4900), children: [inner] },
+    Section { id: "d", extent: Extent(4900, 4960) },
+    Section { id: "e", extent: Extent(4960, 5000) },
+  ]
+
+  (header, target) = each((300, 1700), (301, 2000))
+  window = Window { height: 600, is_focused: true, covers: [Extent(0, header), Extent(0, 600)] }
+  expect Tracker(Layout(5000, sections), window, at(0s)).scroll_target("x") == target
 }
