@@ -262,6 +262,10 @@ pub fn Tracker.update(edit self, take event: Event, now: MonotonicTime) -> Place
   // Each unread item is counted once, on its own side of the window.
   claim unread.are_right(result.unread, @items, @ledger, @viewport)
 
+  // So the badge misses nothing, and isn't kept lit by an item that has nothing to show.
+  claim result.unread.above + result.unread.in_view + result.unread.below
+    == unread.left_to_read(@items.all, @ledger)
+
   // A caller that sleeps until `wake_at` is late for nothing, and isn't woken for nothing.
   claim @wakes_in_time(result.wake_at)
 
@@ -399,6 +403,7 @@ fn Tracker.highlighted_index(self) -> Size? {
 
 fn Tracker.place(self, take newly_seen: List<Text>) -> Place {
   proof unread.counts_agree(@unread, @items, @ledger, @viewport)
+  proof unread.sides_add_up(@items.all, @ledger, @viewport)
   index = @highlighted_index()
   Place {
     highlighted: index.map(at => @outline.headings[at].id),

@@ -54,6 +54,12 @@ pub data Exposure { item_percent: Percent = 50, window_percent: Percent = 30 }
 pub fn is_visible(item: Item, viewport: Viewport, exposure: Exposure) -> Bool {
   claim result == shows_enough(item, viewport, exposure)
 
+  // By default, a message that fills all that a keyboard leaves can be seen, unless that's a
+  // sliver.
+  claim if exposure == Exposure {} and viewport.open_rows_of(item.extent) == viewport.open_rows() {
+    result or viewport.open_rows() == 0 or viewport.open_rows() * 100 < viewport.height * 15
+  }
+
   // These are in half rows, so that half of an odd height isn't rounded.
   shown = 2 * viewport.shown(item.extent)
   whole = 2 * item.extent.size()

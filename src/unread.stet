@@ -83,6 +83,12 @@ pub spec fn are_right(
     and counts.below == unread_on(:below, items.all, ledger, viewport)
 }
 
+pub spec fn left_to_read(all: [Item], ledger: Ledger) -> Int {
+  all.count(item => {
+    item.extent.top < item.extent.bottom and not item.is_read and not ledger.has_seen(item.id)
+  })
+}
+
 spec fn unread_on(side: Side, all: [Item], ledger: Ledger, viewport: Viewport) -> Int {
   all.count(item => ledger.is_unread(item) and viewport.side_of(item.extent) == side)
 }
@@ -100,6 +106,15 @@ pub proof fn counts_agree(unread: Unread, items: Items, ledger: Ledger, viewport
   prefix_agrees(:above, unread.indexes, items.all, items.all.size, ledger, viewport)
   prefix_agrees(:in_view, unread.indexes, items.all, items.all.size, ledger, viewport)
   prefix_agrees(:below, unread.indexes, items.all, items.all.size, ledger, viewport)
+}
+
+pub proof fn sides_add_up(all: [Item], ledger: Ledger, viewport: Viewport) {
+  claim left_to_read(all, ledger)
+    == unread_on(:above, all, ledger, viewport)
+      + unread_on(:in_view, all, ledger, viewport)
+      + unread_on(:below, all, ledger, viewport)
+
+  if all.size > 0 { sides_add_up(all[..all.size - 1], ledger, viewport) }
 }
 
 proof fn prefix_agrees(
