@@ -158,7 +158,10 @@ spec fn are_uncovered_rows(openings: [Extent], height: Int, covers: [Extent]) ->
 }
 
 // Whether this runs from the page's first row to its last, or is the whole window if it has none.
+// It's opaque since every Viewport claims it, and few proofs need to look inside.
 spec fn is_page(extent: Extent, height: Int, covers: [Extent]) -> Bool {
+  opaque
+
   if every row: Int { not is_page_row(row, height, covers) } {
     return extent.top == 0 and extent.bottom == height
   }
