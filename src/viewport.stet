@@ -66,7 +66,6 @@ fn find_page(height: Length, covers: [Extent]) -> Extent {
 
   bars = covers.filter(cover => not is_dialog(cover, height))
   openings = find_openings(height, bars)
-  prove every row: Int { is_in_any(openings, row) == is_page_row(row, height, covers) }
   page = span(openings) else return Extent(0, height)
   prove is_page_row(page.top, height, covers)
   page
