@@ -57,6 +57,8 @@ Every update returns a Place. Save its `newly_seen` each time, since you won't b
 that only draws the rows on screen should still lay out all its items, with estimated extents.
 If the reader scrolls as the layout changes, report `:scrolled` first, or it won't count as flying.
 When they come back, report any new layout before `:new_visit`, which fixes the divider's place.
+A menu that hangs from the header counts as header, so report it closed before you ask for a scroll
+target.
 
 ## How it decides
 
@@ -88,7 +90,8 @@ you last reported.
   has had its time is reported in the update that gives it that time.
 - **Visible.** An item gains exactly the time that was spent focused and not flying, if enough of
   its rows are in the window and under no cover. No other item gains any. One that's all covered or
-  off screen isn't reported, whatever the options.
+  off screen isn't reported, whatever the options. By default, one that fills all the uncovered rows
+  is visible, if there are any and they're at least 15% of the window.
 - **Flying.** Only scrolling causes it, and it ends within `settle_after`. Scrolling that gets more
   than that ahead of the reading speed is flying, however it's split into events (to within 1 µs
   each). Scrolling within that speed, in small steps, never starts it. Nothing gains time while a
@@ -108,16 +111,20 @@ you last reported.
   doesn't scroll, a window with no height, and a heading that's behind a header even at the top.
 - **Jumps.** A clicked entry is highlighted until its jump has rested, unless the reader interrupts
   or clicks another, or its section is removed. After a rest or an interruption, it keeps the
-  highlight just until there's a scroll or its section is out of view. This leaves out the clock's
-  last instant.
+  highlight just until there's a scroll, or its section is out of view with the window off its
+  target. This leaves out the clock's last instant.
 - **The divider** starts above the first unread item, and is above that item for the whole visit,
-  whenever the layout has it. Which item stands in for a deleted one is only tested. The divider
-  stays with that one until it's deleted too, or an item that was below the divider comes back.
-  While there's a stand-in, every such item is below the divider again on its return.
-- **Counts.** Each unread item is counted exactly once: as above or below if it's above or below
-  every uncovered row, and otherwise as in view. For an item or a section with no height, or a
-  window with no uncovered row, which side it's on is only tested. So is where such a window's
-  header and footer are taken to be, which the highlight and scroll targets go by too.
+  whenever the layout has it. Otherwise an item from below the divider stands in, if the layout has
+  any, though which of them is only tested. If it has none, the first unread arrival does, and with
+  no such arrival the divider is hidden. So an arrival never takes a divider that would be showing.
+  The divider stays with a stand-in until that's deleted too, or an item that was below the divider
+  comes back. While there's a stand-in, every such item is below the divider again on its return.
+- **Counts.** Each unread item that has any height is counted exactly once, and no other is: as
+  above or below if it's above or below every uncovered row, and otherwise as in view. For a section
+  with no height, or in a window with no uncovered row, which side something is on is only tested.
+- **A window that's all covered** is taken to run from the first to the last row that would be open
+  without the covers that hide over half of it. If none would be, it's the whole window. The
+  highlight, the counts and scroll targets go by that.
 - **`wake_at`** is the first time at which waiting would make an item seen, or end flying or a jump.
   If that's past the end of the clock, it's the clock's last instant.
 
