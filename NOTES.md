@@ -1,12 +1,10 @@
 # Notes
 
 ## Open questions about the spec
-- **Should a message that arrives with no height get the divider once it has some?** Here it doesn't
-  if the divider is hidden by a deletion, since by then it's no longer an arrival. It's counted as
-  unread all the same. The alternative is for it to stay new until it first has height.
-- **Is older history an arrival if it loads with no known item beside it?** Here it is, since it
-  looks just like a new message in a thread that was emptied. So a reload whose first page is all new
-  to this visit can take a hidden divider. The alternative is for the caller to say what's history.
+- **Should a part that no scrolling can bring into view keep its item unread?** Here it does, since
+  an item is never reported while any part is short of its time. So with a small part height, a post
+  that starts behind a header, or ends behind a footer, stays unread unless the document is padded.
+  The alternative is to excuse such parts.
 
 ## Rules that must always hold
 1. I'm never told twice that an item was seen.
@@ -18,6 +16,9 @@
 6. Every unread item that has any height is counted exactly once: above me, in view or below me. No
    other item is counted.
 7. An arrival never moves a divider that would otherwise be showing.
+8. An item is never reported while any part of it is short of its time.
+9. If anything that's left to read would be visible at its target, then scrolling to where "continue
+   reading" says, and waiting there focused, finishes a part of an unread item or gets one reported.
 
 ## Other rules that a user would notice
 - Under a title, or in a gap once the last section has scrolled away, the next heading is current if
@@ -51,4 +52,16 @@
   stands in, and the divider is hidden if there's none. An arrival is an item that no earlier layout
   of this visit had, and that's listed after every item that one did have. The layout in force when
   the visit began counts as earlier.
+- An item that arrives with no height is no longer an arrival once it has some. History that's new
+  to the visit is an arrival if it loads with no known item beside it.
+- Of n parts, part k (from 0) starts k × height ÷ n below its item's top, rounded down.
+- The parts of an item that's seen or marked as read gather time too, which fixes their number.
+- An item that's divided afresh doesn't get its progress back if its old height returns. Its number
+  of parts follows each layout until one of them has time again.
+- The time before a new layout goes to the old one. So an item that was finished by then is reported,
+  even if that layout divides it afresh.
+- An item with no height shows 0 of 0 parts, even if it's seen or has progress to come back to.
+- An unread item with no unfinished part offers all its parts to "continue reading", and is reported
+  as soon as any of them is read again.
+- Progress and scroll targets are as of the last update. Asking for them changes nothing.
 - A time that's out of order counts as the latest one so far.
