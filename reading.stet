@@ -298,6 +298,19 @@ pub fn Tracker.scroll_target(self, section_id: Str) -> Length? {
   @outline.scroll_target(try @outline.find(section_id), @viewport)
 }
 
+// Where to scroll for the unread divider, or none while there isn't one.
+pub fn Tracker.divider_target(self) -> Length? {
+  claim (result is none) == (@visit.item_id(@items) is none)
+  claim every item in @items.all {
+    if item.id == @visit.item_id(@items) {
+      result == @outline.target_for(item.extent.top, @viewport)
+    }
+  }
+
+  divider = try @visit.divider(@items)
+  @outline.target_for(divider.position, @viewport)
+}
+
 // Lets time pass with the window as it is, and returns the items that this makes seen.
 fn Tracker.advance(edit self, now: MonotonicTime) -> List<Text> {
   proved require now >= @now

@@ -119,7 +119,14 @@ pub fn Outline.scroll_target(self, index: Size, viewport: Viewport) -> Length {
   claim result + viewport.height >= @length
     or result + viewport.frame().top >= @headings[index].extent.top
 
-  (@headings[index].extent.top - viewport.frame().top).clamp(0, @max_scroll(viewport))
+  @target_for(@headings[index].extent.top, viewport)
+}
+
+// The scroll target that a section would have if it started at this position.
+pub fn Outline.target_for(self, top: Position, viewport: Viewport) -> Length {
+  claim result == max(min(top - viewport.frame().top, @length - viewport.height), 0)
+
+  (top - viewport.frame().top).clamp(0, @max_scroll(viewport))
 }
 
 pub fn Outline.max_scroll(self, viewport: Viewport) -> Length { max(@length - viewport.height, 0) }

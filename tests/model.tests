@@ -193,11 +193,12 @@ fn Model.counts(self) -> UnreadCounts {
 
 fn Model.max_scroll(self) -> Int { max(@length - @height, 0) }
 
-// Scrolls down from the top until the block is in the first open row, or the document ends.
-fn Model.target(self, number: Int?) -> Int? {
-  block = try @block(number)
-  up_to(@max_scroll()).count(scroll => scroll + @first_row() < block.top)
+// Scrolls down from the top until the position is in the first open row, or the document ends.
+fn Model.target_for(self, position: Int) -> Int {
+  up_to(@max_scroll()).count(scroll => scroll + @first_row() < position)
 }
+
+fn Model.target(self, number: Int?) -> Int? { @target_for((try @block(number)).top) }
 
 fn Model.distance_to_go(self) -> Int? { @target(@clicked).map(target => target - @scroll) }
 
@@ -400,6 +401,7 @@ test "the tracker agrees with the model" (start: Start, steps: List<(Small, Step
     expect place.is_flying == (model.backlog > model.options.pace.settle_after)
     expect place.unread == model.counts()
     expect place.divider == model.divider()
+    expect tracker.divider_target() == model.target(model.below_divider.first())
   }
 }
 
