@@ -500,7 +500,7 @@ spec fn Tracker.reading_time(self, until: MonotonicTime) -> Duration {
 
 spec fn Tracker.shows(self, id: Str) -> Bool {
   any item in @items.all {
-    item.id == id and items.shows_enough(item, @viewport, @options.exposure)
+    item.id == id and items.shows_enough(item.extent, @viewport, @options.exposure)
   }
 }
 
@@ -583,7 +583,7 @@ spec fn Tracker.changes_by(self, time: MonotonicTime) -> Bool {
 }
 
 spec fn Tracker.sees_by(self, item: Item, time: MonotonicTime) -> Bool {
-  items.shows_enough(item, @viewport, @options.exposure)
+  items.shows_enough(item.extent, @viewport, @options.exposure)
     and @ledger.is_unread(item)
     and @reading_time(time) > 0s
     and @visible_time(item.id) + @reading_time(time) >= @options.seen_after

@@ -51,18 +51,18 @@ pub fn Items.near(self, viewport: Viewport) -> (Size, Size) {
 // more, so that the space above a keyboard is enough and a sliver beside a dialog isn't.
 pub data Exposure { item_percent: Percent = 50, window_percent: Percent = 30 }
 
-pub fn is_visible(item: Item, viewport: Viewport, exposure: Exposure) -> Bool {
-  claim result == shows_enough(item, viewport, exposure)
+pub fn is_visible(extent: Extent, viewport: Viewport, exposure: Exposure) -> Bool {
+  claim result == shows_enough(extent, viewport, exposure)
 
   // By default, a message that fills all that a keyboard leaves can be seen, unless that's a
   // sliver.
-  claim if exposure == Exposure {} and viewport.open_rows_of(item.extent) == viewport.open_rows() {
+  claim if exposure == Exposure {} and viewport.open_rows_of(extent) == viewport.open_rows() {
     result or viewport.open_rows() == 0 or viewport.open_rows() * 100 < viewport.height * 15
   }
 
   // These are in half rows, so that half of an odd height isn't rounded.
-  shown = 2 * viewport.shown(item.extent)
-  whole = 2 * item.extent.size()
+  shown = 2 * viewport.shown(extent)
+  whole = 2 * extent.size()
   room = max(2 * viewport.open_height, viewport.height)
   shown > 0 and shown * 100 >= min(whole * exposure.item_percent, room * exposure.window_percent)
 }
@@ -70,24 +70,28 @@ pub fn is_visible(item: Item, viewport: Viewport, exposure: Exposure) -> Bool {
 // The indexes of the visible items, from the top down.
 pub fn Items.visible(self, viewport: Viewport, exposure: Exposure) -> List<Size> {
   claim is_rising(result) and every i in result { @near(viewport).0 <= i < @near(viewport).1 }
-  claim every i, item in @all { result.has(i) == shows_enough(item, viewport, exposure) }
+  claim every i, item in @all {
+    result.has(i) == shows_enough(item.extent, viewport, exposure)
+  }
 
   (start, end) = @near(viewport)
   var indexes = List<Size>()
   for index in start..end {
     invariant is_rising(indexes) and every i in indexes { i < index }
-    invariant every i in 0..index { indexes.has(i) == shows_enough(@all[i], viewport, exposure) }
+    invariant every i in 0..index {
+      indexes.has(i) == shows_enough(@all[i].extent, viewport, exposure)
+    }
 
-    if is_visible(@all[index], viewport, exposure) { indexes.push(index) }
+    if is_visible(@all[index].extent, viewport, exposure) { indexes.push(index) }
   }
 
   indexes
 }
 
 // What it means to be visible, by a count of uncovered rows that shares no code with `is_visible`.
-pub spec fn shows_enough(item: Item, viewport: Viewport, exposure: Exposure) -> Bool {
-  rows = viewport.open_rows_of(item.extent)
-  has_item_share = rows * 100 >= (item.extent.bottom - item.extent.top) * exposure.item_percent
+pub spec fn shows_enough(extent: Extent, viewport: Viewport, exposure: Exposure) -> Bool {
+  rows = viewport.open_rows_of(extent)
+  has_item_share = rows * 100 >= (extent.bottom - extent.top) * exposure.item_percent
   has_window_share = rows * 100 >= viewport.open_rows() * exposure.window_percent
     and rows * 200 >= viewport.height * exposure.window_percent
 

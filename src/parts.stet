@@ -1,0 +1,71 @@
+// Divides a long item into parts of nearly equal height, which are read one by one.
+import ./geometry { Extent, Position }
+import ./items { Exposure, is_rising }
+import ./viewport { Viewport }
+
+const max_parts = 1000
+
+pub type PartHeight = Int where it >= 1
+pub type PartCount = Int where 0 <= it <= max_parts
+
+// How many parts an item gets when it's divided afresh.
+pub fn count_for(extent: Extent, part_height: PartHeight?) -> PartCount {
+  spec size = extent.bottom - extent.top
+
+  claim result <= size and (result == 0) == (size == 0)
+  claim if part_height is some(height) {
+    (result - 1) * height < size and (size <= result * height or result == 1000)
+  } else {
+    result <= 1
+  }
+
+  height = part_height else return min(extent.size(), 1)
+  min(extent.size().ceil_div(height), max_parts)
+}
+
+// The parts aren't stored, so they cost nothing until they're looked at.
+pub data Parts { whole: Extent, count: PartCount }
+
+pub fn Parts.at(self, index: Int) -> Extent {
+  require 0 <= index < @count
+
+  claim result.top == @whole.top + index * @whole.size() / @count
+  claim result.bottom == @whole.top + (index + 1) * @whole.size() / @count
+
+  Extent(@edge(index), @edge(index + 1))
+}
+
+fn Parts.edge(self, index: Int) -> Position {
+  require 0 <= index <= @count and @count > 0
+
+  @whole.top + Int(i128(index) * @whole.size() / @count)
+}
+
+// A range of indexes. All the parts before it are above the frame, and all those after it are
+// below.
+fn Parts.near(self, viewport: Viewport) -> (Size, Size) {
+  size = @whole.size()
+  if size == 0 { return (0, 0) }
+  top = (viewport.top() - @whole.top).clamp(0, size)
+  bottom = (viewport.bottom() - @whole.top).clamp(0, size)
+  (Int(i128(top) * @count / size), min(Int(i128(bottom) * @count / size) + 1, @count))
+}
+
+// The indexes of the visible parts, from the top down.
+pub fn Parts.visible(self, viewport: Viewport, exposure: Exposure) -> List<Size> {
+  claim is_rising(result) and every i in result { i < @count }
+  claim every i in 0..@count { result.has(i) == @shows(i, viewport, exposure) }
+
+  (start, end) = @near(viewport)
+  var indexes = List<Size>()
+  for index in start..end {
+    if items.is_visible(@at(index), viewport, exposure) { indexes.push(index) }
+  }
+
+  indexes
+}
+
+// Whether there's such a part, and it's visible.
+pub spec fn Parts.shows(self, index: Int, viewport: Viewport, exposure: Exposure) -> Bool {
+  0 <= index < @count and items.shows_enough(@at(index), viewport, exposure)
+}
