@@ -11,6 +11,7 @@ import ./src/jump { Jump }
 import ./src/ledger { Ledger }
 import ./src/outline { Outline }
 import ./src/pace { Pace }
+import ./src/parts
 import ./src/unread { Unread }
 import ./src/viewport { Viewport }
 import ./src/visit { Visit }
@@ -23,6 +24,7 @@ pub type LayoutError = geometry.LayoutError
 pub type Section = outline.Section
 pub type Item = items.Item
 pub type Exposure = items.Exposure
+pub type PartHeight = parts.PartHeight
 pub type PaceOptions = pace.PaceOptions
 pub type JumpOptions = jump.JumpOptions
 pub type UnreadCounts = unread.UnreadCounts
@@ -57,9 +59,12 @@ pub data Window {
 pub data Options {
   // How far down the uncovered part of the window a heading becomes current.
   line_percent: Percent = 25,
-  // How much of an item has to show for it to be visible.
+  // An item that's taller than this is divided into parts, 1000 at most, and is only seen once
+  // they're all finished. Without it, each item is one part.
+  part_height: PartHeight? = none,
+  // How much of a part has to show for it to be visible.
   exposure: Exposure = Exposure {},
-  // The visible time that makes an item seen. It needn't come all at once.
+  // The visible time that finishes a part. It needn't come all at once.
   seen_after: Duration = 1s,
   // How fast is too fast to read.
   pace: PaceOptions = PaceOptions {},
@@ -126,6 +131,7 @@ pub type Tracker {
   claim if @visit.anchor_id is none { @unread.first() is none }
   claim if @jump is some(clicked) { @outline.find(clicked.section_id) is not none }
   claim @unread.matches(@items, @ledger) and @visit.matches(@items)
+  claim @ledger.seen_after == @options.seen_after and @ledger.part_height == @options.part_height
   // Flying never outlasts the scrolling by more than the option allows.
   claim @pace.options == @options.pace and @pace.flying_time(@now) <= @options.pace.settle_after
   // Nothing is seen until it has had enough visible time.
@@ -148,7 +154,7 @@ pub fn Tracker.new(
     == result.items.all.first_where(item => not item.is_read and item.extent.size() > 0)?.id
   claim result.visit.has_had_only(result.items)
 
-  ledger = Ledger()
+  ledger = Ledger(options.seen_after, options.part_height)
   unread = Unread(layout.items, ledger)
   visit = Visit(layout.items, unread.first())
   Tracker {
@@ -278,7 +284,7 @@ pub fn Tracker.update(edit self, take event: Event, now: MonotonicTime) -> Place
   @place(newly_seen)
 }
 
-// How long an item had been visible to the reader, in all, as of the last update.
+// How long any part of an item had been visible to the reader, in all, as of the last update.
 pub fn Tracker.visible_time(self, item_id: Str) -> Duration { @ledger.visible_time(item_id) }
 
 // Whether this tracker has reported the item as seen.
@@ -325,23 +331,30 @@ fn Tracker.advance(edit self, now: MonotonicTime) -> List<Text> {
   @now = now
   var newly_seen = List<Text>()
   if not @is_focused or elapsed <= 0s { return newly_seen }
-  visible = @items.visible(@viewport, @options.exposure)
-  for done, index in visible {
+  in_view = @items.in_view(@viewport)
+  for done, index in in_view {
     invariant reports_once(old @ledger, @ledger, newly_seen)
     invariant every id in newly_seen { (old self).was_reading(id, now) }
-    invariant every at in visible[..done] { not is_due(@items.all[at], @ledger, @options) }
+    invariant every at in in_view[..done] {
+      not ((old self).shows(@items.all[at].id) and is_due(@items.all[at], @ledger))
+    }
+
     invariant every at, item in @items.all {
-      visible.has(at) or @ledger.is_unread(item) == (old @ledger).is_unread(item)
+      in_view.has(at) or @ledger.is_unread(item) == (old @ledger).is_unread(item)
     }
 
     invariant every id: Text {
       @ledger.visible_time(id)
         == (old @ledger).visible_time(id)
-          + if @items.find(id) is some(at) and visible[..done].has(at) { elapsed } else { 0s }
+          + if @items.find(id) is some(at) and in_view[..done].has(at) and (old self).shows(id) {
+            elapsed
+          } else {
+            0s
+          }
     }
 
     item = @items.all[index]
-    if @ledger.credit(item, elapsed, @options.seen_after) { newly_seen.push(item.id) }
+    if @ledger.credit(item, elapsed, @viewport, @options.exposure) { newly_seen.push(item.id) }
   }
 
   if not newly_seen.is_empty() { @unread.drop_seen(@items, @viewport, @ledger) }
@@ -436,21 +449,18 @@ fn Tracker.wake_at(self) -> MonotonicTime? {
   var times: List<MonotonicTime> = [reading_from]
   if @jump is some(clicked) { times.push(clicked.ends_at) }
   if @is_focused {
-    visible = @items.visible(@viewport, @options.exposure)
-    for done, index in visible {
+    in_view = @items.in_view(@viewport)
+    for done, index in in_view {
       invariant every time in times {
         time <= @now or time == MonotonicTime.distant_future() or @changes_by(time)
       }
 
-      invariant every at in visible[..done] {
-        if @ledger.is_unread(@items.all[at]) { times.has(@due_at(@items.all[at])) }
+      invariant every at in in_view[..done] {
+        if @due_at(@items.all[at]) is some(time) { times.has(time) }
       }
 
-      item = @items.all[index]
-      if not @ledger.is_unread(item) { continue }
-
-      // An item may have had all of its time while it was marked as read.
-      remaining = max(@options.seen_after - @visible_time(item.id), 1us)
+      remaining =
+        @ledger.time_to_progress(@items.all[index], @viewport, @options.exposure) else continue
       times.push(reading_from + remaining)
     }
   }
@@ -498,9 +508,13 @@ spec fn Tracker.reading_time(self, until: MonotonicTime) -> Duration {
   if @is_focused { max(until - @now - @pace.flying_time(@now), 0s) } else { 0s }
 }
 
+spec fn Tracker.shows_part(self, item: Item, index: Int) -> Bool {
+  @ledger.parts_of(item).shows(index, @viewport, @options.exposure)
+}
+
 spec fn Tracker.shows(self, id: Str) -> Bool {
   any item in @items.all {
-    item.id == id and items.shows_enough(item.extent, @viewport, @options.exposure)
+    item.id == id and any k: Int { @shows_part(item, k) }
   }
 }
 
@@ -519,15 +533,13 @@ spec fn credits_time(before: Tracker, after: Ledger, now: MonotonicTime) -> Bool
   }
 }
 
-spec fn is_due(item: Item, ledger: Ledger, options: Options) -> Bool {
-  ledger.is_unread(item) and ledger.visible_time(item.id) >= options.seen_after
+spec fn is_due(item: Item, ledger: Ledger) -> Bool {
+  ledger.is_unread(item) and ledger.has_finished(item)
 }
 
-// No item that was showing is left unread once it has had its time.
+// No item that was showing is left unread once all its parts have had their time.
 spec fn sees_all_due(before: Tracker, after: Ledger) -> Bool {
-  every item in before.items.all {
-    not (before.shows(item.id) and is_due(item, after, before.options))
-  }
+  every item in before.items.all { not (before.shows(item.id) and is_due(item, after)) }
 }
 
 // A click starts a jump, and each movement prolongs it. Only the reader or the loss of its section
@@ -575,18 +587,20 @@ spec fn Tracker.has_fresh_jump(self, id: Str) -> Bool {
   @jump is some(clicked) and clicked.section_id == id and clicked.ends_at == @now + rest
 }
 
-// Whether waiting until then would end the flying or a jump, or make an item seen.
+// Whether waiting until then would end the flying or a jump, finish a part of an unread item,
+// or make an item seen.
 spec fn Tracker.changes_by(self, time: MonotonicTime) -> Bool {
   if 0s < @pace.flying_time(@now) <= time - @now { return true }
   if @jump is some(clicked) and @now < clicked.ends_at <= time { return true }
-  any item in @items.all { @sees_by(item, time) }
+  any item in @items.all { @progresses_by(item, time) }
 }
 
-spec fn Tracker.sees_by(self, item: Item, time: MonotonicTime) -> Bool {
-  items.shows_enough(item.extent, @viewport, @options.exposure)
-    and @ledger.is_unread(item)
-    and @reading_time(time) > 0s
-    and @visible_time(item.id) + @reading_time(time) >= @options.seen_after
+spec fn Tracker.progresses_by(self, item: Item, time: MonotonicTime) -> Bool {
+  @reading_time(time) > 0s and any k: Int {
+    @shows_part(item, k)
+      and @ledger.offers(item, k)
+      and @ledger.part_time(item.id, k) + @reading_time(time) >= @options.seen_after
+  }
 }
 
 // Whether this is the first time at which waiting changes anything, or else the end of the clock.
@@ -597,6 +611,6 @@ spec fn Tracker.wakes_in_time(self, wake_at: MonotonicTime?) -> Bool {
     and every time: MonotonicTime { time >= wake or not @changes_by(time) }
 }
 
-spec fn Tracker.due_at(self, item: Item) -> MonotonicTime {
-  max(@now, @pace.reading_from()) + max(@options.seen_after - @visible_time(item.id), 1us)
+spec fn Tracker.due_at(self, item: Item) -> MonotonicTime? {
+  max(@now, @pace.reading_from()) + try @ledger.time_to_progress(item, @viewport, @options.exposure)
 }

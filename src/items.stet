@@ -46,9 +46,9 @@ pub fn Items.near(self, viewport: Viewport) -> (Size, Size) {
   (start, start + @all[start..].partition_point(item => item.extent.top <= bottom))
 }
 
-// How much of an item has to show. Either share is enough, since a tall item may never get half of
-// itself on screen. The window's share is of its uncovered rows, or of half its height if that's
-// more, so that the space above a keyboard is enough and a sliver beside a dialog isn't.
+// How much of an item's part has to show. Either share is enough, since a tall one may never get
+// half of itself on screen. The window's share is of its uncovered rows, or of half its height if
+// that's more, so that the space above a keyboard is enough and a sliver beside a dialog isn't.
 pub data Exposure { item_percent: Percent = 50, window_percent: Percent = 30 }
 
 pub fn is_visible(extent: Extent, viewport: Viewport, exposure: Exposure) -> Bool {
@@ -67,22 +67,21 @@ pub fn is_visible(extent: Extent, viewport: Viewport, exposure: Exposure) -> Boo
   shown > 0 and shown * 100 >= min(whole * exposure.item_percent, room * exposure.window_percent)
 }
 
-// The indexes of the visible items, from the top down.
-pub fn Items.visible(self, viewport: Viewport, exposure: Exposure) -> List<Size> {
+// The indexes of the items that reach into the frame, from the top down. No other item's parts
+// need to be looked at.
+pub fn Items.in_view(self, viewport: Viewport) -> List<Size> {
   claim is_rising(result) and every i in result { @near(viewport).0 <= i < @near(viewport).1 }
-  claim every i, item in @all {
-    result.has(i) == shows_enough(item.extent, viewport, exposure)
-  }
+  claim every i, item in @all { result.has(i) == (viewport.side_of(item.extent) == :in_view) }
 
   (start, end) = @near(viewport)
   var indexes = List<Size>()
   for index in start..end {
     invariant is_rising(indexes) and every i in indexes { i < index }
     invariant every i in 0..index {
-      indexes.has(i) == shows_enough(@all[i].extent, viewport, exposure)
+      indexes.has(i) == (viewport.side_of(@all[i].extent) == :in_view)
     }
 
-    if is_visible(@all[index].extent, viewport, exposure) { indexes.push(index) }
+    if viewport.side_of(@all[index].extent) is :in_view { indexes.push(index) }
   }
 
   indexes

@@ -1,12 +1,45 @@
-// How long each item has been visible, and which have been reported as seen. It goes by id and
-// never forgets, so an item that leaves the layout and comes back isn't reported again.
-import ./items { Item }
+// How long each item and each of its parts has been visible, and which items have been reported as
+// seen. It goes by id and never forgets one, so an item that leaves the layout and comes back keeps
+// its progress, and isn't reported again.
+import ./items { Exposure, Item }
+import ./parts { PartHeight, Parts }
+import ./viewport { Viewport }
 
-pub type Ledger { times: Map<Text, Duration>, seen: Set<Text> }
+data Times {
+  visible: Duration = 0s,
+  // This is empty until a part has time, and its size is the item's number of parts from then on.
+  parts: List<Duration> = [],
+}
 
-pub fn Ledger.new() -> Ledger { Ledger { times: Map(), seen: Set() } }
+pub type Ledger {
+  pub readonly seen_after: Duration,
+  pub readonly part_height: PartHeight?,
+  times: Map<Text, Times>,
+  seen: Set<Text>,
+}
 
-pub fn Ledger.visible_time(self, id: Str) -> Duration { @times.get(id) else 0s }
+pub fn Ledger.new(seen_after: Duration, part_height: PartHeight?) -> Ledger {
+  Ledger { seen_after, part_height, times: Map(), seen: Set() }
+}
+
+pub fn Ledger.visible_time(self, id: Str) -> Duration { @times.get(id)?.visible else 0s }
+
+fn Ledger.part_times(self, id: Str) -> [Duration] {
+  times = @times.get(id) else return []
+  times.parts
+}
+
+pub fn Ledger.parts_of(self, item: Item) -> Parts {
+  fresh = parts.count_for(item.extent, @part_height)
+  kept = @part_times(item.id).size
+  Parts { whole: item.extent, count: if fresh > 0 and kept > 0 { kept } else { fresh } }
+}
+
+// Whether all of an item's parts are finished.
+fn Ledger.is_read_through(self, id: Str) -> Bool {
+  times = @part_times(id)
+  not times.is_empty() and times.all(time => time >= @seen_after)
+}
 
 pub fn Ledger.has_seen(self, id: Str) -> Bool { @seen.has(id) }
 
@@ -18,11 +51,62 @@ pub fn Ledger.is_unread(self, item: Item) -> Bool {
   not item.is_read and item.extent.size() > 0 and not @has_seen(item.id)
 }
 
-// Adds to an item's time, and returns true if that makes it seen.
-pub fn Ledger.credit(edit self, item: Item, elapsed: Duration, seen_after: Duration) -> Bool {
-  total = @visible_time(item.id) + elapsed
-  @times[item.id] = total
-  if total < seen_after or not @is_unread(item) { return false }
+// Adds to the time of an item's visible parts, and to its own if it has any such part. Returns true
+// if that makes it seen.
+pub fn Ledger.credit(
+  edit self,
+  item: Item,
+  elapsed: Duration,
+  viewport: Viewport,
+  exposure: Exposure,
+) -> Bool {
+  divided = @parts_of(item)
+  visible = divided.visible(viewport, exposure)
+  if visible.is_empty() { return false }
+  edit times = @times.get_or_insert(item.id, Times {})
+  times.visible += elapsed
+  times.parts.grow_to(divided.count, 0s)
+  for index in visible { times.parts[index] += elapsed }
+
+  if not @is_unread(item) or not @is_read_through(item.id) { return false }
   @seen.add(item.id)
   true
+}
+
+// How much more reading would finish a part of an unread item or get it reported, if any would.
+pub fn Ledger.time_to_progress(
+  self,
+  item: Item,
+  viewport: Viewport,
+  exposure: Exposure,
+) -> Duration? {
+  if not @is_unread(item) { return none }
+  visible = @parts_of(item).visible(viewport, exposure)
+  if visible.is_empty() { return none }
+
+  // An item may have had all of its time while it was marked as read.
+  if @is_read_through(item.id) { return 1us }
+  times = @part_times(item.id)
+  var least: Duration? = none
+  for index in visible {
+    remaining = @seen_after - (times.get(index) else 0s)
+    if remaining > 0s { least = min(least else remaining, remaining) }
+  }
+
+  least
+}
+
+pub spec fn Ledger.part_time(self, id: Str, index: Int) -> Duration {
+  @part_times(id).get(index) else 0s
+}
+
+pub spec fn Ledger.has_finished(self, item: Item) -> Bool {
+  every k in 0..@parts_of(item).count { @part_time(item.id, k) >= @seen_after }
+}
+
+// Whether this is an unfinished part of an unread item, or any part of one that has none such.
+pub spec fn Ledger.offers(self, item: Item, index: Int) -> Bool {
+  @is_unread(item)
+    and 0 <= index < @parts_of(item).count
+    and (@part_time(item.id, index) < @seen_after or @has_finished(item))
 }

@@ -1,4 +1,6 @@
-import reading { Divider, Extent, Item, Layout, Options, Place, Section, Tracker, Window }
+import reading {
+  Divider, Extent, Item, Layout, Options, PartHeight, Place, Section, Tracker, Window,
+}
 
 // The tests count time from an arbitrary start.
 pub fn at(elapsed: Duration) -> MonotonicTime { MonotonicTime.distant_past() + 24h + elapsed }
@@ -38,4 +40,19 @@ pub fn manual() -> Layout {
     Section { id: "thanks", extent: Extent(2900, 2980) },
     Section { id: "license", extent: Extent(2980, 3000) },
   ])
+}
+
+// A document that's 10,000 long, with one item, "p".
+pub fn post(top: Int, bottom: Int, is_read: Bool = false) -> Layout {
+  Layout(10_000, items: [Item { id: "p", extent: Extent(top, bottom), is_read }])
+}
+
+// A focused window at the top of the layout, which is 800 tall.
+pub fn open_in_parts(
+  take layout: Layout,
+  header: Int = 0,
+  part_height: PartHeight? = 400,
+) -> Tracker {
+  window = Window { height: 800, is_focused: true, covers: [Extent(0, header)] }
+  Tracker(layout, window, at(0s), Options { part_height })
 }

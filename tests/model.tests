@@ -7,6 +7,7 @@ import reading {
 import ./helpers { at, up_to }
 
 type Small = Int where 0 <= it <= 7
+type Few = Int where 1 <= it <= 3
 type Row = Int where 0 <= it <= 12
 type Tenths = Int where 0 <= it <= 10
 
@@ -43,6 +44,7 @@ type Step =
 // The options, with their times in milliseconds. Those that can't be 0 have 1 added.
 data Settings {
   line: Tenths,
+  part_height: Few?,
   item_share: Tenths,
   window_share: Tenths,
   seen_after: Small,
@@ -55,6 +57,7 @@ data Settings {
 fn Settings.options(self) -> Options {
   Options {
     line_percent: @line * 10,
+    part_height: @part_height,
     exposure: Exposure { item_percent: @item_share * 10, window_percent: @window_share * 10 },
     seen_after: (@seen_after + 1) * 1ms,
     pace: PaceOptions {
@@ -107,6 +110,7 @@ data Model {
   is_focused: Bool,
   backlog: Duration = 0s,
   times: List<Duration> = List.filled(8, 0s),
+  part_times: List<List<Duration>> = List.filled(8, List<Duration>()),
   seen: List<Int> = [],
   anchor: Int? = none,
   // The blocks from the divider down.
@@ -167,10 +171,31 @@ fn Model.page_rows(self) -> List<Int> {
 fn Model.first_row(self) -> Int { @page_rows().first() else 0 }
 fn Model.last_row(self) -> Int { @page_rows().last() else (@height - 1) }
 
-fn Model.is_visible(self, block: Block) -> Bool {
-  pixels = @open_rows().count(row => block.top <= @scroll + row < block.top + block.height)
+fn Model.parts(self, block: Block) -> List<Extent> {
+  if block.height == 0 { return [] }
+  count = @part_times[block.number].size
+  tops = up_to(count).map(k => block.top + k * block.height / count)
+  up_to(count).map(k => Extent(tops[k], tops.get(k + 1) else block.extent().bottom))
+}
+
+// Gives each block its parts, by cutting them off one at a time.
+fn Model.divide(edit self) {
+  for block in @blocks.filter(block => block.height > 0) {
+    var fresh = List<Duration>()
+    while fresh.size * (@options.part_height else block.height) < block.height { fresh.push(0s) }
+    kept = @part_times[block.number]
+    if kept.all(time => time == 0s) { @part_times[block.number] = fresh }
+  }
+}
+
+fn Model.unfinished(self, block: Block) -> List<Int> {
+  up_to(@parts(block).size).filter(k => @part_times[block.number][k] < @options.seen_after)
+}
+
+fn Model.is_visible(self, extent: Extent) -> Bool {
+  pixels = @open_rows().count(row => extent.top <= @scroll + row < extent.bottom)
   if pixels == 0 { return false }
-  pixels * 100 / block.height >= @options.exposure.item_percent
+  pixels * 100 / extent.size() >= @options.exposure.item_percent
     or min(pixels * 100 / @open_rows().size, pixels * 200 / @height)
       >= @options.exposure.window_percent
 }
@@ -246,11 +271,13 @@ fn Model.pass_millisecond(edit self) {
   @rest_left = max(@rest_left - 1ms, 0s)
   @release_click()
   if not @is_focused or flying == 1ms { return }
-  for block in @blocks.filter(block => @is_visible(block)) {
+  for block in @blocks.filter(block => @parts(block).any(extent => @is_visible(extent))) {
     @times[block.number] += 1ms - flying
-    if @times[block.number] >= @options.seen_after and not block.is_read {
-      _ = @seen.push_unique(block.number)
+    for k, extent in @parts(block) {
+      if @is_visible(extent) { @part_times[block.number][k] += 1ms - flying }
     }
+
+    if @unfinished(block).is_empty() and not block.is_read { _ = @seen.push_unique(block.number) }
   }
 }
 
@@ -375,6 +402,7 @@ fn Model.perform(edit self, step: Step) -> Event {
 
   if @rest_left > 0s and @distance_to_go() != distance { @start_rest() }
   @release_click()
+  @divide()
   @place_divider()
   event
 }

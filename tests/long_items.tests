@@ -1,0 +1,55 @@
+import reading { Extent }
+import ./helpers { at, counts, open_in_parts, post }
+
+test "a long item is reported once all its parts are finished" {
+  var tracker = open_in_parts(post(0, 2000))
+  expect tracker.update(:tick, at(0s)).wake_at == at(1s)
+  place = tracker.update(:tick, at(1s))
+  expect place.newly_seen == [] and counts(place) == (0, 1, 0)
+
+  _ = tracker.update(:scrolled(800), at(1s))
+  expect tracker.update(:tick, at(2250ms)).newly_seen == []
+
+  _ = tracker.update(:scrolled(1600), at(3s))
+  expect tracker.update(:tick, at(4249ms)).newly_seen == []
+  expect tracker.update(:tick, at(4250ms)).newly_seen == ["p"]
+  expect tracker.visible_time("p") == 3750ms
+}
+
+test "without a part height, a long item is one part" {
+  var tracker = open_in_parts(post(0, 2000), part_height: none)
+  expect tracker.update(:tick, at(1s)).newly_seen == ["p"]
+}
+
+test "a part that was skipped keeps the whole item unread, until it's finished too" {
+  var tracker = open_in_parts(post(0, 2000))
+  _ = tracker.update(:scrolled(1200), at(1s))
+  place = tracker.update(:tick, at(60s))
+  expect place.newly_seen == [] and counts(place) == (0, 1, 0) and place.wake_at is none
+  expect counts(tracker.update(:scrolled(3000), at(60s))) == (1, 0, 0)
+
+  _ = tracker.update(:scrolled(800), at(60s))
+  expect tracker.update(:tick, at(62s)).newly_seen == ["p"]
+}
+
+test "half of a part has to show" {
+  var tracker = open_in_parts(post(0, 1001), header: 100)
+  expect tracker.update(:tick, at(1s)).newly_seen == []
+  _ = tracker.update(:scrolled(33), at(1s))
+  expect tracker.update(:scrolled(34), at(5s)).newly_seen == []
+  expect tracker.update(:tick, at(5999ms)).newly_seen == []
+  expect tracker.update(:tick, at(6s)).newly_seen == ["p"]
+}
+
+test "an item gains no time while too little of each of its parts shows" {
+  var tracker = open_in_parts(post(0, 2000))
+  _ = tracker.update(:covered([Extent(0, 300), Extent(500, 800)]), at(0s))
+  expect tracker.update(:tick, at(1m)).wake_at is none and tracker.visible_time("p") == 0s
+}
+
+test "the caller is woken as each part is finished" {
+  var tracker = open_in_parts(post(0, 2000))
+  expect tracker.update(:scrolled(200), at(600ms)).wake_at == at(1s)
+  expect tracker.update(:tick, at(1s)).wake_at == at(1600ms)
+  expect tracker.update(:tick, at(1600ms)).wake_at is none
+}
