@@ -25,6 +25,7 @@ pub type Section = outline.Section
 pub type Item = items.Item
 pub type Exposure = items.Exposure
 pub type PartHeight = parts.PartHeight
+pub type Progress = ledger.Progress
 pub type PaceOptions = pace.PaceOptions
 pub type JumpOptions = jump.JumpOptions
 pub type UnreadCounts = unread.UnreadCounts
@@ -290,6 +291,17 @@ pub fn Tracker.visible_time(self, item_id: Str) -> Duration { @ledger.visible_ti
 // Whether this tracker has reported the item as seen.
 pub fn Tracker.has_seen(self, item_id: Str) -> Bool { @ledger.has_seen(item_id) }
 
+// How far the reader is through an item, or none if the layout doesn't have it. One that's seen or
+// marked as read shows all its parts as finished.
+pub fn Tracker.progress(self, item_id: Str) -> Progress? {
+  claim (result is none) == every item in @items.all { item.id != item_id }
+  claim every item in @items.all {
+    if item.id == item_id { result is some(progress) and @has_progress(item, progress) }
+  }
+
+  @ledger.progress(@items.all[try @items.find(item_id)])
+}
+
 // Where to scroll for a section, or none if the layout doesn't have it.
 pub fn Tracker.scroll_target(self, section_id: Str) -> Length? {
   claim every heading in @outline.headings {
@@ -531,6 +543,13 @@ spec fn credits_time(before: Tracker, after: Ledger, now: MonotonicTime) -> Bool
     after.visible_time(id)
       == before.visible_time(id) + if before.shows(id) { before.reading_time(now) } else { 0s }
   }
+}
+
+spec fn Tracker.has_progress(self, item: Item, progress: Progress) -> Bool {
+  total = @ledger.parts_of(item).count
+  finished = range_list(0, total).count(k => @ledger.part_time(item.id, k) >= @options.seen_after)
+  progress.total == total
+    and progress.finished == if item.is_read or @has_seen(item.id) { total } else { finished }
 }
 
 spec fn is_due(item: Item, ledger: Ledger) -> Bool {

@@ -5,6 +5,9 @@ import ./items { Exposure, Item }
 import ./parts { PartHeight, Parts }
 import ./viewport { Viewport }
 
+// How many of an item's parts are finished, and how many it has.
+pub data Progress { finished: Size, total: Size }
+
 data Times {
   visible: Duration = 0s,
   // This is empty until a part has time, and its size is the item's number of parts from then on.
@@ -49,6 +52,12 @@ pub fn Ledger.is_unread(self, item: Item) -> Bool {
   claim result == not (item.is_read or @has_seen(item.id) or item.extent.top == item.extent.bottom)
 
   not item.is_read and item.extent.size() > 0 and not @has_seen(item.id)
+}
+
+pub fn Ledger.progress(self, item: Item) -> Progress {
+  total = @parts_of(item).count
+  if not @is_unread(item) { return Progress { finished: total, total } }
+  Progress { finished: @part_times(item.id).count(time => time >= @seen_after), total }
 }
 
 // Adds to the time of an item's visible parts, and to its own if it has any such part. Returns true

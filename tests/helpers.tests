@@ -56,3 +56,8 @@ pub fn open_in_parts(
   window = Window { height: 800, is_focused: true, covers: [Extent(0, header)] }
   Tracker(layout, window, at(0s), Options { part_height })
 }
+
+// What a progress bar would say of "p".
+pub fn bar(tracker: Tracker) -> Text? {
+  tracker.progress("p").map(progress => "{progress.finished} of {progress.total}")
+}

@@ -1,24 +1,24 @@
 import reading { Extent }
-import ./helpers { at, counts, open_in_parts, post }
+import ./helpers { at, bar, counts, open_in_parts, post }
 
 test "a long item is reported once all its parts are finished" {
   var tracker = open_in_parts(post(0, 2000))
-  expect tracker.update(:tick, at(0s)).wake_at == at(1s)
+  expect tracker.update(:tick, at(0s)).wake_at == at(1s) and bar(tracker) == "0 of 5"
   place = tracker.update(:tick, at(1s))
-  expect place.newly_seen == [] and counts(place) == (0, 1, 0)
+  expect place.newly_seen == [] and counts(place) == (0, 1, 0) and bar(tracker) == "2 of 5"
 
   _ = tracker.update(:scrolled(800), at(1s))
-  expect tracker.update(:tick, at(2250ms)).newly_seen == []
+  expect tracker.update(:tick, at(2250ms)).newly_seen == [] and bar(tracker) == "4 of 5"
 
   _ = tracker.update(:scrolled(1600), at(3s))
   expect tracker.update(:tick, at(4249ms)).newly_seen == []
   expect tracker.update(:tick, at(4250ms)).newly_seen == ["p"]
-  expect tracker.visible_time("p") == 3750ms
+  expect tracker.visible_time("p") == 3750ms and bar(tracker) == "5 of 5"
 }
 
 test "without a part height, a long item is one part" {
   var tracker = open_in_parts(post(0, 2000), part_height: none)
-  expect tracker.update(:tick, at(1s)).newly_seen == ["p"]
+  expect tracker.update(:tick, at(1s)).newly_seen == ["p"] and bar(tracker) == "1 of 1"
 }
 
 test "a part that was skipped keeps the whole item unread, until it's finished too" {
@@ -26,6 +26,7 @@ test "a part that was skipped keeps the whole item unread, until it's finished t
   _ = tracker.update(:scrolled(1200), at(1s))
   place = tracker.update(:tick, at(60s))
   expect place.newly_seen == [] and counts(place) == (0, 1, 0) and place.wake_at is none
+  expect bar(tracker) == "4 of 5"
   expect counts(tracker.update(:scrolled(3000), at(60s))) == (1, 0, 0)
 
   _ = tracker.update(:scrolled(800), at(60s))
@@ -34,9 +35,9 @@ test "a part that was skipped keeps the whole item unread, until it's finished t
 
 test "half of a part has to show" {
   var tracker = open_in_parts(post(0, 1001), header: 100)
-  expect tracker.update(:tick, at(1s)).newly_seen == []
+  expect tracker.update(:tick, at(1s)).newly_seen == [] and bar(tracker) == "2 of 3"
   _ = tracker.update(:scrolled(33), at(1s))
-  expect tracker.update(:scrolled(34), at(5s)).newly_seen == []
+  expect tracker.update(:scrolled(34), at(5s)).newly_seen == [] and bar(tracker) == "2 of 3"
   expect tracker.update(:tick, at(5999ms)).newly_seen == []
   expect tracker.update(:tick, at(6s)).newly_seen == ["p"]
 }
@@ -52,4 +53,25 @@ test "the caller is woken as each part is finished" {
   expect tracker.update(:scrolled(200), at(600ms)).wake_at == at(1s)
   expect tracker.update(:tick, at(1s)).wake_at == at(1600ms)
   expect tracker.update(:tick, at(1600ms)).wake_at is none
+}
+
+test "an item that gathered its time while marked as read is reported when it's next read" {
+  var tracker = open_in_parts(post(0, 800, is_read: true))
+  expect tracker.update(:tick, at(0s)).wake_at is none and bar(tracker) == "2 of 2"
+  expect tracker.divider_target() is none
+
+  _ = tracker.update(:scrolled(5000), at(2s))
+  place = tracker.update(:laid_out(post(0, 800), 5000), at(3s))
+  expect counts(place) == (1, 0, 0) and bar(tracker) == "2 of 2"
+
+  _ = tracker.update(:scrolled(0), at(4s))
+  expect tracker.update(:tick, at(4250ms)).newly_seen == []
+  expect tracker.update(:tick, at(4251ms)).newly_seen == ["p"]
+}
+
+test "being marked as read for a while finishes no part" {
+  var tracker = open_in_parts(post(0, 2000, is_read: true))
+  expect bar(tracker) == "5 of 5" and tracker.progress("other") is none
+  _ = tracker.update(:laid_out(post(0, 2000), 0), at(1s))
+  expect bar(tracker) == "2 of 5"
 }

@@ -1,8 +1,8 @@
 // Runs generated visits through the tracker and through a model, which looks at every pixel of
 // every item in every millisecond. The world is tiny so that things often coincide.
 import reading {
-  Divider, Event, Exposure, Extent, Item, JumpOptions, Layout, Options, PaceOptions, Place, Section,
-  Tracker, UnreadCounts, Window,
+  Divider, Event, Exposure, Extent, Item, JumpOptions, Layout, Options, PaceOptions, Place,
+  Progress, Section, Tracker, UnreadCounts, Window,
 }
 import ./helpers { at, up_to }
 
@@ -190,6 +190,13 @@ fn Model.divide(edit self) {
 
 fn Model.unfinished(self, block: Block) -> List<Int> {
   up_to(@parts(block).size).filter(k => @part_times[block.number][k] < @options.seen_after)
+}
+
+fn Model.progress(self, number: Int) -> Progress? {
+  block = try @block(number)
+  total = @parts(block).size
+  left = if @unread().has(block) { @unfinished(block).size } else { 0 }
+  Progress { finished: total - left, total }
 }
 
 fn Model.is_visible(self, extent: Extent) -> Bool {
@@ -421,6 +428,7 @@ test "the tracker agrees with the model" (start: Start, steps: List<(Small, Step
     for number, time in model.times {
       expect tracker.visible_time("{number}") == time
       expect tracker.has_seen("{number}") == model.seen.has(number)
+      expect tracker.progress("{number}") == model.progress(number)
       expect tracker.scroll_target("{number}") == model.target(number)
     }
 
