@@ -389,6 +389,7 @@ fn Tracker.apply(edit self, take event: Event) {
 }
 
 fn Tracker.lay_out(edit self, take layout: Layout, scroll: Position) {
+  @ledger.follow(layout.items)
   @unread = Unread(layout.items, @ledger)
   @visit.follow(@items, layout.items, @unread.first(), @ledger)
   if @jump is some(clicked) and layout.outline.find(clicked.section_id) is none { @jump = none }

@@ -1,7 +1,7 @@
 // How long each item and each of its parts has been visible, and which items have been reported as
 // seen. It goes by id and never forgets one, so an item that leaves the layout and comes back keeps
 // its progress, and isn't reported again.
-import ./items { Exposure, Item }
+import ./items { Exposure, Item, Items }
 import ./parts { PartHeight, Parts }
 import ./viewport { Viewport }
 
@@ -80,6 +80,16 @@ pub fn Ledger.credit(
   if not @is_unread(item) or not @is_read_through(item.id) { return false }
   @seen.add(item.id)
   true
+}
+
+// Divides afresh each item of a new layout that can't keep its parts.
+pub fn Ledger.follow(edit self, items: Items) {
+  // With no part height, every item has one part at any height, so none need be looked up.
+  if @part_height is none { return }
+  for item in items.all {
+    edit times = @times.get(item.id) else continue
+    if not parts.can_keep(times.parts.size, item.extent, @part_height) { times.parts = [] }
+  }
 }
 
 // How much more reading would finish a part of an unread item or get it reported, if any would.

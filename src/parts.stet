@@ -23,6 +23,12 @@ pub fn count_for(extent: Extent, part_height: PartHeight?) -> PartCount {
   min(extent.size().ceil_div(height), max_parts)
 }
 
+// Whether an item can keep this number of parts at a new extent. Growing by much more than turning
+// a phone would explain means that there's new text.
+pub fn can_keep(count: Size, extent: Extent, part_height: PartHeight?) -> Bool {
+  extent.size() == 0 or (count <= extent.size() and count_for(extent, part_height) <= 3 * count)
+}
+
 // The parts aren't stored, so they cost nothing until they're looked at.
 pub data Parts { whole: Extent, count: PartCount }
 

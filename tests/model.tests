@@ -184,7 +184,8 @@ fn Model.divide(edit self) {
     var fresh = List<Duration>()
     while fresh.size * (@options.part_height else block.height) < block.height { fresh.push(0s) }
     kept = @part_times[block.number]
-    if kept.all(time => time == 0s) { @part_times[block.number] = fresh }
+    is_misfit = fresh.size > 3 * kept.size or block.height < kept.size
+    if is_misfit or kept.all(time => time == 0s) { @part_times[block.number] = fresh }
   }
 }
 

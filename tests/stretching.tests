@@ -1,0 +1,69 @@
+import reading { Extent, Item, Layout, Tracker }
+import ./helpers { at, bar, open_in_parts, post }
+
+// The reader has finished two of five parts, and gone to another window.
+fn partly_read() -> Tracker {
+  var tracker = open_in_parts(post(0, 2000))
+  _ = tracker.update(:blurred, at(1s))
+  tracker
+}
+
+fn bar_after(edit tracker: Tracker, take layout: Layout) -> Text? {
+  _ = tracker.update(:laid_out(layout, 0), at(1s))
+  bar(tracker)
+}
+
+test "progress survives stretching, absence and collapse, but not over three times the parts" {
+  var tracker = partly_read()
+  expect bar_after(edit tracker, post(100, 6100)) == "2 of 5"
+  expect bar_after(edit tracker, Layout(10_000)) is none
+  expect bar_after(edit tracker, post(100, 100)) == "0 of 0"
+  expect bar_after(edit tracker, post(100, 6100)) == "2 of 5"
+  expect bar_after(edit tracker, post(100, 6101)) == "0 of 16"
+  expect tracker.visible_time("p") == 1s
+}
+
+test "an item is divided afresh once it has fewer rows than parts" {
+  (bottom, progress) = each((5, "2 of 5"), (4, "0 of 1"))
+  var tracker = partly_read()
+  expect bar_after(edit tracker, post(0, bottom)) == progress
+}
+
+test "lost progress doesn't come back, and the parts follow the layout until one has time" {
+  var tracker = partly_read()
+  expect bar_after(edit tracker, post(2000, 10_000)) == "0 of 20"
+  expect bar_after(edit tracker, post(0, 2000)) == "0 of 5"
+}
+
+test "progress survives a new visit" {
+  var tracker = partly_read()
+  _ = tracker.update(:new_visit, at(1h))
+  expect bar(tracker) == "2 of 5"
+}
+
+test "any time at all fixes the number of parts, and still counts after they stretch" {
+  var tracker = open_in_parts(post(0, 400))
+  place = tracker.update(:laid_out(post(0, 1200), 0), at(1us))
+  expect bar(tracker) == "0 of 1" and place.wake_at == at(1s)
+}
+
+test "an expanded preview has to be read from the start" {
+  var tracker = open_in_parts(post(0, 100), part_height: 100)
+  _ = tracker.update(:laid_out(post(0, 400), 0), at(900ms))
+  expect tracker.update(:tick, at(1899ms)).newly_seen == []
+  expect tracker.update(:tick, at(1900ms)).newly_seen == ["p"]
+}
+
+test "a preview that was seen stays seen when it's expanded, and isn't reported again" {
+  var tracker = open_in_parts(post(0, 100), part_height: 100)
+  expect tracker.update(:laid_out(post(0, 400), 0), at(1s)).newly_seen == ["p"]
+  expect bar(tracker) == "4 of 4" and tracker.update(:tick, at(1m)).newly_seen == []
+}
+
+test "an item at the limit of 1000 parts keeps them" {
+  layout = Layout(1_000_000, items: [Item { id: "p", extent: Extent(0, 1_000_000) }])
+  var tracker = open_in_parts(layout, part_height: 1)
+  _ = tracker.update(:tick, at(1s))
+  expect bar(tracker) == "1 of 1000"
+  expect bar_after(edit tracker, layout) == "1 of 1000"
+}
