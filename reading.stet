@@ -329,6 +329,25 @@ pub fn Tracker.divider_target(self) -> Length? {
   @outline.target_for(divider.position, @viewport)
 }
 
+// Where to scroll to continue reading, or none if nothing is unread. It passes over parts that
+// wouldn't be visible there, such as one that's stuck behind a header, unless that's all of them.
+pub fn Tracker.continue_target(self) -> Length? {
+  var first: Length? = none, there = copy @viewport
+  for index in @unread.indexes {
+    item = @items.all[index]
+    divided = @ledger.parts_of(item)
+    for candidate in @ledger.candidates(item) {
+      extent = divided.at(candidate)
+      target = @outline.target_for(extent.top, @viewport)
+      there.scroll = target
+      if items.is_visible(extent, there, @options.exposure) { return target }
+      if first is none { first = target }
+    }
+  }
+
+  first
+}
+
 // Lets time pass with the window as it is, and returns the items that this makes seen.
 fn Tracker.advance(edit self, now: MonotonicTime) -> List<Text> {
   proved require now >= @now

@@ -60,6 +60,18 @@ pub fn Ledger.progress(self, item: Item) -> Progress {
   Progress { finished: @part_times(item.id).count(time => time >= @seen_after), total }
 }
 
+// The indexes of the parts that an unread item offers to a reader who wants to go on.
+pub fn Ledger.candidates(self, item: Item) -> List<Size> {
+  times = @part_times(item.id)
+  offers_all = @is_read_through(item.id)
+  var indexes = List<Size>()
+  for index in 0..@parts_of(item).count {
+    if offers_all or (times.get(index) else 0s) < @seen_after { indexes.push(index) }
+  }
+
+  indexes
+}
+
 // Adds to the time of an item's visible parts, and to its own if it has any such part. Returns true
 // if that makes it seen.
 pub fn Ledger.credit(

@@ -7,7 +7,7 @@ import ./viewport { Side, Viewport }
 // no height isn't counted.
 pub data UnreadCounts { above: Size, in_view: Size, below: Size }
 
-pub type Unread { indexes: List<Size> }
+pub type Unread { pub readonly indexes: List<Size> }
 
 pub fn Unread.new(items: Items, ledger: Ledger) -> Unread {
   claim result.matches(items, ledger)

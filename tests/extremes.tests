@@ -21,6 +21,8 @@ test "no size, position, time or option overflows" (
     place = tracker.update(:scrolled(scroll), at(time))
     seen += place.newly_seen.size
     expect seen + place.unread.above + place.unread.in_view + place.unread.below == with_height
+    expect (tracker.continue_target() is none) == (seen == with_height)
+    expect items.all(item => tracker.progress(item.id) is some(bar) and bar.finished <= bar.total)
   }
 }
 

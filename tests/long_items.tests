@@ -6,14 +6,17 @@ test "a long item is reported once all its parts are finished" {
   expect tracker.update(:tick, at(0s)).wake_at == at(1s) and bar(tracker) == "0 of 5"
   place = tracker.update(:tick, at(1s))
   expect place.newly_seen == [] and counts(place) == (0, 1, 0) and bar(tracker) == "2 of 5"
+  expect tracker.continue_target() == 800
 
   _ = tracker.update(:scrolled(800), at(1s))
   expect tracker.update(:tick, at(2250ms)).newly_seen == [] and bar(tracker) == "4 of 5"
+  expect tracker.continue_target() == 1600
 
   _ = tracker.update(:scrolled(1600), at(3s))
   expect tracker.update(:tick, at(4249ms)).newly_seen == []
   expect tracker.update(:tick, at(4250ms)).newly_seen == ["p"]
   expect tracker.visible_time("p") == 3750ms and bar(tracker) == "5 of 5"
+  expect tracker.continue_target() is none
 }
 
 test "without a part height, a long item is one part" {
@@ -26,7 +29,7 @@ test "a part that was skipped keeps the whole item unread, until it's finished t
   _ = tracker.update(:scrolled(1200), at(1s))
   place = tracker.update(:tick, at(60s))
   expect place.newly_seen == [] and counts(place) == (0, 1, 0) and place.wake_at is none
-  expect bar(tracker) == "4 of 5"
+  expect bar(tracker) == "4 of 5" and tracker.continue_target() == 800
   expect counts(tracker.update(:scrolled(3000), at(60s))) == (1, 0, 0)
 
   _ = tracker.update(:scrolled(800), at(60s))
@@ -36,6 +39,7 @@ test "a part that was skipped keeps the whole item unread, until it's finished t
 test "half of a part has to show" {
   var tracker = open_in_parts(post(0, 1001), header: 100)
   expect tracker.update(:tick, at(1s)).newly_seen == [] and bar(tracker) == "2 of 3"
+  expect tracker.continue_target() == 567
   _ = tracker.update(:scrolled(33), at(1s))
   expect tracker.update(:scrolled(34), at(5s)).newly_seen == [] and bar(tracker) == "2 of 3"
   expect tracker.update(:tick, at(5999ms)).newly_seen == []
@@ -58,11 +62,11 @@ test "the caller is woken as each part is finished" {
 test "an item that gathered its time while marked as read is reported when it's next read" {
   var tracker = open_in_parts(post(0, 800, is_read: true))
   expect tracker.update(:tick, at(0s)).wake_at is none and bar(tracker) == "2 of 2"
-  expect tracker.divider_target() is none
+  expect tracker.divider_target() is none and tracker.continue_target() is none
 
   _ = tracker.update(:scrolled(5000), at(2s))
   place = tracker.update(:laid_out(post(0, 800), 5000), at(3s))
-  expect counts(place) == (1, 0, 0) and bar(tracker) == "2 of 2"
+  expect counts(place) == (1, 0, 0) and bar(tracker) == "2 of 2" and tracker.continue_target() == 0
 
   _ = tracker.update(:scrolled(0), at(4s))
   expect tracker.update(:tick, at(4250ms)).newly_seen == []

@@ -29,6 +29,7 @@ type Step =
   | scroll(Row)
   // Scrolls to the clicked entry's target.
   | arrive
+  | continue_reading
   | resize(Small)
   | cover(Covers)
   | put(Block)
@@ -200,8 +201,10 @@ fn Model.progress(self, number: Int) -> Progress? {
   Progress { finished: total - left, total }
 }
 
-fn Model.is_visible(self, extent: Extent) -> Bool {
-  pixels = @open_rows().count(row => extent.top <= @scroll + row < extent.bottom)
+fn Model.is_visible(self, extent: Extent) -> Bool { @is_visible_at(@scroll, extent) }
+
+fn Model.is_visible_at(self, scroll: Int, extent: Extent) -> Bool {
+  pixels = @open_rows().count(row => extent.top <= scroll + row < extent.bottom)
   if pixels == 0 { return false }
   pixels * 100 / extent.size() >= @options.exposure.item_percent
     or min(pixels * 100 / @open_rows().size, pixels * 200 / @height)
@@ -232,6 +235,21 @@ fn Model.target_for(self, position: Int) -> Int {
 }
 
 fn Model.target(self, number: Int?) -> Int? { @target_for((try @block(number)).top) }
+
+fn Model.candidates(self) -> List<Extent> {
+  @unread().flat_map(block => {
+    left = @unfinished(block).map(k => @parts(block)[k])
+    if left.is_empty() { @parts(block) } else { left }
+  })
+}
+
+fn Model.reachable(self) -> List<Extent> {
+  @candidates().filter(extent => @is_visible_at(@target_for(extent.top), extent))
+}
+
+fn Model.continue_target(self) -> Int? {
+  @target_for((try (@reachable() + @candidates()).first()).top)
+}
 
 fn Model.distance_to_go(self) -> Int? { @target(@clicked).map(target => target - @scroll) }
 
@@ -359,6 +377,7 @@ fn Model.perform(edit self, step: Step) -> Event {
   event: Event = match step {
     :scroll(to) => @scroll_to(to - 1)
     :arrive => @scroll_to(@target(@clicked) else @scroll)
+    :continue_reading => @scroll_to(@continue_target() else @scroll)
     :resize(height) => {
       @height = height
       :resized(height)
@@ -438,6 +457,7 @@ test "the tracker agrees with the model" (start: Start, steps: List<(Small, Step
     expect place.is_flying == (model.backlog > model.options.pace.settle_after)
     expect place.unread == model.counts()
     expect place.divider == model.divider()
+    expect tracker.continue_target() == model.continue_target()
     expect tracker.divider_target() == model.target(model.below_divider.first())
   }
 }

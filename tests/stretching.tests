@@ -15,11 +15,11 @@ fn bar_after(edit tracker: Tracker, take layout: Layout) -> Text? {
 
 test "progress survives stretching, absence and collapse, but not over three times the parts" {
   var tracker = partly_read()
-  expect bar_after(edit tracker, post(100, 6100)) == "2 of 5"
+  expect bar_after(edit tracker, post(100, 6100)) == "2 of 5" and tracker.continue_target() == 2500
   expect bar_after(edit tracker, Layout(10_000)) is none
   expect bar_after(edit tracker, post(100, 100)) == "0 of 0"
   expect bar_after(edit tracker, post(100, 6100)) == "2 of 5"
-  expect bar_after(edit tracker, post(100, 6101)) == "0 of 16"
+  expect bar_after(edit tracker, post(100, 6101)) == "0 of 16" and tracker.continue_target() == 100
   expect tracker.visible_time("p") == 1s
 }
 
@@ -64,6 +64,6 @@ test "an item at the limit of 1000 parts keeps them" {
   layout = Layout(1_000_000, items: [Item { id: "p", extent: Extent(0, 1_000_000) }])
   var tracker = open_in_parts(layout, part_height: 1)
   _ = tracker.update(:tick, at(1s))
-  expect bar(tracker) == "1 of 1000"
-  expect bar_after(edit tracker, layout) == "1 of 1000"
+  expect bar(tracker) == "1 of 1000" and tracker.continue_target() == 1000
+  expect bar_after(edit tracker, layout) == "1 of 1000" and tracker.continue_target() == 1000
 }

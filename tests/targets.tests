@@ -1,5 +1,5 @@
-import reading { Extent, Item, Layout }
-import ./helpers { at, open, thread, up_to }
+import reading { Extent, Item, Layout, Tracker }
+import ./helpers { at, bar, open, open_in_parts, post, thread, up_to }
 
 test "the divider's target puts it below the header, or as near as the document goes" {
   (first_unread, target) = each((0, 0), (5, 460), (19, 1600))
@@ -14,4 +14,67 @@ test "the divider's target follows a stand-in, and goes when the divider does" {
   expect tracker.divider_target() == 200
   _ = tracker.update(:laid_out(thread([0, 1]), 0), at(0s))
   expect tracker.divider_target() is none
+}
+
+test "an item that's stuck behind the header is offered last" {
+  layout = Layout(10_000, items: [
+    Item { id: "a", extent: Extent(0, 60) },
+    Item { id: "b", extent: Extent(2000, 2080) },
+    Item { id: "c", extent: Extent(9900, 9980) },
+  ])
+
+  var tracker = open_in_parts(layout, header: 100, part_height: none)
+  expect tracker.continue_target() == 1900
+  _ = tracker.update(:scrolled(1900), at(0s))
+  expect tracker.update(:tick, at(2s)).newly_seen == ["b"] and tracker.continue_target() == 9200
+  _ = tracker.update(:scrolled(9200), at(2s))
+  expect tracker.update(:tick, at(4s)).newly_seen == ["c"] and tracker.continue_target() == 0
+}
+
+fn targets(tracker: Tracker) -> (Int?, Int?) {
+  (tracker.divider_target(), tracker.continue_target())
+}
+
+test "reading moves only the target to continue at, and a dialog or a new visit moves neither" {
+  layout = Layout(10_000, items: [
+    Item { id: "a", extent: Extent(0, 3000), is_read: true },
+    Item { id: "p", extent: Extent(3000, 5000) },
+  ])
+
+  var tracker = open_in_parts(layout, header: 100)
+  expect targets(tracker) == (2900, 2900)
+  _ = tracker.update(:scrolled(2900), at(0s))
+  _ = tracker.update(:tick, at(1250ms))
+  expect targets(tracker) == (2900, 3700)
+  _ = tracker.update(:covered([Extent(0, 100), Extent(0, 800)]), at(2s))
+  expect targets(tracker) == (2900, 3700)
+  _ = tracker.update(:new_visit, at(3s))
+  expect targets(tracker) == (2900, 3700)
+}
+
+test "items that sit side by side are continued in their listed order" {
+  layout = Layout(10_000, items: [
+    Item { id: "p", extent: Extent(0, 2000) },
+    Item { id: "aside", extent: Extent(790, 890) },
+  ])
+
+  var tracker = open_in_parts(layout)
+  _ = tracker.update(:tick, at(1s))
+  expect tracker.continue_target() == 800
+}
+
+test "a part that's stuck behind the header doesn't block the rest, but keeps its item unread" {
+  var tracker = open_in_parts(post(0, 1000), header: 100, part_height: 100)
+  _ = tracker.update(:tick, at(1s))
+  expect tracker.continue_target() == 700
+  _ = tracker.update(:scrolled(700), at(1s))
+  expect tracker.update(:tick, at(1m)).newly_seen == []
+  expect bar(tracker) == "9 of 10" and tracker.continue_target() == 0
+}
+
+test "one row of height can decide which part would be visible" {
+  // The parts are 3, 3 and 4 tall, and the window's second and third rows are covered.
+  var tracker = open_in_parts(post(1000, 1010), part_height: 4)
+  _ = tracker.update(:covered([Extent(1, 3)]), at(0s))
+  expect tracker.continue_target() == 1006
 }
