@@ -11,10 +11,12 @@ import ./src/jump { Jump }
 import ./src/ledger { Ledger }
 import ./src/outline { Outline }
 import ./src/pace { Pace }
-import ./src/parts
+import ./src/parts { Parts }
 import ./src/unread { Unread }
 import ./src/viewport { Viewport }
 import ./src/visit { Visit }
+
+part src/onward
 
 pub type Position = geometry.Position
 pub type Length = geometry.Length
@@ -332,20 +334,13 @@ pub fn Tracker.divider_target(self) -> Length? {
 // Where to scroll to continue reading, or none if nothing is unread. It passes over parts that
 // wouldn't be visible there, such as one that's stuck behind a header, unless that's all of them.
 pub fn Tracker.continue_target(self) -> Length? {
-  var first: Length? = none, there = copy @viewport
+  first = @items.all[try @unread.first()]
   for index in @unread.indexes {
     item = @items.all[index]
-    divided = @ledger.parts_of(item)
-    for candidate in @ledger.candidates(item) {
-      extent = divided.at(candidate)
-      target = @outline.target_for(extent.top, @viewport)
-      there.scroll = target
-      if items.is_visible(extent, there, @options.exposure) { return target }
-      if first is none { first = target }
-    }
+    if @first_reachable(item) is some(candidate) { return @part_target(item, candidate) }
   }
 
-  first
+  @part_target(first, @ledger.candidates(first)[0])
 }
 
 // Lets time pass with the window as it is, and returns the items that this makes seen.

@@ -34,6 +34,8 @@ pub fn Viewport.cover(edit self, take covers: List<Extent>) {
   self = Viewport(@scroll, @height, covers)
 }
 
+pub fn Viewport.scrolled_to(self, scroll: Position) -> Viewport { Viewport { ..self, scroll } }
+
 fn find_openings(height: Length, covers: [Extent]) -> List<Extent> {
   claim are_uncovered_rows(result, height, covers) and are_apart(result)
   claim every opening in result { 0 <= opening.top < opening.bottom <= height }
@@ -139,8 +141,6 @@ pub spec fn Viewport.open_rows_of(self, extent: Extent) -> Int {
 }
 
 pub spec fn Viewport.open_rows(self) -> Int { range_list(0, @height).count(row => @is_open(row)) }
-
-pub spec fn Viewport.scrolled_to(self, scroll: Position) -> Viewport { Viewport { ..self, scroll } }
 
 pub spec fn Viewport.hides(self, extent: Extent) -> Bool {
   every row in extent.top - @scroll..extent.bottom - @scroll { not @is_open(row) }
