@@ -34,7 +34,9 @@ fn Ledger.part_times(self, id: Str) -> [Duration] {
 
 pub fn Ledger.parts_of(self, item: Item) -> Parts {
   fresh = parts.count_for(item.extent, @part_height)
-  kept = @part_times(item.id).size
+
+  // With no part height the number never changes, which saves a lookup on each scroll.
+  kept = if @part_height is none { 0 } else { @part_times(item.id).size }
   Parts { whole: item.extent, count: if fresh > 0 and kept > 0 { kept } else { fresh } }
 }
 
