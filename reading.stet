@@ -16,7 +16,7 @@ import ./src/unread { Unread }
 import ./src/viewport { Viewport }
 import ./src/visit { Visit }
 
-part src/onward
+part src/onward, src/proofs/credit
 
 pub type Position = geometry.Position
 pub type Length = geometry.Length
@@ -194,9 +194,18 @@ pub fn Tracker.update(edit self, take event: Event, now: MonotonicTime) -> Place
   // An item is reported once, when it has had enough visible time in a focused window.
   claim reports_once(old @ledger, @ledger, result.newly_seen)
   claim credits_time(old self, @ledger, now)
-  claim if (old self).reading_time(now) > 0s { sees_all_due(old self, @ledger) }
+  claim reports_when_due(old self, result.newly_seen, now)
   claim every id in result.newly_seen { (old self).was_reading(id, now) }
   claim if not old @is_focused { result.newly_seen.is_empty() }
+
+  // Each part gathers its own time. Only a layout that doesn't suit an item's parts takes any away.
+  claim every id: Text {
+    if event is :laid_out(layout, _) and (old self).must_divide(id, layout, now) {
+      @ledger.kept_count(id) == 0
+    } else {
+      credits_parts(old self, @ledger, id, now)
+    }
+  }
 
   // Whatever the options, what's all covered or off screen gains no time and isn't reported.
   claim every item in old @items.all {
@@ -334,12 +343,24 @@ pub fn Tracker.divider_target(self) -> Length? {
 // Where to scroll to continue reading, or none if nothing is unread. It passes over parts that
 // wouldn't be visible there, such as one that's stuck behind a header, unless that's all of them.
 pub fn Tracker.continue_target(self) -> Length? {
+  claim (result is none) == every item in @items.all { not @ledger.is_unread(item) }
+  claim if result is some(target) { @is_first_target(target, @can_go_on()) }
+
   first = @items.all[try @unread.first()]
-  for index in @unread.indexes {
+  for done, index in @unread.indexes {
+    invariant every i in 0..(@unread.indexes.get(done) else @items.all.size) {
+      every k: Int { not @leads_to(@items.all[i], k) }
+    }
+
     item = @items.all[index]
-    if @first_reachable(item) is some(candidate) { return @part_target(item, candidate) }
+    if @first_reachable(item) is some(candidate) {
+      proof first_choice_is_target(self, index, candidate, true)
+      return @part_target(item, candidate)
+    }
   }
 
+  prove not @can_go_on()
+  proof first_choice_is_target(self, @unread.indexes[0], @ledger.candidates(first)[0], false)
   @part_target(first, @ledger.candidates(first)[0])
 }
 
@@ -351,7 +372,8 @@ fn Tracker.advance(edit self, now: MonotonicTime) -> List<Text> {
   claim every id in result { (old self).was_reading(id, now) }
   claim identical(self, Tracker { ..old self, now, ledger: @ledger, unread: @unread })
   claim credits_time(old self, @ledger, now)
-  claim if (old self).reading_time(now) > 0s { sees_all_due(old self, @ledger) }
+  claim reports_when_due(old self, result, now)
+  claim every id: Text { credits_parts(old self, @ledger, id, now) }
 
   elapsed = now - max(@now, @pace.reading_from())
   @now = now
@@ -360,27 +382,31 @@ fn Tracker.advance(edit self, now: MonotonicTime) -> List<Text> {
   in_view = @items.in_view(@viewport)
   for done, index in in_view {
     invariant reports_once(old @ledger, @ledger, newly_seen)
-    invariant every id in newly_seen { (old self).was_reading(id, now) }
-    invariant every at in in_view[..done] {
-      not ((old self).shows(@items.all[at].id) and is_due(@items.all[at], @ledger))
-    }
-
-    invariant every at, item in @items.all {
-      in_view.has(at) or @ledger.is_unread(item) == (old @ledger).is_unread(item)
-    }
-
+    invariant @ledger.seen_after == @options.seen_after
+      and @ledger.part_height == @options.part_height
     invariant every id: Text {
-      @ledger.visible_time(id)
-        == (old @ledger).visible_time(id)
-          + if @items.find(id) is some(at) and in_view[..done].has(at) and (old self).shows(id) {
-            elapsed
-          } else {
-            0s
-          }
+      if @items.find(id) is some(at) and in_view[..done].has(at) {
+        ledger.credits(old @ledger, @ledger, @items.all[at], elapsed, @viewport, @options.exposure)
+      } else {
+        ledger.agree_on(id, old @ledger, @ledger)
+      }
     }
 
     item = @items.all[index]
     if @ledger.credit(item, elapsed, @viewport, @options.exposure) { newly_seen.push(item.id) }
+  }
+
+  prove every id: Text { (old self).has_credited(@ledger, id, elapsed) }
+  prove every id: Text {
+    @ledger.visible_time(id)
+        == (old self).visible_time(id) + (if (old self).shows(id) { elapsed } else { 0s })
+      and credits_parts(old self, @ledger, id, now)
+      and newly_seen.has(id)
+        == (@items.find(id) is some(at) and (old self).is_due(@items.all[at], now))
+      and (not newly_seen.has(id)
+        or ((old self).was_reading(id, now) and @ledger.visible_time(id) >= @options.seen_after))
+  } by {
+    credit_of_id(old self, @ledger, id, now)
   }
 
   if not newly_seen.is_empty() { @unread.drop_seen(@items, @viewport, @ledger) }
@@ -483,7 +509,11 @@ fn Tracker.wake_at(self) -> MonotonicTime? {
       }
 
       invariant every at in in_view[..done] {
-        if @due_at(@items.all[at]) is some(time) { times.has(time) }
+        every time: MonotonicTime {
+          if @progresses_by(@items.all[at], time) {
+            any each in times { @now < each <= time }
+          }
+        }
       }
 
       remaining =
@@ -541,7 +571,7 @@ spec fn Tracker.shows_part(self, item: Item, index: Int) -> Bool {
 
 spec fn Tracker.shows(self, id: Str) -> Bool {
   any item in @items.all {
-    item.id == id and any k: Int { @shows_part(item, k) }
+    item.id == id and @ledger.parts_of(item).shows_any(@viewport, @options.exposure)
   }
 }
 
@@ -567,13 +597,54 @@ spec fn Tracker.has_progress(self, item: Item, progress: Progress) -> Bool {
     and progress.finished == if item.is_read or @has_seen(item.id) { total } else { finished }
 }
 
-spec fn is_due(item: Item, ledger: Ledger) -> Bool {
-  ledger.is_unread(item) and ledger.has_finished(item)
+// How much time a part will have had by then.
+spec fn Tracker.part_time_by(self, item: Item, index: Int, until: MonotonicTime) -> Duration {
+  @ledger.part_time(item.id, index)
+    + if @shows_part(item, index) { @reading_time(until) } else { 0s }
 }
 
-// No item that was showing is left unread once all its parts have had their time.
-spec fn sees_all_due(before: Tracker, after: Ledger) -> Bool {
-  every item in before.items.all { not (before.shows(item.id) and is_due(item, after)) }
+// Each part that was showing has gained the reading time, which fixes its item's number of parts.
+// No other part has gained any.
+spec fn credits_parts(before: Tracker, after: Ledger, id: Str, now: MonotonicTime) -> Bool {
+  opaque
+
+  earlier = before.ledger
+  if before.items.find(id) is some(at) and before.shows(id) and before.reading_time(now) > 0s {
+    item = before.items.all[at]
+    return after.kept_count(id) == earlier.parts_of(item).count
+      and every k: Int { after.part_time(id, k) == before.part_time_by(item, k, now) }
+  }
+
+  after.kept_count(id) == earlier.kept_count(id)
+    and every k: Int { after.part_time(id, k) == earlier.part_time(id, k) }
+}
+
+// Whether the layout gives the item a height that doesn't suit the parts that it keeps by then.
+spec fn Tracker.must_divide(self, id: Str, layout: Layout, until: MonotonicTime) -> Bool {
+  kept = if @items.find(id) is some(at) and @shows(id) and @reading_time(until) > 0s {
+    @ledger.parts_of(@items.all[at]).count
+  } else {
+    @ledger.kept_count(id)
+  }
+
+  layout.items.find(id) is some(index)
+    and parts.is_misfit(kept, layout.items.all[index].extent, @options.part_height)
+}
+
+// An unread item is reported just when it's being read, and none of its parts is short of its time.
+spec fn reports_when_due(before: Tracker, report: [Text], now: MonotonicTime) -> Bool {
+  opaque
+
+  every item in before.items.all { report.has(item.id) == before.is_due(item, now) }
+}
+
+spec fn Tracker.is_due(self, item: Item, now: MonotonicTime) -> Bool {
+  @ledger.is_unread(item)
+    and @shows(item.id)
+    and @reading_time(now) > 0s
+    and every k in 0..@ledger.parts_of(item).count {
+      @part_time_by(item, k, now) >= @options.seen_after
+    }
 }
 
 // A click starts a jump, and each movement prolongs it. Only the reader or the loss of its section
@@ -643,8 +714,4 @@ spec fn Tracker.wakes_in_time(self, wake_at: MonotonicTime?) -> Bool {
   wake > @now
     and (@changes_by(wake) or wake == MonotonicTime.distant_future())
     and every time: MonotonicTime { time >= wake or not @changes_by(time) }
-}
-
-spec fn Tracker.due_at(self, item: Item) -> MonotonicTime? {
-  max(@now, @pace.reading_from()) + try @ledger.time_to_progress(item, @viewport, @options.exposure)
 }

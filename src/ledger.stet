@@ -20,8 +20,12 @@ pub type Ledger {
   times: Map<Text, Times>,
   seen: Set<Text>,
 }
+  claim @seen_after > 0s
+  claim every _, times in @times { times.is_sound(@part_height) }
 
 pub fn Ledger.new(seen_after: Duration, part_height: PartHeight?) -> Ledger {
+  require seen_after > 0s
+
   Ledger { seen_after, part_height, times: Map(), seen: Set() }
 }
 
@@ -33,6 +37,14 @@ fn Ledger.part_times(self, id: Str) -> [Duration] {
 }
 
 pub fn Ledger.parts_of(self, item: Item) -> Parts {
+  claim result.whole == item.extent
+  claim result.count
+    == if item.extent.size() > 0 and @kept_count(item.id) > 0 {
+      @kept_count(item.id)
+    } else {
+      parts.count_for(item.extent, @part_height)
+    }
+
   fresh = parts.count_for(item.extent, @part_height)
 
   // With no part height the number never changes, which saves a lookup on each scroll.
@@ -64,6 +76,12 @@ pub fn Ledger.progress(self, item: Item) -> Progress {
 
 // The indexes of the parts that an unread item offers to a reader who wants to go on.
 pub fn Ledger.candidates(self, item: Item) -> List<Size> {
+  proved require @is_unread(item)
+
+  claim not result.is_empty() and items.is_rising(result)
+  claim every k in result { @offers(item, k) }
+  claim every k in 0..@parts_of(item).count { result.has(k) == @offers(item, k) }
+
   times = @part_times(item.id)
   offers_all = @is_read_through(item.id)
   var indexes = List<Size>()
@@ -83,13 +101,28 @@ pub fn Ledger.credit(
   viewport: Viewport,
   exposure: Exposure,
 ) -> Bool {
+  proved require elapsed > 0s
+
+  claim credits(old self, self, item, elapsed, viewport, exposure)
+  claim result == (@has_seen(item.id) and not (old self).has_seen(item.id))
+  claim every id: Text { id == item.id or agree_on(id, old self, self) }
+  claim @seen_after == old @seen_after and @part_height == old @part_height
+
   divided = @parts_of(item)
   visible = divided.visible(viewport, exposure)
   if visible.is_empty() { return false }
   edit times = @times.get_or_insert(item.id, Times {})
   times.visible += elapsed
   times.parts.grow_to(divided.count, 0s)
-  for index in visible { times.parts[index] += elapsed }
+  spec before = times.parts
+  for done, index in visible {
+    invariant times.parts.size == before.size
+    invariant every k, time in before {
+      times.parts[k] == time + if visible[..done].has(k) { elapsed } else { 0s }
+    }
+
+    times.parts[index] += elapsed
+  }
 
   if not @is_unread(item) or not @is_read_through(item.id) { return false }
   @seen.add(item.id)
@@ -98,9 +131,25 @@ pub fn Ledger.credit(
 
 // Divides afresh each item of a new layout that can't keep its parts.
 pub fn Ledger.follow(edit self, items: Items) {
+  claim follows(old self, self, items)
+  claim every id: Text {
+    @visible_time(id) == (old self).visible_time(id) and @has_seen(id) == (old self).has_seen(id)
+  }
+
+  claim @seen_after == old @seen_after and @part_height == old @part_height
+
   // With no part height, every item has one part at any height, so none need be looked up.
   if @part_height is none { return }
-  for item in items.all {
+  for done, item in items.all {
+    invariant every id: Text { @visible_time(id) == (old self).visible_time(id) }
+    invariant every id: Text {
+      if items.find(id) is some(at) and at < done and (old self).misfits(items.all[at]) {
+        @part_times(id).is_empty()
+      } else {
+        @part_times(id) == (old self).part_times(id)
+      }
+    }
+
     edit times = @times.get(item.id) else continue
     if not parts.can_keep(times.parts.size, item.extent, @part_height) { times.parts = [] }
   }
@@ -113,6 +162,20 @@ pub fn Ledger.time_to_progress(
   viewport: Viewport,
   exposure: Exposure,
 ) -> Duration? {
+  spec divided = @parts_of(item)
+
+  claim if result is some(wait) {
+    any k in 0..divided.count {
+      divided.shows(k, viewport, exposure) and @offers(item, k) and wait == @time_left(item.id, k)
+    }
+  }
+
+  claim every k in 0..divided.count {
+    if divided.shows(k, viewport, exposure) and @offers(item, k) {
+      result is some(wait) and wait <= @time_left(item.id, k)
+    }
+  }
+
   if not @is_unread(item) { return none }
   visible = @parts_of(item).visible(viewport, exposure)
   if visible.is_empty() { return none }
@@ -142,4 +205,58 @@ pub spec fn Ledger.offers(self, item: Item, index: Int) -> Bool {
   @is_unread(item)
     and 0 <= index < @parts_of(item).count
     and (@part_time(item.id, index) < @seen_after or @has_finished(item))
+}
+
+// The number of parts that an item keeps, or 0 while none of them has time.
+pub spec fn Ledger.kept_count(self, id: Str) -> Int { @part_times(id).size }
+
+spec fn Ledger.time_left(self, id: Str, index: Int) -> Duration {
+  max(@seen_after - @part_time(id, index), 1us)
+}
+
+// No part has more time than its item, and with no part height the one part has all of it.
+spec fn Times.is_sound(self, part_height: PartHeight?) -> Bool {
+  @parts.size <= 1000
+    and @visible >= 0s
+    and (every time in @parts { 0s <= time <= @visible })
+    and if part_height is none { @parts.size == 1 and @parts[0] == @visible } else { true }
+}
+
+pub spec fn agree_on(id: Str, before: Ledger, after: Ledger) -> Bool {
+  identical(after.times.get(id), before.times.get(id)) and after.has_seen(id) == before.has_seen(id)
+}
+
+pub spec fn credits(
+  before: Ledger,
+  after: Ledger,
+  item: Item,
+  elapsed: Duration,
+  viewport: Viewport,
+  exposure: Exposure,
+) -> Bool {
+  divided = before.parts_of(item)
+  if not divided.shows_any(viewport, exposure) { return agree_on(item.id, before, after) }
+  after.visible_time(item.id) == before.visible_time(item.id) + elapsed
+    and after.kept_count(item.id) == divided.count
+    and after.has_seen(item.id)
+      == (before.has_seen(item.id) or (before.is_unread(item) and after.has_finished(item)))
+    and every k: Int {
+      after.part_time(item.id, k)
+        == before.part_time(item.id, k)
+          + if divided.shows(k, viewport, exposure) { elapsed } else { 0s }
+    }
+}
+
+pub spec fn Ledger.misfits(self, item: Item) -> Bool {
+  parts.is_misfit(@kept_count(item.id), item.extent, @part_height)
+}
+
+pub spec fn follows(before: Ledger, after: Ledger, items: Items) -> Bool {
+  every id: Text {
+    if items.find(id) is some(at) and before.misfits(items.all[at]) {
+      after.part_times(id).is_empty()
+    } else {
+      after.part_times(id) == before.part_times(id)
+    }
+  }
 }

@@ -3,12 +3,19 @@ part of reading
 
 // The first of an unread item's candidates that would be visible at its own target.
 fn Tracker.first_reachable(self, item: Item) -> Size? {
+  proved require @ledger.is_unread(item)
+
+  claim if result is some(index) { @leads_to(item, index) }
+  claim every k in 0..(result else @ledger.parts_of(item).count) { not @leads_to(item, k) }
+
   divided = @ledger.parts_of(item)
   if not @may_reach(divided) { return none }
   @ledger.candidates(item).first_where(index => @can_reach(divided.at(index)))
 }
 
 fn Tracker.can_reach(self, extent: Extent) -> Bool {
+  claim result == @shows_at_target(extent)
+
   there = @viewport.scrolled_to(@outline.target_for(extent.top, @viewport))
   items.is_visible(extent, there, @options.exposure)
 }
@@ -17,6 +24,14 @@ fn Tracker.can_reach(self, extent: Extent) -> Bool {
 // each part's target puts it on the same row, so only its height matters. And each is as tall as
 // the first or the last.
 fn Tracker.may_reach(self, divided: Parts) -> Bool {
+  proved require divided.count > 0
+
+  claim every k in 0..divided.count { result or not @shows_at_target(divided.at(k)) } by {
+    parts.have_two_heights(divided, k)
+    height_decides(self, divided.at(k), divided.at(0))
+    height_decides(self, divided.at(k), divided.at(divided.count - 1))
+  }
+
   row = @viewport.frame().top
   divided.whole.top < row
     or divided.whole.bottom - row > @outline.max_scroll(@viewport)
@@ -26,4 +41,64 @@ fn Tracker.may_reach(self, divided: Parts) -> Bool {
 
 fn Tracker.part_target(self, item: Item, index: Int) -> Length {
   @outline.target_for(@ledger.parts_of(item).at(index).top, @viewport)
+}
+
+spec fn Tracker.shows_at_target(self, extent: Extent) -> Bool {
+  opaque
+
+  there = @viewport.scrolled_to(@outline.target_for(extent.top, @viewport))
+  items.shows_enough(extent, there, @options.exposure)
+}
+
+// Whether this part is a candidate, and would be visible at its target.
+internal spec fn Tracker.leads_to(self, item: Item, index: Int) -> Bool {
+  @ledger.offers(item, index) and @shows_at_target(@ledger.parts_of(item).at(index))
+}
+
+internal spec fn Tracker.can_go_on(self) -> Bool {
+  any item in @items.all {
+    any k in 0..@ledger.parts_of(item).count { @leads_to(item, k) }
+  }
+}
+
+spec fn Tracker.is_choice(self, item: Item, index: Int, must_show: Bool) -> Bool {
+  if must_show { @leads_to(item, index) } else { @ledger.offers(item, index) }
+}
+
+// Whether this part of the item at this place is the first candidate, or the first that would be
+// visible at its target.
+spec fn Tracker.is_first_choice(self, at: Int, index: Int, must_show: Bool) -> Bool {
+  item = @items.all.get(at) else return false
+  @is_choice(item, index, must_show)
+    and (every k in 0..index { not @is_choice(item, k, must_show) })
+    and every i in 0..at {
+      every k: Int { not @is_choice(@items.all[i], k, must_show) }
+    }
+}
+
+spec fn Tracker.is_first_target(self, target: Int, must_show: Bool) -> Bool {
+  any i, item in @items.all {
+    any k in 0..@ledger.parts_of(item).count {
+      @is_first_choice(i, k, must_show)
+        and target == @outline.target_for(@ledger.parts_of(item).at(k).top, @viewport)
+    }
+  }
+}
+
+proof fn first_choice_is_target(tracker: Tracker, at: Int, index: Int, must_show: Bool) {
+  require tracker.is_first_choice(at, index, must_show)
+
+  claim tracker.is_first_target(tracker.part_target(tracker.items.all[at], index), must_show)
+  claim if must_show { tracker.can_go_on() }
+}
+
+proof fn height_decides(tracker: Tracker, one: Extent, other: Extent) {
+  spec row = tracker.viewport.frame().top
+  spec end = tracker.outline.max_scroll(tracker.viewport)
+
+  claim if one.size() == other.size()
+      and 0 <= one.top - row <= end
+      and 0 <= other.top - row <= end {
+    tracker.shows_at_target(one) == tracker.shows_at_target(other)
+  }
 }

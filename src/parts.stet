@@ -26,6 +26,8 @@ pub fn count_for(extent: Extent, part_height: PartHeight?) -> PartCount {
 // Whether an item can keep this number of parts at a new extent. Growing by much more than turning
 // a phone would explain means that there's new text.
 pub fn can_keep(count: Size, extent: Extent, part_height: PartHeight?) -> Bool {
+  claim result == not is_misfit(count, extent, part_height)
+
   extent.size() == 0 or (count <= extent.size() and count_for(extent, part_height) <= 3 * count)
 }
 
@@ -37,6 +39,7 @@ pub fn Parts.at(self, index: Int) -> Extent {
 
   claim result.top == @whole.top + index * @whole.size() / @count
   claim result.bottom == @whole.top + (index + 1) * @whole.size() / @count
+  claim @whole.top <= result.top and result.bottom <= @whole.bottom
 
   Extent(@edge(index), @edge(index + 1))
 }
@@ -50,6 +53,15 @@ fn Parts.edge(self, index: Int) -> Position {
 // A range of indexes. All the parts before it are above the frame, and all those after it are
 // below.
 fn Parts.near(self, viewport: Viewport) -> (Size, Size) {
+  claim result.0 <= result.1 <= @count
+  claim if @whole.size() > 0 {
+    every i in 0..result.0 { @at(i).bottom <= viewport.top() }
+  }
+
+  claim if @whole.size() > 0 {
+    every i in result.1..@count { @at(i).top >= viewport.bottom() }
+  }
+
   size = @whole.size()
   if size == 0 { return (0, 0) }
   top = (viewport.top() - @whole.top).clamp(0, size)
@@ -61,10 +73,14 @@ fn Parts.near(self, viewport: Viewport) -> (Size, Size) {
 pub fn Parts.visible(self, viewport: Viewport, exposure: Exposure) -> List<Size> {
   claim is_rising(result) and every i in result { i < @count }
   claim every i in 0..@count { result.has(i) == @shows(i, viewport, exposure) }
+  claim result.is_empty() == not @shows_any(viewport, exposure)
 
   (start, end) = @near(viewport)
   var indexes = List<Size>()
   for index in start..end {
+    invariant is_rising(indexes) and every i in indexes { i < index }
+    invariant every i in 0..index { indexes.has(i) == @shows(i, viewport, exposure) }
+
     if items.is_visible(@at(index), viewport, exposure) { indexes.push(index) }
   }
 
@@ -73,5 +89,37 @@ pub fn Parts.visible(self, viewport: Viewport, exposure: Exposure) -> List<Size>
 
 // Whether there's such a part, and it's visible.
 pub spec fn Parts.shows(self, index: Int, viewport: Viewport, exposure: Exposure) -> Bool {
+  opaque
+
+  claim if result { 0 <= index < @count and @whole.size() > 0 }
+  claim if result {
+    viewport.side_of(@whole) == :in_view and not viewport.hides(@whole)
+  }
+
   0 <= index < @count and items.shows_enough(@at(index), viewport, exposure)
+}
+
+pub spec fn Parts.shows_any(self, viewport: Viewport, exposure: Exposure) -> Bool {
+  any i in 0..@count { @shows(i, viewport, exposure) }
+}
+
+pub spec fn is_misfit(count: Int, extent: Extent, part_height: PartHeight?) -> Bool {
+  count_for(extent, part_height) > 3 * count or 0 < extent.bottom - extent.top < count
+}
+
+pub proof fn have_two_heights(parts: Parts, index: Int) {
+  require 0 <= index < parts.count
+
+  claim parts.at(index).size() == parts.at(0).size()
+    or parts.at(index).size() == parts.at(parts.count - 1).size()
+
+  size = parts.whole.size()
+  count = parts.count
+  short = size / count
+  extra = size % count
+  prove index * size / count == index * short + index * extra / count
+  prove (index + 1) * size / count == (index + 1) * short + (index + 1) * extra / count
+  prove 0 <= (index + 1) * extra / count - index * extra / count <= min(extra, 1)
+  prove parts.at(0).size() == short
+  prove parts.at(count - 1).size() == short + min(extra, 1)
 }

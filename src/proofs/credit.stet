@@ -1,0 +1,29 @@
+// Takes what the ledger did for each item, and restates it in the words of the tracker's claims.
+part of reading
+
+// Whether the ledger has passed this much time for the id, as it should if the layout has it.
+spec fn Tracker.has_credited(self, after: Ledger, id: Str, elapsed: Duration) -> Bool {
+  at = @items.find(id) else return ledger.agree_on(id, @ledger, after)
+  ledger.credits(@ledger, after, @items.all[at], elapsed, @viewport, @options.exposure)
+}
+
+proof fn credit_of_id(before: Tracker, after: Ledger, id: Str, now: MonotonicTime) {
+  spec elapsed = before.reading_time(now)
+  spec is_new = after.has_seen(id) and not before.has_seen(id)
+
+  require elapsed > 0s and before.has_credited(after, id, elapsed)
+  require after.seen_after == before.options.seen_after
+
+  claim after.visible_time(id)
+    == before.visible_time(id) + if before.shows(id) { elapsed } else { 0s }
+  claim credits_parts(before, after, id, now)
+  claim is_new == (before.items.find(id) is some(at) and before.is_due(before.items.all[at], now))
+  claim if is_new {
+    before.was_reading(id, now) and after.visible_time(id) >= before.options.seen_after
+  }
+
+  prove before.shows(id)
+    == (before.items.find(id) is some(at)
+      and before.ledger.parts_of(before.items.all[at])
+        .shows_any(before.viewport, before.options.exposure))
+}
