@@ -1,5 +1,6 @@
 // Rules about a whole run of updates. Each function is here for its claims, and nothing calls it.
-import ./reading { Event, Position, Tracker }
+import ./reading { Event, Item, Position, Tracker }
+import ./src/items
 
 // Returns every id that's reported as seen.
 pub fn play(edit tracker: Tracker, steps: [(Event, MonotonicTime)]) -> List<Text> {
@@ -17,6 +18,111 @@ pub fn play(edit tracker: Tracker, steps: [(Event, MonotonicTime)]) -> List<Text
   }
 
   reported
+}
+
+// With no part height, an item goes by its whole extent and its visible time.
+pub fn update_whole_items(
+  edit tracker: Tracker,
+  take event: Event,
+  now: MonotonicTime,
+) -> List<Text> {
+  spec start = old tracker
+
+  require tracker.options.part_height is none
+
+  claim every item in start.items.all {
+    is_visible = items.shows_enough(item.extent, start.viewport, start.options.exposure)
+    gain = if is_visible { start.reading_time(now) } else { 0s }
+    time = tracker.visible_time(item.id)
+    time == start.visible_time(item.id) + gain
+      and result.has(item.id)
+        == (start.ledger.is_unread(item) and gain > 0s and time >= start.options.seen_after)
+  }
+
+  prove every item in start.items.all {
+    is_visible = items.shows_enough(item.extent, start.viewport, start.options.exposure)
+    start.ledger.parts_of(item).shows(0, start.viewport, start.options.exposure) == is_visible
+      and start.ledger.parts_of(item).count == min(item.extent.size(), 1)
+      and start.ledger.part_time(item.id, 0) == start.visible_time(item.id)
+  }
+
+  tracker.update(event, now).newly_seen
+}
+
+// Presses "continue reading", and waits there.
+pub fn continue_reading(edit tracker: Tracker, pressed_at: MonotonicTime, until: MonotonicTime) {
+  spec start = old tracker
+
+  proved require tracker.is_focused and is_long_wait(tracker, pressed_at, until)
+
+  // The button is never stuck, so long as any candidate would be visible at its target.
+  claim if start.can_go_on() {
+    any item in start.items.all {
+      any k in 0..start.ledger.parts_of(item).count { has_progressed(start, tracker, item, k) }
+    }
+  }
+
+  target = tracker.continue_target() else return
+  wait_at(edit tracker, target, pressed_at, until)
+}
+
+fn wait_at(edit tracker: Tracker, scroll: Position, from: MonotonicTime, until: MonotonicTime) {
+  spec start = old tracker
+  spec there = start.viewport.scrolled_to(scroll)
+
+  proved require tracker.is_focused and is_long_wait(tracker, from, until)
+
+  claim every item in start.items.all {
+    every k in 0..start.ledger.parts_of(item).count {
+      if start.ledger.offers(item, k)
+          and start.ledger.parts_of(item).shows(k, there, start.options.exposure) {
+        has_progressed(start, tracker, item, k)
+      }
+    }
+  }
+
+  _ = tracker.update(:scrolled(scroll), from)
+  spec arrived = tracker
+  prove arrived.reading_time(until) >= start.options.seen_after
+  prove every item in start.items.all {
+    arrived.ledger.parts_of(item) == start.ledger.parts_of(item)
+  }
+
+  prove every item in start.items.all {
+    every k: Int {
+      arrived.ledger.part_time(item.id, k) >= start.ledger.part_time(item.id, k) >= 0s
+    }
+  }
+
+  prove every item in start.items.all {
+    every k: Int {
+      start.ledger.parts_of(item).shows(k, there, start.options.exposure)
+        == start.ledger.parts_of(item).shows(k, arrived.viewport, start.options.exposure)
+    }
+  }
+
+  place = tracker.update(:tick, until)
+  prove every id: Text { tracker.has_seen(id) or not arrived.has_seen(id) }
+  prove every item in arrived.items.all {
+    every k: Int { arrived.gets_through(tracker.ledger, item, k) }
+  } by {
+    reading.waiting_finishes(arrived, tracker.ledger, place.newly_seen, until, item, k)
+  }
+}
+
+// Whether this is long enough for any flying to end, and then for a part to have all its time.
+spec fn is_long_wait(tracker: Tracker, from: MonotonicTime, until: MonotonicTime) -> Bool {
+  (until - max(from, tracker.now)).micros()
+    >= tracker.options.pace.settle_after.micros() + tracker.options.seen_after.micros()
+}
+
+// Whether the item was unread, and has now been reported or had this part finished.
+spec fn has_progressed(start: Tracker, end: Tracker, item: Item, index: Int) -> Bool {
+  start.ledger.is_unread(item)
+    and (end.has_seen(item.id)
+      or start.ledger.part_time(item.id, index)
+        < start.options.seen_after
+        <= end.ledger.part_time(item.id, index))
 }
 
 // A pause, and then a scroll to this position.

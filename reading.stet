@@ -119,15 +119,15 @@ pub data Place {
 pub type Tracker {
   internal readonly options: Options,
   outline: Outline,
-  items: Items,
+  internal readonly items: Items,
   internal readonly viewport: Viewport,
-  is_focused: Bool,
+  internal readonly is_focused: Bool,
   // The latest time that has been reported.
   internal readonly now: MonotonicTime,
   internal readonly pace: Pace,
   // The last click, for as long as its entry keeps the highlight.
   jump: Jump?,
-  ledger: Ledger,
+  internal readonly ledger: Ledger,
   unread: Unread,
   visit: Visit,
 }
@@ -135,6 +135,8 @@ pub type Tracker {
   claim if @jump is some(clicked) { @outline.find(clicked.section_id) is not none }
   claim @unread.matches(@items, @ledger) and @visit.matches(@items)
   claim @ledger.seen_after == @options.seen_after and @ledger.part_height == @options.part_height
+  // No part is too thin to be seen, whatever layouts have come and gone.
+  claim every item in @items.all { @ledger.parts_of(item).count <= item.extent.size() }
   // Flying never outlasts the scrolling by more than the option allows.
   claim @pace.options == @options.pace and @pace.flying_time(@now) <= @options.pace.settle_after
   // Nothing is seen until it has had enough visible time.
@@ -152,6 +154,7 @@ pub fn Tracker.new(
   claim result.viewport.scroll == window.scroll and result.viewport.height == window.height
   claim result.viewport.covers == window.covers and result.has_layout(old layout)
   claim every id: Text { result.visible_time(id) == 0s and not result.has_seen(id) }
+  claim every id: Text { result.ledger.kept_count(id) == 0 }
   claim result.jump is none and result.pace.backlog(now) == 0s
   claim result.visit.anchor_id
     == result.items.all.first_where(item => not item.is_read and item.extent.size() > 0)?.id
@@ -345,6 +348,9 @@ pub fn Tracker.divider_target(self) -> Length? {
 pub fn Tracker.continue_target(self) -> Length? {
   claim (result is none) == every item in @items.all { not @ledger.is_unread(item) }
   claim if result is some(target) { @is_first_target(target, @can_go_on()) }
+  claim if @can_go_on() {
+    result is some(target) and @shows_candidate(@viewport.scrolled_to(target))
+  }
 
   first = @items.all[try @unread.first()]
   for done, index in @unread.indexes {
@@ -561,7 +567,7 @@ spec fn reports_once(before: Ledger, after: Ledger, report: [Text]) -> Bool {
 }
 
 // How much of the time from the last update until then is spent focused and not flying.
-spec fn Tracker.reading_time(self, until: MonotonicTime) -> Duration {
+internal spec fn Tracker.reading_time(self, until: MonotonicTime) -> Duration {
   if @is_focused { max(until - @now - @pace.flying_time(@now), 0s) } else { 0s }
 }
 

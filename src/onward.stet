@@ -51,13 +51,21 @@ spec fn Tracker.shows_at_target(self, extent: Extent) -> Bool {
 }
 
 // Whether this part is a candidate, and would be visible at its target.
-internal spec fn Tracker.leads_to(self, item: Item, index: Int) -> Bool {
+spec fn Tracker.leads_to(self, item: Item, index: Int) -> Bool {
   @ledger.offers(item, index) and @shows_at_target(@ledger.parts_of(item).at(index))
 }
 
 internal spec fn Tracker.can_go_on(self) -> Bool {
   any item in @items.all {
     any k in 0..@ledger.parts_of(item).count { @leads_to(item, k) }
+  }
+}
+
+internal spec fn Tracker.shows_candidate(self, viewport: Viewport) -> Bool {
+  any item in @items.all {
+    any k in 0..@ledger.parts_of(item).count {
+      @ledger.offers(item, k) and @ledger.parts_of(item).shows(k, viewport, @options.exposure)
+    }
   }
 }
 

@@ -40,6 +40,7 @@ pub fn Parts.at(self, index: Int) -> Extent {
   claim result.top == @whole.top + index * @whole.size() / @count
   claim result.bottom == @whole.top + (index + 1) * @whole.size() / @count
   claim @whole.top <= result.top and result.bottom <= @whole.bottom
+  claim if @count <= @whole.size() { result.size() > 0 }
 
   Extent(@edge(index), @edge(index + 1))
 }

@@ -27,3 +27,33 @@ proof fn credit_of_id(before: Tracker, after: Ledger, id: Str, now: MonotonicTim
       and before.ledger.parts_of(before.items.all[at])
         .shows_any(before.viewport, before.options.exposure))
 }
+
+// If this part shows, it ends up finished, and its item isn't left unread if all already were.
+internal spec fn Tracker.gets_through(self, after: Ledger, item: Item, index: Int) -> Bool {
+  if not @shows_part(item, index) { return true }
+  after.part_time(item.id, index) >= @options.seen_after
+    and not (@ledger.has_finished(item) and after.is_unread(item))
+}
+
+internal proof fn waiting_finishes(
+  before: Tracker,
+  after: Ledger,
+  report: [Text],
+  now: MonotonicTime,
+  item: Item,
+  index: Int,
+) {
+  require before.items.all.has(item) and before.reading_time(now) >= before.options.seen_after
+  require credits_parts(before, after, item.id, now) and reports_when_due(before, report, now)
+  require reports_once(before.ledger, after, report)
+
+  claim before.gets_through(after, item, index)
+
+  if not before.shows_part(item, index) { return }
+  prove before.items.find(item.id) is some(at) and before.items.all[at] == item
+  prove before.shows(item.id)
+  prove before.ledger.part_time(item.id, index) >= 0s
+  prove after.part_time(item.id, index) == before.part_time_by(item, index, now)
+  prove report.has(item.id) == before.is_due(item, now)
+  prove after.has_seen(item.id) == (before.has_seen(item.id) or report.has(item.id))
+}
