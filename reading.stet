@@ -136,7 +136,7 @@ pub type Tracker {
   claim @unread.matches(@items, @ledger) and @visit.matches(@items)
   claim @ledger.seen_after == @options.seen_after and @ledger.part_height == @options.part_height
   // No part is too thin to be seen, whatever layouts have come and gone.
-  claim every item in @items.all { @ledger.parts_of(item).count <= item.extent.size() }
+  claim @ledger.has_room_for_parts(@items)
   // Flying never outlasts the scrolling by more than the option allows.
   claim @pace.options == @options.pace and @pace.flying_time(@now) <= @options.pace.settle_after
   // Nothing is seen until it has had enough visible time.
@@ -537,7 +537,8 @@ fn Tracker.wake_at(self) -> MonotonicTime? {
   times.filter(time => time > @now).min()
 }
 
-// The claims above use these definitions, which are never compiled.
+// The claims above use these definitions, which are never compiled. The opaque ones would slow down
+// the proofs that don't need them.
 
 spec fn Tracker.has_layout(self, layout: Layout) -> Bool {
   identical(@outline, layout.outline) and identical(@items, layout.items)
@@ -590,6 +591,8 @@ spec fn Tracker.was_reading(self, id: Str, until: MonotonicTime) -> Bool {
 
 // Each item that was showing has gained the reading time, and no other has gained any.
 spec fn credits_time(before: Tracker, after: Ledger, now: MonotonicTime) -> Bool {
+  opaque
+
   every id: Text {
     after.visible_time(id)
       == before.visible_time(id) + if before.shows(id) { before.reading_time(now) } else { 0s }
@@ -627,6 +630,8 @@ spec fn credits_parts(before: Tracker, after: Ledger, id: Str, now: MonotonicTim
 
 // Whether the layout gives the item a height that doesn't suit the parts that it keeps by then.
 spec fn Tracker.must_divide(self, id: Str, layout: Layout, until: MonotonicTime) -> Bool {
+  opaque
+
   kept = if @items.find(id) is some(at) and @shows(id) and @reading_time(until) > 0s {
     @ledger.parts_of(@items.all[at]).count
   } else {
@@ -707,6 +712,8 @@ spec fn Tracker.changes_by(self, time: MonotonicTime) -> Bool {
 }
 
 spec fn Tracker.progresses_by(self, item: Item, time: MonotonicTime) -> Bool {
+  opaque
+
   @reading_time(time) > 0s and any k: Int {
     @shows_part(item, k)
       and @ledger.offers(item, k)

@@ -252,6 +252,8 @@ pub spec fn Ledger.misfits(self, item: Item) -> Bool {
 }
 
 pub spec fn follows(before: Ledger, after: Ledger, items: Items) -> Bool {
+  opaque
+
   every id: Text {
     if items.find(id) is some(at) and before.misfits(items.all[at]) {
       after.part_times(id).is_empty()
@@ -259,4 +261,10 @@ pub spec fn follows(before: Ledger, after: Ledger, items: Items) -> Bool {
       after.part_times(id) == before.part_times(id)
     }
   }
+}
+
+pub spec fn Ledger.has_room_for_parts(self, items: Items) -> Bool {
+  opaque
+
+  every item in items.all { @parts_of(item).count <= item.extent.size() }
 }
