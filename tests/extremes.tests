@@ -1,5 +1,5 @@
 import reading { Extent, Item, Layout, Length, Options, Position, Section, Tracker, Window }
-import ./helpers { at }
+import ./helpers { at, bar, open_in_parts }
 
 test "no size, position, time or option overflows" (
   length: Length,
@@ -22,7 +22,9 @@ test "no size, position, time or option overflows" (
     seen += place.newly_seen.size
     expect seen + place.unread.above + place.unread.in_view + place.unread.below == with_height
     expect (tracker.continue_target() is none) == (seen == with_height)
-    expect items.all(item => tracker.progress(item.id) is some(bar) and bar.finished <= bar.total)
+    expect items.all(
+      item => tracker.progress(item.id) is some(progress) and progress.finished <= progress.total
+    )
   }
 }
 
@@ -38,4 +40,16 @@ test "the largest document can be read for the longest time" {
   var tracker = Tracker(layout, window, MonotonicTime.distant_past())
   place = tracker.update(:scrolled(most - window.height), MonotonicTime.distant_future())
   expect place.newly_seen == ["all"] and place.highlighted == "end"
+}
+
+test "the largest document can be read through, a part at a time" {
+  most = 1 << 53
+  layout = Layout(most, items: [Item { id: "p", extent: Extent(0, most) }])
+  var tracker = open_in_parts(layout, part_height: 1)
+  for done in 0..1000 {
+    expect bar(tracker) == "{done} of 1000"
+    target = tracker.continue_target() else panic("there's more to read")
+    _ = tracker.update(:scrolled(target), at(done * 2s))
+    expect tracker.update(:tick, at((done + 1) * 2s)).newly_seen.has("p") == (done == 999)
+  }
 }

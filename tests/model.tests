@@ -486,3 +486,24 @@ test "polling changes nothing, and finds nothing before the time to wake" (
     expect latest == Place { ..place, newly_seen: [] }
   }
 }
+
+test "pressing continue again and again reads all that can be reached" (start: Start) {
+  var tracker = start.tracker(), model = start.model(), now = at(0s)
+  _ = tracker.update(model.perform(:focus(true)), now)
+  while not model.reachable().is_empty() {
+    left = parts_left(tracker)
+    target = tracker.continue_target() else panic("there's something to read")
+    _ = tracker.update(model.scroll_to(target), now)
+    for _ in 0..(model.options.pace.settle_after + model.options.seen_after).ms() {
+      model.pass_millisecond()
+      now += 1ms
+    }
+
+    _ = tracker.update(:tick, now)
+    expect parts_left(tracker) < left
+  }
+}
+
+fn parts_left(tracker: Tracker) -> Int {
+  up_to(8).filter_map(number => tracker.progress("{number}")).sum(bar => bar.total - bar.finished)
+}
