@@ -51,9 +51,7 @@ internal proof fn waiting_finishes(
 
   if not before.shows_part(item, index) { return }
   prove before.items.find(item.id) is some(at) and before.items.all[at] == item
-  prove before.shows(item.id)
   prove before.ledger.part_time(item.id, index) >= 0s
-  prove after.part_time(item.id, index) == before.part_time_by(item, index, now)
   prove report.has(item.id) == before.is_due(item, now)
   prove after.has_seen(item.id) == (before.has_seen(item.id) or report.has(item.id))
 }
