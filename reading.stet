@@ -308,6 +308,7 @@ pub fn Tracker.has_seen(self, item_id: Str) -> Bool { @ledger.has_seen(item_id) 
 // How far the reader is through an item, or none if the layout doesn't have it. One that's seen or
 // marked as read shows all its parts as finished.
 pub fn Tracker.progress(self, item_id: Str) -> Progress? {
+  claim never panics
   claim (result is none) == every item in @items.all { item.id != item_id }
   claim every item in @items.all {
     if item.id == item_id { result is some(progress) and @has_progress(item, progress) }
@@ -332,6 +333,7 @@ pub fn Tracker.scroll_target(self, section_id: Str) -> Length? {
 
 // Where to scroll for the unread divider, or none while there isn't one.
 pub fn Tracker.divider_target(self) -> Length? {
+  claim never panics
   claim (result is none) == (@visit.item_id(@items) is none)
   claim every item in @items.all {
     if item.id == @visit.item_id(@items) {
@@ -346,6 +348,7 @@ pub fn Tracker.divider_target(self) -> Length? {
 // Where to scroll to continue reading, or none if nothing is unread. It passes over parts that
 // wouldn't be visible there, such as one that's stuck behind a header, unless that's all of them.
 pub fn Tracker.continue_target(self) -> Length? {
+  claim never panics
   claim (result is none) == every item in @items.all { not @ledger.is_unread(item) }
   claim if result is some(target) { @is_first_target(target, @can_go_on()) }
   claim if @can_go_on() {

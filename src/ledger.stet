@@ -226,6 +226,7 @@ pub spec fn agree_on(id: Str, before: Ledger, after: Ledger) -> Bool {
   identical(after.times.get(id), before.times.get(id)) and after.has_seen(id) == before.has_seen(id)
 }
 
+// The item and each of its visible parts have gained this time, unless no part is visible.
 pub spec fn credits(
   before: Ledger,
   after: Ledger,
@@ -251,6 +252,7 @@ pub spec fn Ledger.misfits(self, item: Item) -> Bool {
   parts.is_misfit(@kept_count(item.id), item.extent, @part_height)
 }
 
+// Just the items that don't suit their parts in this layout have lost their parts' times.
 pub spec fn follows(before: Ledger, after: Ledger, items: Items) -> Bool {
   opaque
 

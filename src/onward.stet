@@ -29,6 +29,7 @@ fn Tracker.may_reach(self, divided: Parts) -> Bool {
   claim every k in 0..divided.count { result or not @shows_at_target(divided.at(k)) } by {
     parts.have_two_heights(divided, k)
     height_decides(self, divided.at(k), divided.at(0))
+
     // A part that isn't as tall as the first fares as the last does.
     height_decides(self, divided.at(k), divided.at(divided.count - 1))
   }

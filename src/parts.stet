@@ -121,6 +121,7 @@ pub proof fn have_two_heights(parts: Parts, index: Int) {
   prove index * size / count == index * short + index * extra / count
   prove (index + 1) * size / count == (index + 1) * short + (index + 1) * extra / count
   prove 0 <= (index + 1) * extra / count - index * extra / count <= min(extra, 1)
+
   // Rounding down makes the first part a short one, and the last a tall one if any is.
   prove parts.at(0).size() == short
   prove parts.at(count - 1).size() == short + min(extra, 1)
