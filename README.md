@@ -3,7 +3,8 @@
 A Stet package that follows a reader's place in a long document or a message thread. You tell it
 where things are, and report scrolling, covers, focus and the time. It tells you which contents
 entry to highlight, which items have really been seen, how many are unread above and below, and
-where the unread divider goes. It reads no clock and draws nothing.
+where the unread divider goes. It can also say how far the reader is through a long item, and where
+to continue reading. It reads no clock and draws nothing.
 
 ## Using it
 
@@ -60,6 +61,18 @@ When they come back, report any new layout before `:new_visit`, which fixes the 
 A menu that hangs from the header counts as header, so report it closed before you ask for a scroll
 target.
 
+To have long items read through, pass `Options { part_height: 400 }` to `Tracker`. You can ask these
+at any time. Asking changes nothing, and a scroll to either target is reported like any other.
+
+| Ask | For | It's none when |
+|-|-|-|
+| `tracker.progress(id)` | A progress bar: `finished` parts, of a `total`. | The layout lacks the id. |
+| `tracker.continue_target()` | Where a "continue reading" button scrolls to. | Nothing is unread. |
+| `tracker.divider_target()` | Where to scroll for the unread divider. | There's no divider. |
+
+Pad the document so that its ends can be scrolled clear of any header and footer. A part that can
+never show keeps its whole item unread.
+
 ## How it decides
 
 The numbers are the defaults, and `Options` changes them.
@@ -67,9 +80,18 @@ The numbers are the defaults, and `Options` changes them.
 - **A heading is current** once it reaches a line a quarter of the way down the uncovered window.
   The line slides to the edges near the document's ends, so that short sections there get a turn.
   It only goes behind a footer if the last heading can't be scrolled out from there.
-- **An item is visible** if half of it shows, or if it fills 30% of the uncovered rows. If over half
-  of the window is covered, that's 30% of half its height. It's **seen** after a second of that in
-  all, while the window has focus and the reader isn't flying past.
+- **An item is one part,** unless you set `part_height`. Then its number of parts is its height
+  divided by that, rounded up, and 1000 at most. They're equally tall, to within one unit.
+- **A part is visible** if half of it shows, or if it fills 30% of the uncovered rows. If over half
+  of the window is covered, that's 30% of half its height. It's **finished** after a second of that
+  in all, while the window has focus and the reader isn't flying past.
+- **An item is visible** while any part is, and **seen** once they're all finished, in any order.
+- **Progress survives a new layout.** Once a part has time, the item keeps its parts, which move and
+  stretch with it. Stretching is a guess, which misplaces progress when text is added at one end. An
+  item is divided afresh, with no time in any part, if its height would give it over three times as
+  many parts, or is above zero and less than its number of parts.
+- **Continue reading** goes to the first unfinished part of an unread item that would be visible at
+  its own target, or to the first of all if none would be.
 - **An item is unread** until it's seen or marked as read, except while it has no height.
 - **Flying past** is scrolling faster than a window a second, for more than a wheel's notch. It ends
   within 250 ms of the scrolling.
@@ -86,12 +108,22 @@ These hold for every layout, option, event and time. `Layout` and `update` alway
 panic, short of running out of memory. `update` goes by the window, covers, focus and layout that
 you last reported.
 
-- **Seen.** No item is reported twice, or before it has had enough visible time. An unread item that
-  has had its time is reported in the update that gives it that time.
-- **Visible.** An item gains exactly the time that was spent focused and not flying, if enough of
-  its rows are in the window and under no cover. No other item gains any. One that's all covered or
-  off screen isn't reported, whatever the options. By default, one that fills all the uncovered rows
-  is visible, if there are any and they're at least 15% of the window.
+- **Seen.** No item is reported twice, or while any of its parts is short of its time. An unread
+  item is reported in just the update in which it gains time and has all its parts finished.
+- **Visible.** A part gains exactly the time that was spent focused and not flying, if enough of its
+  rows are in the window and under no cover, and so does its item. Nothing else gains any. An item
+  that's all covered or off screen isn't reported, whatever the options. By default, a part that
+  fills all the uncovered rows is visible, if there are any and they're at least 15% of the window.
+- **Parts** are numbered and placed as above, and each has at least one row. They keep their number
+  and their times through every event, except a layout with one of the two heights that divide an
+  item afresh. That leaves its visible time alone, and a seen item stays seen. With no part height,
+  an item gains time and is reported by its whole extent.
+- **Progress** is the number of parts that have had their time, or all of them for an item that's
+  seen or marked as read.
+- **Continue reading** gives the target described above, and has no answer only when nothing is
+  unread. An unread item with no unfinished part offers all its parts. If any offered part would be
+  visible at its target, then scrolling to the answer in a focused window, and waiting for
+  `settle_after` and `seen_after`, finishes a part of an unread item or gets one reported.
 - **Flying.** Only scrolling causes it, and it ends within `settle_after`. Scrolling that gets more
   than that ahead of the reading speed is flying, however it's split into events (to within 1 µs
   each). Scrolling within that speed, in small steps, never starts it. Nothing gains time while a
@@ -119,22 +151,23 @@ you last reported.
   no such arrival the divider is hidden. So an arrival never takes a divider that would be showing.
   The divider stays with a stand-in until that's deleted too, or an item that was below the divider
   comes back. While there's a stand-in, every such item is below the divider again on its return.
+  Its target is that of a section that starts at its position.
 - **Counts.** Each unread item that has any height is counted exactly once, and no other is: as
   above or below if it's above or below every uncovered row, and otherwise as in view. For a section
   with no height, or in a window with no uncovered row, which side something is on is only tested.
 - **A window that's all covered** is taken to run from the first to the last row that would be open
   without the covers that hide over half of it. If none would be, it's the whole window. The
   highlight, the counts and scroll targets go by that.
-- **`wake_at`** is the first time at which waiting would make an item seen, or end flying or a jump.
-  If that's past the end of the clock, it's the clock's last instant.
+- **`wake_at`** is the first time at which waiting would finish a part of an unread item, make an
+  item seen, or end flying or a jump. If that's past the end of the clock, it's its last instant.
 
 The rest is only tested: the options' defaults, the order of `newly_seen`, and which layouts are
 refused. The ranges of positions, extents and options are checked at run time, where you make
 them.
 
 Generated visits, each with its own options, window and nested sections, are compared with a model
-that looks at every pixel in every millisecond. That covers all of a Place but `wake_at`, which is
-compared with polling.
+that looks at every pixel in every millisecond. That covers progress, the scroll targets and all of a
+Place but `wake_at`, which is compared with polling.
 
 ## Speed
 
@@ -142,6 +175,11 @@ In [bench/main.stet](bench/main.stet), an update takes about 1 µs with a thousa
 million it takes 20 µs, and about 2 ms at worst. A new layout takes time in proportion to its size:
 0.2 ms and 0.3 s for those two. A tracker remembers the id of every item that has been visible,
 and for one visit, of every item that has left the layout.
+
+An update only looks at the parts of items that are on screen, so a million posts of 1000 parts each
+scroll as fast as short ones. Each part of an item that has been visible takes 8 bytes. Asking where
+to continue takes about 5 µs, but goes through all the unread items if none would be visible, as
+behind a dialog. That's 0.06 ms for a thousand, and about 40 ms for a million.
 
 Two cases make each update go through a whole list. One item that runs beside a million others costs
 7 ms, and being past the end of a million sections costs 3 ms.
