@@ -1,10 +1,12 @@
 # Notes
 
 ## Open questions about the spec
-- **Should a part that no scrolling can bring into view keep its item unread?** Here it does, since
-  an item is never reported while any part is short of its time. So with a small part height, a post
-  that starts behind a header, or ends behind a footer, stays unread unless the document is padded.
-  The alternative is to excuse such parts.
+- **Should an item that was reported, and then edited, be reported again once it's reread?** The
+  ticket on edits has it "read like any other unread item", but doesn't lift rule 1, and SPEC.md says
+  "once". So here it's unread again, and stops being unread when it's reread, with no second report.
+  By rule 9, that holds even if it's reread while it's marked as read: marking it unread then would
+  leave "continue reading" with no part to finish and nothing to report. The alternative is one
+  report for each edit, which means changing rule 1.
 
 ## Rules that must always hold
 1. I'm never told twice that an item was seen.
@@ -19,6 +21,8 @@
 8. An item is never reported while any part of it is short of its time.
 9. If anything that's left to read would be visible at its target, then scrolling to where "continue
    reading" says, and waiting there focused, finishes a part of an unread item or gets one reported.
+10. Time from before an edit never counts toward finishing a part of that item.
+11. An edit changes no other item's progress, or whether it's unread.
 
 ## Other rules that a user would notice
 - Under a title, or in a gap once the last section has scrolled away, the next heading is current if
@@ -39,12 +43,13 @@
 - While the whole window is covered, visible time stops. The highlight, the counts and scroll
   targets then ignore any cover that hides over half of it, or every cover if nothing is left open.
 - An item that's marked as read gathers time, so it may be seen at once if it's marked unread again.
-  One that a tracker has reported can't become unread in that tracker.
+  One that a tracker has reported can only become unread in that tracker by an edit.
 - While an item has no height, it isn't unread and isn't reported as seen. A divider that's above it
   stays there, and it can stand in for a deleted item.
 - A visit lasts from the tracker's creation until the caller says that a new one has begun. Losing
   focus doesn't end it, however long that lasts.
-- A visit that begins with nothing unread gets its divider from the first layout with an unread item.
+- A visit that begins with nothing unread gets its divider from the first layout or edit that leaves
+  an item unread. An edit doesn't bring back a divider that's hidden.
 - If the divider's item is deleted, the divider stands above the next item that remains. It returns
   to its item if that comes back. Until then, any item that was below it is below it again on its
   return, however a reload is split into pages.
@@ -60,6 +65,8 @@
   of parts follows each layout until one of them has time again.
 - The time before a new layout goes to the old one. So an item that was finished by then is reported,
   even if that layout divides it afresh.
+- The time before an edit is counted first too. So one update can report an item and leave it unread.
+- An edit of an id that the layout lacks is ignored, even if the item comes back.
 - An item with no height shows 0 of 0 parts, even if it's seen or has progress to come back to.
 - An unread item with no unfinished part offers all its parts to "continue reading", and is reported
   as soon as any of them is read again.
