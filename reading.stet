@@ -85,6 +85,9 @@ pub type Event =
   // A new layout, and the scroll position in it. That isn't taken for scrolling, so loading older
   // messages above the reader doesn't interrupt them.
   | laid_out(Layout, Position)
+  // The id of an item that was edited, and has to be read from the start. Report any new layout
+  // first.
+  | edited(Text)
   | focused
   // The window lost focus or was hidden, or the device is about to sleep.
   | blurred
@@ -428,6 +431,7 @@ fn Tracker.apply(edit self, take event: Event) {
     :resized(height) => @viewport.resize(height)
     :covered(covers) => @viewport.cover(covers)
     :laid_out(layout, scroll) => @lay_out(layout, scroll)
+    :edited(id) => @start_over(id)
     :focused => @is_focused = true
     :blurred => @is_focused = false
     :clicked(id) => @start_jump(id)
@@ -445,6 +449,11 @@ fn Tracker.lay_out(edit self, take layout: Layout, scroll: Position) {
   @outline = layout.outline
   @items = layout.items
   @viewport.scroll = scroll
+}
+
+fn Tracker.start_over(edit self, item_id: Str) {
+  if @items.find(item_id) is none { return }
+  @ledger.start_over(item_id)
 }
 
 fn Tracker.scroll_to(edit self, scroll: Position) {

@@ -155,6 +155,11 @@ pub fn Ledger.follow(edit self, items: Items) {
   }
 }
 
+// Takes all the time from an edited item's parts, which divides it afresh.
+pub fn Ledger.start_over(edit self, id: Str) {
+  if edit @times.get(id) is some(times) { times.parts = [] }
+}
+
 // How much more reading would finish a part of an unread item or get it reported, if any would.
 pub fn Ledger.time_to_progress(
   self,

@@ -34,6 +34,7 @@ type Step =
   | cover(Covers)
   | put(Block)
   | delete(Small)
+  | rewrite(Small)
   // A whole new document, its length and the scroll position in it.
   | reload(List<Block>, Row, Row)
   | focus(Bool)
@@ -393,6 +394,10 @@ fn Model.perform(edit self, step: Step) -> Event {
     :delete(number) => {
       @blocks.retain(block => block.number != number)
       :laid_out(@layout(), @scroll)
+    }
+    :rewrite(number) => {
+      if @block(number) is not none { @part_times[number] = [] }
+      :edited("{number}")
     }
     :reload(blocks, length, scroll) => {
       @blocks = []
