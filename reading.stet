@@ -107,7 +107,8 @@ pub data Place {
   highlighted: Text?,
   // The entries to keep expanded: those that hold it, outermost first, and then the entry itself.
   path: List<Text>,
-  // The items that have become seen since the last update, from the top down. Each comes only once.
+  // The items that have become seen since the last update, from the top down. Each comes only once,
+  // even if it's edited and read again.
   newly_seen: List<Text>,
   unread: UnreadCounts,
   // It stays above the same item for the whole visit, even once that has been seen.
@@ -305,7 +306,7 @@ pub fn Tracker.update(edit self, take event: Event, now: MonotonicTime) -> Place
 // How long any part of an item had been visible to the reader, in all, as of the last update.
 pub fn Tracker.visible_time(self, item_id: Str) -> Duration { @ledger.visible_time(item_id) }
 
-// Whether this tracker has reported the item as seen.
+// Whether this tracker has reported the item as seen. An edit doesn't take that back.
 pub fn Tracker.has_seen(self, item_id: Str) -> Bool { @ledger.has_seen(item_id) }
 
 // How far the reader is through an item, or none if the layout doesn't have it. One that's seen or
@@ -391,6 +392,7 @@ fn Tracker.advance(edit self, now: MonotonicTime) -> List<Text> {
   @now = now
   var newly_seen = List<Text>()
   if not @is_focused or elapsed <= 0s { return newly_seen }
+  var has_reread = false
   in_view = @items.in_view(@viewport)
   for done, index in in_view {
     invariant reports_once(old @ledger, @ledger, newly_seen)
@@ -405,7 +407,11 @@ fn Tracker.advance(edit self, now: MonotonicTime) -> List<Text> {
     }
 
     item = @items.all[index]
-    if @ledger.credit(item, elapsed, @viewport, @options.exposure) { newly_seen.push(item.id) }
+    match @ledger.credit(item, elapsed, @viewport, @options.exposure) {
+      :seen => newly_seen.push(item.id)
+      :reread => has_reread = true
+      :unchanged => {}
+    }
   }
 
   prove every id: Text { (old self).has_credited(@ledger, id, elapsed) }
@@ -421,7 +427,7 @@ fn Tracker.advance(edit self, now: MonotonicTime) -> List<Text> {
     credit_of_id(old self, @ledger, id, now)
   }
 
-  if not newly_seen.is_empty() { @unread.drop_seen(@items, @viewport, @ledger) }
+  if has_reread or not newly_seen.is_empty() { @unread.drop_seen(@items, @viewport, @ledger) }
   newly_seen
 }
 
@@ -452,8 +458,10 @@ fn Tracker.lay_out(edit self, take layout: Layout, scroll: Position) {
 }
 
 fn Tracker.start_over(edit self, item_id: Str) {
-  if @items.find(item_id) is none { return }
+  index = @items.find(item_id) else return
   @ledger.start_over(item_id)
+  if @ledger.is_unread(@items.all[index]) { @unread.add(index) }
+  @visit.begin_at(@items, @unread.first())
 }
 
 fn Tracker.scroll_to(edit self, scroll: Position) {

@@ -8,6 +8,9 @@ import ./viewport { Viewport }
 // How many of an item's parts are finished, and how many it has.
 pub data Progress { finished: Size, total: Size }
 
+// What some more time did for an item. Only `seen` is reported, since no item is reported twice.
+pub type Outcome = unchanged | seen | reread
+
 data Times {
   visible: Duration = 0s,
   // This is empty until a part has time, and its size is the item's number of parts from then on.
@@ -19,6 +22,8 @@ pub type Ledger {
   pub readonly part_height: PartHeight?,
   times: Map<Text, Times>,
   seen: Set<Text>,
+  // The seen items that have been edited, and not read through since.
+  to_reread: Set<Text>,
 }
   claim @seen_after > 0s
   claim every _, times in @times { times.is_sound(@part_height) }
@@ -26,7 +31,7 @@ pub type Ledger {
 pub fn Ledger.new(seen_after: Duration, part_height: PartHeight?) -> Ledger {
   require seen_after > 0s
 
-  Ledger { seen_after, part_height, times: Map(), seen: Set() }
+  Ledger { seen_after, part_height, times: Map(), seen: Set(), to_reread: Set() }
 }
 
 pub fn Ledger.visible_time(self, id: Str) -> Duration { @times.get(id)?.visible else 0s }
@@ -60,12 +65,17 @@ fn Ledger.is_read_through(self, id: Str) -> Bool {
 
 pub fn Ledger.has_seen(self, id: Str) -> Bool { @seen.has(id) }
 
+pub fn Ledger.must_reread(self, id: Str) -> Bool { @to_reread.has(id) }
+
 // An item with no height can't be seen, so it isn't unread until it has some.
 pub fn Ledger.is_unread(self, item: Item) -> Bool {
   // The claims on reports, counts and the divider all call this.
-  claim result == not (item.is_read or @has_seen(item.id) or item.extent.top == item.extent.bottom)
+  claim result
+    == not (item.is_read
+      or (@has_seen(item.id) and not @must_reread(item.id))
+      or item.extent.top == item.extent.bottom)
 
-  not item.is_read and item.extent.size() > 0 and not @has_seen(item.id)
+  not item.is_read and item.extent.size() > 0 and (not @has_seen(item.id) or @must_reread(item.id))
 }
 
 pub fn Ledger.progress(self, item: Item) -> Progress {
@@ -92,25 +102,24 @@ pub fn Ledger.candidates(self, item: Item) -> List<Size> {
   indexes
 }
 
-// Adds to the time of an item's visible parts, and to its own if it has any such part. Returns true
-// if that makes it seen.
+// Adds to the time of an item's visible parts, and to its own if it has any such part.
 pub fn Ledger.credit(
   edit self,
   item: Item,
   elapsed: Duration,
   viewport: Viewport,
   exposure: Exposure,
-) -> Bool {
+) -> Outcome {
   proved require elapsed > 0s
 
   claim credits(old self, self, item, elapsed, viewport, exposure)
-  claim result == (@has_seen(item.id) and not (old self).has_seen(item.id))
+  claim (result is :seen) == (@has_seen(item.id) and not (old self).has_seen(item.id))
   claim every id: Text { id == item.id or agree_on(id, old self, self) }
   claim @seen_after == old @seen_after and @part_height == old @part_height
 
   divided = @parts_of(item)
   visible = divided.visible(viewport, exposure)
-  if visible.is_empty() { return false }
+  if visible.is_empty() { return :unchanged }
   edit times = @times.get_or_insert(item.id, Times {})
   times.visible += elapsed
   times.parts.grow_to(divided.count, 0s)
@@ -124,9 +133,16 @@ pub fn Ledger.credit(
     times.parts[index] += elapsed
   }
 
-  if not @is_unread(item) or not @is_read_through(item.id) { return false }
+  // This doesn't wait for a mark as read to go. If it did, "continue reading" could lead to an item
+  // with no part to finish and nothing to report.
+  if @must_reread(item.id) and @is_read_through(item.id) {
+    @to_reread.swap_remove(item.id)
+    return :reread
+  }
+
+  if not @is_unread(item) or not @is_read_through(item.id) { return :unchanged }
   @seen.add(item.id)
-  true
+  :seen
 }
 
 // Divides afresh each item of a new layout that can't keep its parts.
@@ -155,9 +171,11 @@ pub fn Ledger.follow(edit self, items: Items) {
   }
 }
 
-// Takes all the time from an edited item's parts, which divides it afresh.
+// Takes all the time from an edited item's parts, which divides it afresh. It has to be read
+// again even if it was seen.
 pub fn Ledger.start_over(edit self, id: Str) {
   if edit @times.get(id) is some(times) { times.parts = [] }
+  if @has_seen(id) { @to_reread.add(id) }
 }
 
 // How much more reading would finish a part of an unread item or get it reported, if any would.

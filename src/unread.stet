@@ -22,6 +22,11 @@ pub fn Unread.new(items: Items, ledger: Ledger) -> Unread {
 
 pub fn Unread.first(self) -> Size? { @indexes.first() }
 
+pub fn Unread.add(edit self, index: Size) {
+  at = @indexes.partition_point(other => other < index)
+  if @indexes.get(at) != index { @indexes.insert(at, index) }
+}
+
 // Only the items near the viewport are looked up, since no others can just have been seen.
 pub fn Unread.drop_seen(edit self, items: Items, viewport: Viewport, ledger: Ledger) {
   spec near = items.near(viewport)
@@ -85,7 +90,9 @@ pub spec fn are_right(
 
 pub spec fn left_to_read(all: [Item], ledger: Ledger) -> Int {
   all.count(item => {
-    item.extent.top < item.extent.bottom and not item.is_read and not ledger.has_seen(item.id)
+    item.extent.top < item.extent.bottom
+      and not item.is_read
+      and (not ledger.has_seen(item.id) or ledger.must_reread(item.id))
   })
 }
 

@@ -20,6 +20,13 @@ pub fn Visit.new(items: Items, first_unread: Size?) -> Visit {
   Visit { anchor_id: first_unread.map(index => items.all[index].id), index: first_unread }
 }
 
+// Gives the visit its divider, unless it has had one.
+pub fn Visit.begin_at(edit self, items: Items, first_unread: Size?) {
+  if @anchor_id is not none { return }
+  @anchor_id = first_unread.map(index => items.all[index].id)
+  @index = first_unread
+}
+
 // Finds the divider's place again in a new layout.
 pub fn Visit.follow(edit self, before: Items, after: Items, first_unread: Size?, ledger: Ledger) {
   proved require @matches(before) and if first_unread is some(first) { first < after.all.size }

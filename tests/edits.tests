@@ -1,4 +1,4 @@
-import reading { Extent, Item, Layout, Progress, Tracker }
+import reading { Event, Extent, Item, Layout, Progress, Tracker }
 import ./helpers { above, at, bar, counts, open_in_parts, post }
 
 // A document that's 10,000 long, of unread items that are 200 tall and have these ids and tops.
@@ -50,4 +50,75 @@ test "an edit whose time is out of order still takes all the time so far" {
   var tracker = open_whole(post(0, 200))
   _ = tracker.update(:tick, at(900ms))
   expect tracker.update(:edited("p"), at(100ms)).wake_at == at(1900ms)
+}
+
+// Item a has been reported, and the reader has scrolled far past everything.
+fn scrolled_past(take layout: Layout) -> Tracker {
+  var tracker = open_whole(layout)
+  expect tracker.update(:tick, at(1s)).newly_seen == ["a"]
+  _ = tracker.update(:scrolled(5000), at(2s))
+  tracker
+}
+
+test "a seen item is unread again after an edit, and stays so through a new layout" {
+  layout = messages([("a", 0), ("b", 2000)])
+  var tracker = scrolled_past(layout)
+  expect counts(tracker.update(:tick, at(2s))) == (1, 0, 0) and tracker.continue_target() == 2000
+  for event in [Event.edited("a"), :laid_out(layout, 5000)] {
+    expect counts(tracker.update(event, at(3s))) == (2, 0, 0) and tracker.continue_target() == 0
+    expect tracker.progress("a") == Progress { finished: 0, total: 1 }
+    expect tracker.visible_time("a") == 2s
+  }
+}
+
+test "an edit gives a divider to a visit that has had none" {
+  var tracker = scrolled_past(messages([("a", 0)]))
+  expect tracker.update(:new_visit, at(3s)).divider is none
+  place = tracker.update(:edited("a"), at(4s))
+  expect place.divider == above("a", 0) and counts(place) == (1, 0, 0)
+}
+
+test "an edit doesn't move a divider, but the next visit does" {
+  var tracker = scrolled_past(messages([("a", 0), ("b", 2000)]))
+  expect tracker.update(:new_visit, at(3s)).divider == above("b", 2000)
+  expect tracker.update(:edited("a"), at(4s)).divider == above("b", 2000)
+  expect tracker.divider_target() == 2000 and tracker.continue_target() == 0
+  expect tracker.update(:new_visit, at(5s)).divider == above("a", 0)
+}
+
+test "an edit doesn't bring back a divider that's hidden" {
+  var tracker = scrolled_past(messages([("a", 0), ("b", 2000)]))
+  _ = tracker.update(:new_visit, at(3s))
+  _ = tracker.update(:laid_out(messages([("a", 0)]), 5000), at(3s))
+  place = tracker.update(:edited("a"), at(4s))
+  expect place.divider is none and counts(place) == (1, 0, 0)
+}
+
+test "a seen item that's edited and reread stops being unread, but isn't reported twice" {
+  var tracker = open_whole(post(0, 200))
+  var place = tracker.update(:edited("p"), at(1s))
+  expect place.newly_seen == ["p"] and counts(place) == (0, 1, 0) and place.wake_at == at(2s)
+  expect tracker.has_seen("p") and counts(tracker.update(:tick, at(1999ms))) == (0, 1, 0)
+  place = tracker.update(:tick, at(2s))
+  expect place.newly_seen == [] and counts(place) == (0, 0, 0) and place.wake_at is none
+  expect bar(tracker) == "1 of 1" and tracker.continue_target() is none
+}
+
+test "a seen item that's edited while marked as read or collapsed is unread once that ends" {
+  var tracker = open_whole(post(0, 200))
+  _ = tracker.update(:laid_out(each(post(0, 200, is_read: true), post(0, 0)), 0), at(1s))
+  _ = tracker.update(:new_visit, at(1s))
+  var place = tracker.update(:edited("p"), at(1s))
+  expect counts(place) == (0, 0, 0) and place.divider is none
+  place = tracker.update(:laid_out(post(0, 200), 0), at(1999ms))
+  expect counts(place) == (0, 1, 0) and bar(tracker) == "0 of 1" and place.divider == above("p", 0)
+}
+
+test "one that's reread while it's marked as read doesn't leave continue with nothing to do" {
+  var tracker = open_whole(post(0, 200))
+  _ = tracker.update(:laid_out(post(0, 200, is_read: true), 0), at(1s))
+  _ = tracker.update(:edited("p"), at(1s))
+  place = tracker.update(:laid_out(post(0, 200), 0), at(2s))
+  expect place.newly_seen == [] and counts(place) == (0, 0, 0)
+  expect tracker.continue_target() is none
 }

@@ -113,7 +113,9 @@ data Model {
   backlog: Duration = 0s,
   times: List<Duration> = List.filled(8, 0s),
   part_times: List<List<Duration>> = List.filled(8, List<Duration>()),
+  // An edit takes a block off the first of these lists, but not off the second.
   seen: List<Int> = [],
+  reported: List<Int> = [],
   anchor: Int? = none,
   // The blocks from the divider down.
   below_divider: List<Int> = [],
@@ -304,7 +306,10 @@ fn Model.pass_millisecond(edit self) {
       if @is_visible(extent) { @part_times[block.number][k] += 1ms - flying }
     }
 
-    if @unfinished(block).is_empty() and not block.is_read { _ = @seen.push_unique(block.number) }
+    if @unfinished(block).is_empty() and (not block.is_read or @reported.has(block.number)) {
+      _ = @seen.push_unique(block.number)
+      _ = @reported.push_unique(block.number)
+    }
   }
 }
 
@@ -396,7 +401,11 @@ fn Model.perform(edit self, step: Step) -> Event {
       :laid_out(@layout(), @scroll)
     }
     :rewrite(number) => {
-      if @block(number) is not none { @part_times[number] = [] }
+      if @block(number) is not none {
+        @part_times[number] = []
+        @seen.retain(other => other != number)
+      }
+
       :edited("{number}")
     }
     :reload(blocks, length, scroll) => {
@@ -443,16 +452,16 @@ fn Model.perform(edit self, step: Step) -> Event {
 test "the tracker agrees with the model" (start: Start, steps: List<(Small, Step)>) {
   var tracker = start.tracker(), model = start.model(), now = at(0s)
   for (pause, step) in steps {
-    unread = model.unread()
+    unreported = model.unread().filter(block => not model.reported.has(block.number))
     for _ in 0..pause { model.pass_millisecond() }
     now += pause * 1ms
     place = tracker.update(model.perform(step), now)
 
-    newly_seen = unread.filter(block => model.seen.has(block.number))
+    newly_seen = unreported.filter(block => model.reported.has(block.number))
     expect place.newly_seen == newly_seen.map(block => block.id())
     for number, time in model.times {
       expect tracker.visible_time("{number}") == time
-      expect tracker.has_seen("{number}") == model.seen.has(number)
+      expect tracker.has_seen("{number}") == model.reported.has(number)
       expect tracker.progress("{number}") == model.progress(number)
       expect tracker.scroll_target("{number}") == model.target(number)
     }
