@@ -73,6 +73,10 @@ fn main() {
     mean = (Clock.monotonic() - ready) / frames
     Console.print("{size} items, {seen} seen: layout {ready - start}")
     Console.print("    update {mean}, at worst {slowest}")
+
+    // This item has been seen, so it goes back in ahead of nearly all the unread ones.
+    editing = time(() => { _ = tracker.update(:edited("message-10"), start) })
+    Console.print("    edit {editing}")
     read_posts(size)
   }
 }

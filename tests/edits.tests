@@ -1,5 +1,5 @@
-import reading { Event, Extent, Item, Layout, Progress, Tracker }
-import ./helpers { above, at, bar, counts, open_in_parts, post }
+import reading { Event, Extent, Item, Layout, Progress, Section, Tracker }
+import ./helpers { above, at, bar, counts, open, open_in_parts, post, thread, up_to }
 
 // A document that's 10,000 long, of unread items that are 200 tall and have these ids and tops.
 fn messages(tops: [(Str, Int)]) -> Layout {
@@ -121,4 +121,31 @@ test "one that's reread while it's marked as read doesn't leave continue with no
   place = tracker.update(:laid_out(post(0, 200), 0), at(2s))
   expect place.newly_seen == [] and counts(place) == (0, 0, 0)
   expect tracker.continue_target() is none
+}
+
+test "an edit in mid-jump isn't scrolling, and leaves the jump as it was" {
+  sections = [
+    Section { id: "start", extent: Extent(0, 5000) },
+    Section { id: "end", extent: Extent(5000, 10_000) },
+  ]
+
+  var tracker = open_whole(Layout(10_000, sections, [Item { id: "a", extent: Extent(0, 200) }]))
+  _ = tracker.update(:clicked("end"), at(0s))
+  place = tracker.update(:edited("a"), at(500ms))
+  expect place.highlighted == "end" and not place.is_flying and place.wake_at == at(1s)
+  expect tracker.update(:tick, at(1s)).highlighted == "start"
+}
+
+type Message = Int where 0 <= it <= 3
+
+test "whichever messages are edited, just those are unread until they're reread" (
+  edited: List<Message>,
+) {
+  var tracker = open(thread(up_to(6)))
+  var place = tracker.update(:tick, at(1s))
+  for number in edited { place = tracker.update(:edited("{number}"), at(1s)) }
+  expect counts(place) == (0, Set.of(edited).size, 2)
+  expect tracker.continue_target() == min((edited.min() else 4) * 100, 200)
+  place = tracker.update(:tick, at(2s))
+  expect place.newly_seen == [] and counts(place) == (0, 0, 2)
 }

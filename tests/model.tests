@@ -518,6 +518,25 @@ test "pressing continue again and again reads all that can be reached" (start: S
   }
 }
 
+test "after any visit, pressing continue finishes a part or gets a report" (
+  start: Start,
+  steps: List<(Small, Step)>,
+) {
+  var tracker = start.tracker(), model = start.model(), now = at(0s)
+  for (pause, step) in steps {
+    for _ in 0..pause { model.pass_millisecond() }
+    now += pause * 1ms
+    _ = tracker.update(model.perform(step), now)
+    if model.reachable().is_empty() { continue }
+
+    var pressed = copy tracker
+    _ = pressed.update(:focused, now)
+    _ = pressed.update(:scrolled(tracker.continue_target() else panic("there's more to read")), now)
+    place = pressed.update(:tick, now + model.options.pace.settle_after + model.options.seen_after)
+    expect parts_left(pressed) < parts_left(tracker) or not place.newly_seen.is_empty()
+  }
+}
+
 fn parts_left(tracker: Tracker) -> Int {
   up_to(8).filter_map(number => tracker.progress("{number}")).sum(bar => bar.total - bar.finished)
 }
