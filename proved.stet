@@ -1,6 +1,7 @@
 // Rules about a whole run of updates. Each function is here for its claims, and nothing calls it.
 import ./reading { Event, Item, Position, Tracker }
 import ./src/items
+import ./src/parts
 
 // Returns every id that's reported as seen.
 pub fn play(edit tracker: Tracker, steps: [(Event, MonotonicTime)]) -> List<Text> {
@@ -20,7 +21,7 @@ pub fn play(edit tracker: Tracker, steps: [(Event, MonotonicTime)]) -> List<Text
   reported
 }
 
-// With no part height, an item goes by its whole extent and its visible time.
+// With no part height, an item goes by its whole extent and its visible time since its last edit.
 pub fn update_whole_items(
   edit tracker: Tracker,
   take event: Event,
@@ -33,20 +34,68 @@ pub fn update_whole_items(
   claim every item in start.items.all {
     is_visible = items.shows_enough(item.extent, start.viewport, start.options.exposure)
     gain = if is_visible { start.reading_time(now) } else { 0s }
-    time = tracker.visible_time(item.id)
-    time == start.visible_time(item.id) + gain
+    is_due = gain > 0s and start.ledger.time_since_edit(item.id) + gain >= start.options.seen_after
+    tracker.visible_time(item.id) == start.visible_time(item.id) + gain
       and result.has(item.id)
-        == (start.ledger.is_unread(item) and gain > 0s and time >= start.options.seen_after)
+        == (start.ledger.is_unread(item) and not start.has_seen(item.id) and is_due)
+  }
+
+  // Until an item is edited, that's all of its visible time, and it's never to be reread.
+  claim every id: Text {
+    if is_unedited(start, id) and not start.is_edit_of(id, old event) { is_unedited(tracker, id) }
   }
 
   prove every item in start.items.all {
     is_visible = items.shows_enough(item.extent, start.viewport, start.options.exposure)
     start.ledger.parts_of(item).shows(0, start.viewport, start.options.exposure) == is_visible
       and start.ledger.parts_of(item).count == min(item.extent.size(), 1)
-      and start.ledger.part_time(item.id, 0) == start.visible_time(item.id)
+      and start.ledger.part_time(item.id, 0) == start.ledger.time_since_edit(item.id)
   }
 
   tracker.update(event, now).newly_seen
+}
+
+spec fn is_unedited(tracker: Tracker, id: Str) -> Bool {
+  tracker.ledger.time_since_edit(id) == tracker.visible_time(id)
+    and not tracker.ledger.must_reread(id)
+}
+
+// Reports an edit to one tracker, and only the time to its twin.
+pub fn edit_one(edit tracker: Tracker, edit twin: Tracker, id: Str, now: MonotonicTime) {
+  spec start = old tracker
+
+  proved require identical(tracker, twin)
+
+  // The edit changes no other item's progress, or whether it's unread.
+  claim every item in tracker.items.all {
+    if item.id != id {
+      tracker.progress(item.id) == twin.progress(item.id)
+        and tracker.ledger.is_unread(item) == twin.ledger.is_unread(item)
+    }
+  }
+
+  // The item itself is unread unless its layout says otherwise, and keeps only its visible time.
+  claim tracker.visible_time(id) == twin.visible_time(id)
+  claim every item in tracker.items.all {
+    if item.id == id and not item.is_read and item.extent.size() > 0 {
+      tracker.ledger.is_unread(item)
+        and tracker.progress(id) is some(progress)
+        and progress.finished == 0
+        and progress.total == parts.count_for(item.extent, tracker.options.part_height)
+    }
+  }
+
+  edited = tracker.update(:edited(id), now)
+  ticked = twin.update(:tick, now)
+  prove every item in start.items.all {
+    item.id == id or tracker.ledger.is_level_with(twin.ledger, item)
+  } by {
+    if item.id != id {
+      reading.same_credit(
+        start, tracker.ledger, twin.ledger, edited.newly_seen, ticked.newly_seen, now, item,
+      )
+    }
+  }
 }
 
 // Presses "continue reading", and waits there.
@@ -101,6 +150,12 @@ fn wait_at(edit tracker: Tracker, scroll: Position, from: MonotonicTime, until: 
     }
   }
 
+  prove every item in start.items.all {
+    not (start.ledger.is_unread(item)
+      and start.ledger.has_finished(item)
+      and start.has_seen(item.id))
+  }
+
   place = tracker.update(:tick, until)
   prove every id: Text { tracker.has_seen(id) or not arrived.has_seen(id) }
   prove every item in arrived.items.all {
@@ -119,7 +174,7 @@ spec fn is_long_wait(tracker: Tracker, from: MonotonicTime, until: MonotonicTime
 // Whether the item was unread, and has now been reported or had this part finished.
 spec fn has_progressed(start: Tracker, end: Tracker, item: Item, index: Int) -> Bool {
   start.ledger.is_unread(item)
-    and (end.has_seen(item.id)
+    and ((end.has_seen(item.id) and not start.has_seen(item.id))
       or start.ledger.part_time(item.id, index)
         < start.options.seen_after
         <= end.ledger.part_time(item.id, index))

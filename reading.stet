@@ -143,6 +143,10 @@ pub type Tracker {
   claim @ledger.has_room_for_parts(@items)
   // Flying never outlasts the scrolling by more than the option allows.
   claim @pace.options == @options.pace and @pace.flying_time(@now) <= @options.pace.settle_after
+  // Time from before an edit never counts toward a part.
+  claim every id: Text {
+    every k: Int { @ledger.part_time(id, k) <= @ledger.time_since_edit(id) }
+  }
   // Nothing is seen until it has had enough visible time.
   claim every id: Text {
     if @ledger.has_seen(id) { @ledger.visible_time(id) >= @options.seen_after }
@@ -158,7 +162,7 @@ pub fn Tracker.new(
   claim result.viewport.scroll == window.scroll and result.viewport.height == window.height
   claim result.viewport.covers == window.covers and result.has_layout(old layout)
   claim every id: Text { result.visible_time(id) == 0s and not result.has_seen(id) }
-  claim every id: Text { result.ledger.kept_count(id) == 0 }
+  claim every id: Text { result.ledger.has_started_over(id) }
   claim result.jump is none and result.pace.backlog(now) == 0s
   claim result.visit.anchor_id
     == result.items.all.first_where(item => not item.is_read and item.extent.size() > 0)?.id
@@ -205,12 +209,23 @@ pub fn Tracker.update(edit self, take event: Event, now: MonotonicTime) -> Place
   claim every id in result.newly_seen { (old self).was_reading(id, now) }
   claim if not old @is_focused { result.newly_seen.is_empty() }
 
-  // Each part gathers its own time. Only a layout that doesn't suit an item's parts takes any away.
+  // Each part gathers its own time. Only an edit of its item, or a layout that doesn't suit the
+  // item's parts, takes any away.
   claim every id: Text {
-    if event is :laid_out(layout, _) and (old self).must_divide(id, layout, now) {
+    if (old self).is_edit_of(id, event)
+        or (event is :laid_out(layout, _) and (old self).must_divide(id, layout, now)) {
       @ledger.kept_count(id) == 0
     } else {
       credits_parts(old self, @ledger, id, now)
+    }
+  }
+
+  // An edited item starts over. If it had been seen, it's unread until it's read through again.
+  claim every id: Text {
+    if (old self).is_edit_of(id, event) {
+      @ledger.has_started_over(id)
+    } else {
+      credits_since_edit(old self, @ledger, id, now)
     }
   }
 
@@ -281,6 +296,8 @@ pub fn Tracker.update(edit self, take event: Event, now: MonotonicTime) -> Place
   claim match event {
     :new_visit => @visit.has_had_only(@items)
     :laid_out(_, _) => visit.remembers(old @visit, old @items, @visit, @items)
+    :edited(_) if old @visit.anchor_id is none =>
+      visit.remembers(old @visit, @items, @visit, @items)
     else => identical(@visit, old @visit)
   }
 
@@ -297,7 +314,13 @@ pub fn Tracker.update(edit self, take event: Event, now: MonotonicTime) -> Place
   newly_seen = @advance(max(now, @now))
   @drop_stale_jump()
   distance = @jump_distance()
+  spec advanced = @ledger
   @apply(event)
+
+  // These two steps only make the proof quicker.
+  proof keeps_credit(old self, advanced, @ledger, now)
+  proof unread.first_agrees(@unread, @items, @ledger)
+
   if @jump_distance() != distance { @prolong_jump() }
   @drop_stale_jump()
   @place(newly_seen)
@@ -387,6 +410,7 @@ fn Tracker.advance(edit self, now: MonotonicTime) -> List<Text> {
   claim credits_time(old self, @ledger, now)
   claim reports_when_due(old self, result, now)
   claim every id: Text { credits_parts(old self, @ledger, id, now) }
+  claim every id: Text { credits_since_edit(old self, @ledger, id, now) }
 
   elapsed = now - max(@now, @pace.reading_from())
   @now = now
@@ -396,6 +420,10 @@ fn Tracker.advance(edit self, now: MonotonicTime) -> List<Text> {
   in_view = @items.in_view(@viewport)
   for done, index in in_view {
     invariant reports_once(old @ledger, @ledger, newly_seen)
+    invariant every id: Text {
+      has_reread or @ledger.must_reread(id) == (old @ledger).must_reread(id)
+    }
+
     invariant @ledger.seen_after == @options.seen_after
       and @ledger.part_height == @options.part_height
     invariant every id: Text {
@@ -419,6 +447,7 @@ fn Tracker.advance(edit self, now: MonotonicTime) -> List<Text> {
     @ledger.visible_time(id)
         == (old self).visible_time(id) + (if (old self).shows(id) { elapsed } else { 0s })
       and credits_parts(old self, @ledger, id, now)
+      and credits_since_edit(old self, @ledger, id, now)
       and newly_seen.has(id)
         == (@items.find(id) is some(at) and (old self).is_due(@items.all[at], now))
       and (not newly_seen.has(id)
@@ -622,8 +651,8 @@ spec fn credits_time(before: Tracker, after: Ledger, now: MonotonicTime) -> Bool
 spec fn Tracker.has_progress(self, item: Item, progress: Progress) -> Bool {
   total = @ledger.parts_of(item).count
   finished = range_list(0, total).count(k => @ledger.part_time(item.id, k) >= @options.seen_after)
-  progress.total == total
-    and progress.finished == if item.is_read or @has_seen(item.id) { total } else { finished }
+  is_done = item.is_read or (@has_seen(item.id) and not @ledger.must_reread(item.id))
+  progress.total == total and progress.finished == if is_done { total } else { finished }
 }
 
 // How much time a part will have had by then.
@@ -648,6 +677,21 @@ spec fn credits_parts(before: Tracker, after: Ledger, id: Str, now: MonotonicTim
     and every k: Int { after.part_time(id, k) == earlier.part_time(id, k) }
 }
 
+internal spec fn Tracker.is_edit_of(self, id: Str, event: Event) -> Bool {
+  event is :edited(edited) and edited == id and @items.find(id) is not none
+}
+
+// The time since the item's last edit has grown as its visible time has. If it had to be reread, it
+// still does, unless it has now been read through.
+spec fn credits_since_edit(before: Tracker, after: Ledger, id: Str, now: MonotonicTime) -> Bool {
+  opaque
+
+  gain = if before.shows(id) { before.reading_time(now) } else { 0s }
+  is_done = before.items.find(id) is some(at) and before.reads_through(before.items.all[at], now)
+  after.time_since_edit(id) == before.ledger.time_since_edit(id) + gain
+    and after.must_reread(id) == (before.ledger.must_reread(id) and not is_done)
+}
+
 // Whether the layout gives the item a height that doesn't suit the parts that it keeps by then.
 spec fn Tracker.must_divide(self, id: Str, layout: Layout, until: MonotonicTime) -> Bool {
   opaque
@@ -662,7 +706,7 @@ spec fn Tracker.must_divide(self, id: Str, layout: Layout, until: MonotonicTime)
     and parts.is_misfit(kept, layout.items.all[index].extent, @options.part_height)
 }
 
-// An unread item is reported just when it's being read, and none of its parts is short of its time.
+// An unread item that has never been reported is reported just when it's read through.
 spec fn reports_when_due(before: Tracker, report: [Text], now: MonotonicTime) -> Bool {
   opaque
 
@@ -670,12 +714,14 @@ spec fn reports_when_due(before: Tracker, report: [Text], now: MonotonicTime) ->
 }
 
 spec fn Tracker.is_due(self, item: Item, now: MonotonicTime) -> Bool {
-  @ledger.is_unread(item)
-    and @shows(item.id)
-    and @reading_time(now) > 0s
-    and every k in 0..@ledger.parts_of(item).count {
-      @part_time_by(item, k, now) >= @options.seen_after
-    }
+  @ledger.is_unread(item) and not @has_seen(item.id) and @reads_through(item, now)
+}
+
+// Whether the item is being read, and by then none of its parts is short of its time.
+spec fn Tracker.reads_through(self, item: Item, now: MonotonicTime) -> Bool {
+  @shows(item.id) and @reading_time(now) > 0s and every k in 0..@ledger.parts_of(item).count {
+    @part_time_by(item, k, now) >= @options.seen_after
+  }
 }
 
 // A click starts a jump, and each movement prolongs it. Only the reader or the loss of its section

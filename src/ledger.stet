@@ -13,6 +13,8 @@ pub type Outcome = unchanged | seen | reread
 
 data Times {
   visible: Duration = 0s,
+  // How much of that has come since the item was last edited.
+  since_edit: ProofOnly<Duration> = proof_only(0s),
   // This is empty until a part has time, and its size is the item's number of parts from then on.
   parts: List<Duration> = [],
 }
@@ -27,6 +29,9 @@ pub type Ledger {
 }
   claim @seen_after > 0s
   claim every _, times in @times { times.is_sound(@part_height) }
+  claim every id in @to_reread {
+    @seen.has(id) and not (@times.get(id) is some(times) and are_finished(times.parts, @seen_after))
+  }
 
 pub fn Ledger.new(seen_after: Duration, part_height: PartHeight?) -> Ledger {
   require seen_after > 0s
@@ -58,9 +63,10 @@ pub fn Ledger.parts_of(self, item: Item) -> Parts {
 }
 
 // Whether all of an item's parts are finished.
-fn Ledger.is_read_through(self, id: Str) -> Bool {
-  times = @part_times(id)
-  not times.is_empty() and times.all(time => time >= @seen_after)
+fn Ledger.is_read_through(self, id: Str) -> Bool { are_finished(@part_times(id), @seen_after) }
+
+fn are_finished(times: [Duration], seen_after: Duration) -> Bool {
+  not times.is_empty() and times.all(time => time >= seen_after)
 }
 
 pub fn Ledger.has_seen(self, id: Str) -> Bool { @seen.has(id) }
@@ -114,6 +120,7 @@ pub fn Ledger.credit(
 
   claim credits(old self, self, item, elapsed, viewport, exposure)
   claim (result is :seen) == (@has_seen(item.id) and not (old self).has_seen(item.id))
+  claim (result is :reread) == ((old self).must_reread(item.id) and not @must_reread(item.id))
   claim every id: Text { id == item.id or agree_on(id, old self, self) }
   claim @seen_after == old @seen_after and @part_height == old @part_height
 
@@ -122,6 +129,7 @@ pub fn Ledger.credit(
   if visible.is_empty() { return :unchanged }
   edit times = @times.get_or_insert(item.id, Times {})
   times.visible += elapsed
+  times.since_edit = proof_only(times.since_edit + elapsed)
   times.parts.grow_to(divided.count, 0s)
   spec before = times.parts
   for done, index in visible {
@@ -135,7 +143,7 @@ pub fn Ledger.credit(
 
   // This doesn't wait for a mark as read to go. If it did, "continue reading" could lead to an item
   // with no part to finish and nothing to report.
-  if @must_reread(item.id) and @is_read_through(item.id) {
+  if @to_reread.has(item.id) and are_finished(times.parts, @seen_after) {
     @to_reread.swap_remove(item.id)
     return :reread
   }
@@ -152,12 +160,14 @@ pub fn Ledger.follow(edit self, items: Items) {
     @visible_time(id) == (old self).visible_time(id) and @has_seen(id) == (old self).has_seen(id)
   }
 
+  claim every id: Text { agree_on_edits(id, old self, self) }
   claim @seen_after == old @seen_after and @part_height == old @part_height
 
   // With no part height, every item has one part at any height, so none need be looked up.
   if @part_height is none { return }
   for done, item in items.all {
     invariant every id: Text { @visible_time(id) == (old self).visible_time(id) }
+    invariant every id: Text { @time_since_edit(id) == (old self).time_since_edit(id) }
     invariant every id: Text {
       if items.find(id) is some(at) and at < done and (old self).misfits(items.all[at]) {
         @part_times(id).is_empty()
@@ -174,7 +184,13 @@ pub fn Ledger.follow(edit self, items: Items) {
 // Takes all the time from an edited item's parts, which divides it afresh. It has to be read
 // again even if it was seen.
 pub fn Ledger.start_over(edit self, id: Str) {
-  if edit @times.get(id) is some(times) { times.parts = [] }
+  claim @has_started_over(id)
+  claim @visible_time(id) == (old self).visible_time(id)
+    and @has_seen(id) == (old self).has_seen(id)
+  claim every other: Text { other == id or agree_on(other, old self, self) }
+  claim @seen_after == old @seen_after and @part_height == old @part_height
+
+  if edit @times.get(id) is some(times) { times = Times { visible: times.visible } }
   if @has_seen(id) { @to_reread.add(id) }
 }
 
@@ -219,6 +235,35 @@ pub spec fn Ledger.part_time(self, id: Str, index: Int) -> Duration {
   @part_times(id).get(index) else 0s
 }
 
+// An item's visible time since it was last edited, which is all of it if it never was.
+pub spec fn Ledger.time_since_edit(self, id: Str) -> Duration {
+  times = @times.get(id) else return 0s
+  times.since_edit
+}
+
+pub spec fn Ledger.has_started_over(self, id: Str) -> Bool {
+  @kept_count(id) == 0 and @time_since_edit(id) == 0s and @must_reread(id) == @has_seen(id)
+}
+
+pub spec fn Ledger.is_level_with(self, other: Ledger, item: Item) -> Bool {
+  @progress(item) == other.progress(item) and @is_unread(item) == other.is_unread(item)
+}
+
+pub proof fn times_decide(one: Ledger, other: Ledger, item: Item) {
+  require one.seen_after == other.seen_after and one.part_height == other.part_height
+  require one.is_unread(item) == other.is_unread(item)
+  require one.kept_count(item.id) == other.kept_count(item.id)
+  require every k: Int { one.part_time(item.id, k) == other.part_time(item.id, k) }
+
+  claim one.is_level_with(other, item)
+
+  prove every k, time in one.part_times(item.id) {
+    one.part_time(item.id, k) == time and other.part_time(item.id, k) == time
+  }
+
+  prove one.part_times(item.id) == other.part_times(item.id)
+}
+
 pub spec fn Ledger.has_finished(self, item: Item) -> Bool {
   every k in 0..@parts_of(item).count { @part_time(item.id, k) >= @seen_after }
 }
@@ -237,16 +282,24 @@ spec fn Ledger.time_left(self, id: Str, index: Int) -> Duration {
   max(@seen_after - @part_time(id, index), 1us)
 }
 
-// No part has more time than its item, and with no part height the one part has all of it.
+// No part has more time than its item has had since its last edit, and with no part height the one
+// part has all of that.
 spec fn Times.is_sound(self, part_height: PartHeight?) -> Bool {
   @parts.size <= 1000
-    and @visible >= 0s
-    and (every time in @parts { 0s <= time <= @visible })
-    and if part_height is none { @parts.size == 1 and @parts[0] == @visible } else { true }
+    and 0s <= @since_edit <= @visible
+    and (every time in @parts { 0s <= time <= @since_edit })
+    and (part_height is not none or (@parts.size <= 1 and (@parts.first() else 0s) == @since_edit))
 }
 
 pub spec fn agree_on(id: Str, before: Ledger, after: Ledger) -> Bool {
-  identical(after.times.get(id), before.times.get(id)) and after.has_seen(id) == before.has_seen(id)
+  identical(after.times.get(id), before.times.get(id))
+    and after.has_seen(id) == before.has_seen(id)
+    and after.must_reread(id) == before.must_reread(id)
+}
+
+pub spec fn agree_on_edits(id: Str, before: Ledger, after: Ledger) -> Bool {
+  after.time_since_edit(id) == before.time_since_edit(id)
+    and after.must_reread(id) == before.must_reread(id)
 }
 
 // The item and each of its visible parts have gained this time, unless no part is visible.
@@ -261,7 +314,9 @@ pub spec fn credits(
   divided = before.parts_of(item)
   if not divided.shows_any(viewport, exposure) { return agree_on(item.id, before, after) }
   after.visible_time(item.id) == before.visible_time(item.id) + elapsed
+    and after.time_since_edit(item.id) == before.time_since_edit(item.id) + elapsed
     and after.kept_count(item.id) == divided.count
+    and after.must_reread(item.id) == (before.must_reread(item.id) and not after.has_finished(item))
     and after.has_seen(item.id)
       == (before.has_seen(item.id) or (before.is_unread(item) and after.has_finished(item)))
     and every k: Int {

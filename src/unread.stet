@@ -23,6 +23,11 @@ pub fn Unread.new(items: Items, ledger: Ledger) -> Unread {
 pub fn Unread.first(self) -> Size? { @indexes.first() }
 
 pub fn Unread.add(edit self, index: Size) {
+  proved require is_rising(@indexes)
+
+  claim is_rising(@indexes)
+  claim every i: Size { @indexes.has(i) == (i == index or (old @indexes).has(i)) }
+
   at = @indexes.partition_point(other => other < index)
   if @indexes.get(at) != index { @indexes.insert(at, index) }
 }
@@ -113,6 +118,13 @@ pub proof fn counts_agree(unread: Unread, items: Items, ledger: Ledger, viewport
   prefix_agrees(:above, unread.indexes, items.all, items.all.size, ledger, viewport)
   prefix_agrees(:in_view, unread.indexes, items.all, items.all.size, ledger, viewport)
   prefix_agrees(:below, unread.indexes, items.all, items.all.size, ledger, viewport)
+}
+
+pub proof fn first_agrees(unread: Unread, items: Items, ledger: Ledger) {
+  require unread.matches(items, ledger)
+
+  claim unread.first().map(index => items.all[index].id)
+    == items.all.first_where(item => ledger.is_unread(item))?.id
 }
 
 pub proof fn sides_add_up(all: [Item], ledger: Ledger, viewport: Viewport) {

@@ -22,6 +22,10 @@ pub fn Visit.new(items: Items, first_unread: Size?) -> Visit {
 
 // Gives the visit its divider, unless it has had one.
 pub fn Visit.begin_at(edit self, items: Items, first_unread: Size?) {
+  proved require @matches(items) and if first_unread is some(first) { first < items.all.size }
+
+  claim @matches(items)
+
   if @anchor_id is not none { return }
   @anchor_id = first_unread.map(index => items.all[index].id)
   @index = first_unread

@@ -16,7 +16,7 @@ proof fn credit_of_id(before: Tracker, after: Ledger, id: Str, now: MonotonicTim
 
   claim after.visible_time(id)
     == before.visible_time(id) + if before.shows(id) { elapsed } else { 0s }
-  claim credits_parts(before, after, id, now)
+  claim credits_parts(before, after, id, now) and credits_since_edit(before, after, id, now)
   claim is_new == (before.items.find(id) is some(at) and before.is_due(before.items.all[at], now))
   claim if is_new {
     before.was_reading(id, now) and after.visible_time(id) >= before.options.seen_after
@@ -28,11 +28,24 @@ proof fn credit_of_id(before: Tracker, after: Ledger, id: Str, now: MonotonicTim
         .shows_any(before.viewport, before.options.exposure))
 }
 
-// If this part shows, it ends up finished, and its item isn't left unread if all already were.
+proof fn keeps_credit(before: Tracker, advanced: Ledger, after: Ledger, now: MonotonicTime) {
+  require credits_time(before, advanced, now)
+  require every id: Text { after.visible_time(id) == advanced.visible_time(id) }
+
+  claim credits_time(before, after, now)
+  claim every id: Text {
+    if credits_since_edit(before, advanced, id, now)
+        and ledger.agree_on_edits(id, advanced, after) {
+      credits_since_edit(before, after, id, now)
+    }
+  }
+}
+
+// If this part shows, it ends up finished, and an unread item is reported if all already were.
 internal spec fn Tracker.gets_through(self, after: Ledger, item: Item, index: Int) -> Bool {
   if not @shows_part(item, index) { return true }
   after.part_time(item.id, index) >= @options.seen_after
-    and not (@ledger.has_finished(item) and after.is_unread(item))
+    and (after.has_seen(item.id) or not (@ledger.has_finished(item) and @ledger.is_unread(item)))
 }
 
 internal proof fn waiting_finishes(
@@ -54,4 +67,31 @@ internal proof fn waiting_finishes(
   prove before.ledger.part_time(item.id, index) >= 0s
   prove report.has(item.id) == before.is_due(item, now)
   prove after.has_seen(item.id) == (before.has_seen(item.id) or report.has(item.id))
+}
+
+// The claims on `update` leave no choice in what the time does for an item.
+internal proof fn same_credit(
+  before: Tracker,
+  one: Ledger,
+  other: Ledger,
+  one_report: [Text],
+  other_report: [Text],
+  now: MonotonicTime,
+  item: Item,
+) {
+  require before.items.all.has(item)
+  require one.seen_after == other.seen_after and one.part_height == other.part_height
+  require credits_parts(before, one, item.id, now) and credits_parts(before, other, item.id, now)
+  require credits_since_edit(before, one, item.id, now)
+  require credits_since_edit(before, other, item.id, now)
+  require reports_when_due(before, one_report, now) and reports_when_due(before, other_report, now)
+  require reports_once(before.ledger, one, one_report)
+  require reports_once(before.ledger, other, other_report)
+
+  claim one.is_level_with(other, item)
+
+  prove one_report.has(item.id) == other_report.has(item.id)
+  prove one.has_seen(item.id) == other.has_seen(item.id)
+
+  ledger.times_decide(one, other, item)
 }
