@@ -256,12 +256,6 @@ pub proof fn times_decide(one: Ledger, other: Ledger, item: Item) {
   require every k: Int { one.part_time(item.id, k) == other.part_time(item.id, k) }
 
   claim one.is_level_with(other, item)
-
-  prove every k, time in one.part_times(item.id) {
-    one.part_time(item.id, k) == time and other.part_time(item.id, k) == time
-  }
-
-  prove one.part_times(item.id) == other.part_times(item.id)
 }
 
 pub spec fn Ledger.has_finished(self, item: Item) -> Bool {

@@ -63,7 +63,6 @@ internal proof fn waiting_finishes(
   claim before.gets_through(after, item, index)
 
   if not before.shows_part(item, index) { return }
-  prove before.items.find(item.id) is some(at) and before.items.all[at] == item
   prove before.ledger.part_time(item.id, index) >= 0s
   prove report.has(item.id) == before.is_due(item, now)
   prove after.has_seen(item.id) == (before.has_seen(item.id) or report.has(item.id))
@@ -91,7 +90,6 @@ internal proof fn same_credit(
   claim one.is_level_with(other, item)
 
   prove one_report.has(item.id) == other_report.has(item.id)
-  prove one.has_seen(item.id) == other.has_seen(item.id)
 
   ledger.times_decide(one, other, item)
 }
