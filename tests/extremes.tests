@@ -1,5 +1,5 @@
 import reading { Extent, Item, Layout, Length, Options, Position, Section, Tracker, Window }
-import ./helpers { at, bar, open_in_parts }
+import ./helpers { at, bar, counts, open_in_parts }
 
 test "no size, position, time or option overflows" (
   length: Length,
@@ -51,5 +51,20 @@ test "the largest document can be read through, a part at a time" {
     target = tracker.continue_target() else panic("there's more to read")
     _ = tracker.update(:scrolled(target), at(done * 2s))
     expect tracker.update(:tick, at((done + 1) * 2s)).newly_seen.has("p") == (done == 999)
+  }
+}
+
+test "the largest document can be edited and read through again, and is reported once" {
+  most = 1 << 53
+  layout = Layout(most, items: [Item { id: "p", extent: Extent(0, most) }])
+  var tracker = open_in_parts(layout, part_height: 1)
+  for step in 0..2000 {
+    if step == 1000 { _ = tracker.update(:edited("p"), at(step * 2s)) }
+    expect bar(tracker) == "{step % 1000} of 1000"
+    target = tracker.continue_target() else panic("there's more to read")
+    _ = tracker.update(:scrolled(target), at(step * 2s))
+    place = tracker.update(:tick, at((step + 1) * 2s))
+    expect place.newly_seen.has("p") == (step == 999)
+    expect counts(place) == (0, Int(step % 1000 < 999), 0)
   }
 }
