@@ -49,13 +49,15 @@ describes every field.
 | `:covered(extents)` | A header, keyboard or dialog comes or goes. Measure from the window's top. |
 | `:focused`, `:blurred` | Focus changes. Also report `:blurred` before the device sleeps. |
 | `:laid_out(layout, position)` | Items arrive, move, go or are read elsewhere. This isn't scrolling. |
+| `:edited(id)` | An item is edited. Report the edit's new layout first, and then the edit. |
 | `:clicked(id)` | A contents entry is clicked. Then scroll to `tracker.scroll_target(id)`. |
 | `:interrupted` | The reader uses the wheel, the scrollbar, a touch or a key, which ends a jump. |
 | `:new_visit` | The reader comes back, and the divider should move on. |
 | `:tick` | You need the first Place, or the last one's `wake_at` has come. There's no need to poll. |
 
-Every update returns a Place. Save its `newly_seen` each time, since you won't be told again. A list
-that only draws the rows on screen should still lay out all its items, with estimated extents.
+Every update returns a Place. Save its `newly_seen` each time, since you won't be told again, even
+if the item is edited and reread. A list that only draws the rows on screen should still lay out all
+its items, with estimated extents.
 If the reader scrolls as the layout changes, report `:scrolled` first, or it won't count as flying.
 When they come back, report any new layout before `:new_visit`, which fixes the divider's place.
 A menu that hangs from the header counts as header, so report it closed before you ask for a scroll
@@ -93,6 +95,9 @@ The numbers are the defaults, and `Options` changes them.
 - **Continue reading** goes to the first unfinished part of an unread item that would be visible at
   its own target, or to the first of all if none would be.
 - **An item is unread** until it's seen or marked as read, except while it has no height.
+- **An edit starts an item over.** It's divided afresh, with no time in any part, and keeps its
+  visible time. Even if it was seen, it's unread until its parts are all finished again, though
+  `has_seen` stays true. The layout still has its say, so clear `is_read` if the edit should show.
 - **Flying past** is scrolling faster than a window a second, for more than a wheel's notch. It ends
   within 250 ms of the scrolling.
 - **A jump lasts** until the window has been still for 250 ms at its target, or a second elsewhere.
@@ -109,17 +114,23 @@ panic, short of running out of memory. `update` goes by the window, covers, focu
 you last reported.
 
 - **Seen.** No item is reported twice, or while any of its parts is short of its time. An unread
-  item is reported in just the update in which it gains time and has all its parts finished.
+  item that hasn't been reported is reported in just the update in which it gains time and has all
+  its parts finished.
 - **Visible.** A part gains exactly the time that was spent focused and not flying, if enough of its
   rows are in the window and under no cover, and so does its item. Nothing else gains any. An item
   that's all covered or off screen isn't reported, whatever the options. By default, a part that
   fills all the uncovered rows is visible, if there are any and they're at least 15% of the window.
 - **Parts** are numbered and placed as above, and each has at least one row. They keep their number
-  and their times through every event, except a layout with one of the two heights that divide an
-  item afresh. That leaves its visible time alone, and a seen item stays seen. With no part height,
-  an item gains time and is reported by its whole extent.
+  and their times through every event, except an edit of their item, or a layout with one of the two
+  heights that divide it afresh. Such a layout leaves its visible time alone, and a seen item stays
+  seen. With no part height, an item gains time and is reported by its whole extent.
+- **An edit** starts its item over as above, if the layout has it. No part ever counts time from
+  before its item's last edit. Every other item has the same progress as after a tick, and is unread
+  just if it would be then. A seen item that's edited has to be reread, until the update in which it
+  gains time and has all its parts finished. An edit leaves the flying and any jump as a tick would,
+  and only changes the divider in a visit that has had none.
 - **Progress** is the number of parts that have had their time, or all of them for an item that's
-  seen or marked as read.
+  marked as read, or is seen and doesn't have to be reread.
 - **Continue reading** gives the target described above, and has no answer only when nothing is
   unread. An unread item with no unfinished part offers all its parts. If any offered part would be
   visible at its target, then scrolling to the answer in a focused window, and waiting for
@@ -173,8 +184,8 @@ Place but `wake_at`, which is compared with polling.
 
 In [bench/main.stet](bench/main.stet), an update takes about 1 µs with a thousand items. With a
 million it takes 20 µs, and about 2 ms at worst. A new layout takes time in proportion to its size:
-0.2 ms and 0.3 s for those two. A tracker remembers the id of every item that has been visible,
-and for one visit, of every item that has left the layout.
+0.2 ms and 0.3 s for those two. An edit takes up to 0.3 ms with a million. A tracker remembers the
+id of every item that has been visible, and for one visit, of every item that has left the layout.
 
 An update only looks at the parts of items that are on screen, so a million posts of 1000 parts each
 scroll as fast as short ones. Each part of an item that has been visible takes 8 bytes. Asking where
