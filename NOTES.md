@@ -2,8 +2,8 @@
 
 ## Open questions about the spec
 - **Should an item that was reported, and then edited, be reported again once it's reread?** The
-  ticket on edits has it "read like any other unread item", but doesn't lift rule 1, and SPEC.md says
-  "once". So here it's unread again, and stops being unread when it's reread, with no second report.
+  ticket on edits has it "read like any other unread item", but doesn't lift rule 1, and SPEC.md
+  says "once". So here it's unread again until it's reread, with no second report.
   By rule 9, that holds even if it's reread while it's marked as read: marking it unread then would
   leave "continue reading" with no part to finish and nothing to report. The alternative is one
   report for each edit, which means changing rule 1.
@@ -65,7 +65,7 @@
   of parts follows each layout until one of them has time again.
 - The time before a new layout goes to the old one. So an item that was finished by then is reported,
   even if that layout divides it afresh.
-- The time before an edit is counted first too. So one update can report an item and leave it unread.
+- The time before an edit is counted first too. So one update can report an item and make it unread.
 - An edit of an id that the layout lacks is ignored, even if the item comes back.
 - An item with no height shows 0 of 0 parts, even if it's seen or has progress to come back to.
 - An unread item with no unfinished part offers all its parts to "continue reading", and is reported
