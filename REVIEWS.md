@@ -1,0 +1,52 @@
+# Reviews
+
+## 2027-01-08, after the ticket on edits
+
+One bug was found. Unless a case says otherwise, the options are the defaults, and the document is
+10000 long. The window is 800 tall, focused, uncovered and at scroll 0, and time starts at 0.
+
+### What was tried
+All of it ran in a separate program that imported the package by `stet add`.
+- Edits beside marks as read, reloads and a restart, with made-up times and with the real clock.
+- 2000 random documents with a header and a footer, scrolled a unit at a time. The highlight never
+  went back or skipped a section. Pressing "continue reading", among edits, read each one through.
+- 20,000 runs of partial reloads and edits, where the divider's place was known. None was wrong.
+- Tied tops, odd ids, overscroll, a floating header, a layout in mid-jump, and the extremes of
+  positions, times and options. Nothing panicked.
+- A million items, sections nested a million deep, and 100,000 edits in a row (0.5 s). A million
+  collapsed items on screen cost 15 ms an update, a third case beside README.md's two slow ones.
+
+### Bug: an edit that's reported as README.md says gets its item reported as seen at once
+**Input.** Item a is at 0–200, and is marked as read from an earlier day. It's edited while it's on
+screen. README.md says to clear `is_read`, and to report the layout and then the edit. So at 5 s a
+layout has a at 0–300, unmarked, and `:edited("a")` follows at 5.000001 s.
+
+**Right answer.** Item a is reported after a second of the new text, at about 6 s. SPEC.md has an
+item reported "only after enough visible time", and by rule 10 the old text's time doesn't count.
+
+**What it did.** The edit's update returned `newly_seen == ["a"]`, with a at 0 of 1, after 1 µs of
+the new text. Nothing was reported once it had really been read. An app that saves `newly_seen`, as
+README.md tells it to, marks the item as read again, and so the edit is lost.
+- A caller that passed `Clock.monotonic()` to each update, on a thread of 1000 messages, got that
+  report 100 times in 100. It doesn't come if both events carry the very same time.
+- With a part height of 400, a is at 0–2000 and marked as read. Scroll to 800 at 2 s and to 1600 at
+  4 s. A layout at 6 s has it at 0–4000, unmarked. Its edit at 6.001 s reports it, with 0 of 10.
+
+NOTES.md allows each half of this: an item may be seen at once when its mark goes, and the time
+before an edit is counted first. Together they defeat the ticket for a caller who follows README.md.
+
+### For the owner to decide
+These follow the rules as written, but could hurt a reader.
+1. **A reread edit is never reported** (the open question in NOTES.md). Item a is reported at 1 s,
+   and the app saves it as read. On an edit at 5 s, the app clears that. At 6 s a leaves the counts,
+   but `newly_seen` is empty. So the app saves nothing, and a is unread again in the next tracker.
+2. **A header that floats just below the window's top isn't taken for a header.** Stack 120 items,
+   80 tall, from 100. With a cover at 0–64, continue goes down a screen at a time. With one at 8–64,
+   pressing it every 2 s goes to 9200, past a hundred unread items, then to 820, and then stays at
+   820 with 97 unread. A section at 5000 gets the target 5000, which is behind that header.
+3. **An edit of an item that the layout lacks is lost,** as in a reload. Item a is seen, leaves the
+   layout at 2 s and is edited at 3 s. It's back at 4 s, three times as tall, and isn't unread.
+4. **A preview that grows up to threefold can be seen with its end never shown.** With a part height
+   of 400, a goes from 0–400 to 0–1200 at 0.9 s, and is reported at 1 s.
+5. **One time from the future stops all reading until the clock catches up.** After a tick at 1000
+   hours and a scroll at 2 s, the reader is still flying at 60 s. It takes a caller's mistake.
