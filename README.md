@@ -101,80 +101,88 @@ The numbers are the defaults, and `Options` changes them.
 - **Flying past** is scrolling faster than a window a second, for more than a wheel's notch. It ends
   within 250 ms of the scrolling.
 - **A jump lasts** until the window has been still for 250 ms at its target, or a second elsewhere.
-  That wait starts again if the target moves. The entry then stays highlighted until the next
-  scroll, for as long as its section is in view or the window is exactly at its target.
+  That wait starts again if the distance to the target changes. The entry then stays highlighted
+  until the next scroll, for as long as its section is in view or the window is exactly at its
+  target.
 - **The divider** goes above the first item that's found unread in a visit. If that item and all
   below it are deleted, it goes above the first unread **arrival**: an item that's new to this visit,
   and listed after all those that aren't. So history that loads above known items doesn't take it.
 
 ## What's proved
 
-These hold for every layout, option, event and time. `Layout` and `update` always finish and never
-panic, short of running out of memory. `update` goes by the window, covers, focus and layout that
-you last reported.
+These hold for every layout, option, event and time, with the limits that follow the list. `Layout`
+and `update` always finish and never panic, short of running out of memory. `update` first counts
+the time since the last update, by the window, covers, focus and layout that you had reported, and
+then applies its event.
 
-- **Seen.** No item is reported twice, or while any of its parts is short of its time. An unread
-  item that hasn't been reported is reported in just the update in which it gains time and has all
-  its parts finished.
+- **Seen.** A tracker never reports an item twice, or before all its parts are finished. It reports
+  an unread item in the first update in which the item gains time and has them all finished.
 - **Visible.** A part gains exactly the time that was spent focused and not flying, if enough of its
   rows are in the window and under no cover, and so does its item. Nothing else gains any. An item
   that's all covered or off screen isn't reported, whatever the options. By default, a part that
   fills all the uncovered rows is visible, if there are any and they're at least 15% of the window.
 - **Parts** are numbered and placed as above, and each has at least one row. They keep their number
-  and their times through every event, except an edit of their item, or a layout with one of the two
-  heights that divide it afresh. Such a layout leaves its visible time alone, and a seen item stays
-  seen. With no part height, an item gains time and is reported by its whole extent.
-- **An edit** starts its item over as above, if the layout has it. No part ever counts time from
-  before its item's last edit. Every other item has the same progress as after a tick, and is unread
-  just if it would be then. A seen item that's edited has to be reread, until the update in which it
-  gains time and has all its parts finished. An edit leaves the flying and any jump as a tick would,
-  and only changes the divider in a visit that has had none.
-- **Progress** is the number of parts that have had their time, or all of them for an item that's
-  marked as read, or is seen and doesn't have to be reread.
+  and their times until an edit or a new height divides their item afresh. A new height leaves the
+  item's visible time alone, and a seen item stays seen. With no part height, an item gains time and
+  is reported by its whole extent.
+- **An edit** starts its item over as above, if the layout has it. From then on, none of its parts
+  counts any earlier time, and even a seen item has to be read through again. The edit changes no
+  other item's progress, or whether it's unread. It doesn't affect flying or a jump, and only places
+  the divider in a visit that has had none.
+- **Progress** is the number of finished parts. It's all of them for an item that isn't unread.
 - **Continue reading** gives the target described above, and has no answer only when nothing is
   unread. An unread item with no unfinished part offers all its parts. If any offered part would be
   visible at its target, then scrolling to the answer in a focused window, and waiting for
-  `settle_after` and `seen_after`, finishes a part of an unread item or gets one reported.
+  `settle_after` plus `seen_after`, finishes a part of an unread item or gets one reported. If none
+  would be, the button can be stuck, even where scrolling by hand would show a part.
 - **Flying.** Only scrolling causes it, and it ends within `settle_after`. Scrolling that gets more
   than that ahead of the reading speed is flying, however it's split into events (to within 1 µs
-  each). Scrolling within that speed, in small steps, never starts it. Nothing gains time while a
-  reader who's flying keeps to that speed or more, if no pause is longer than the flying had left to
-  run at the start. These claims on runs of scrolls, in [proved.stet](proved.stet), leave out a
-  window with no height, and the end of the clock, 18,000 years on.
-- **The highlight.** Without a click, it's on the last heading that has reached the reading line and
-  whose section hasn't scrolled away, or else on the next one if that's in view. So it's in view
-  itself, if the window has any height and every heading can be scrolled above the footer. The line
-  starts at the top, ends at the bottom, and rests at `line_percent` while there's a screenful to
-  scroll both ways. The rest of its course is only tested. The path has every section that holds the
-  highlighted one, as you nested them.
+  each). Scrolling within that speed never starts it, if each step is small: by default, a quarter
+  of the window at most. A reader who's flying gains no time while they keep to that speed or more,
+  if no pause is longer than the flying had left to run at the start.
+- **The highlight.** Without a click, it's on the last section whose heading has reached the reading
+  line, and that hasn't scrolled away. Failing that, it's on the next one, if that's in view. So some
+  of the highlighted section is in view, if every heading can be scrolled above the footer. The path
+  has every section that holds the highlighted one, as you nested them.
+- **The reading line** is at the top of the uncovered window at the document's start, and at the
+  bottom once you've scrolled to its end. It rests at `line_percent` while there's a screenful to
+  scroll both ways. The rest of its course is only tested.
 - **Reaching a section.** The last one is highlighted at its `scroll_target`, however short it is,
-  unless a clicked entry has the highlight. Any section is highlighted at some scroll position, if
-  2 units of it come before the next heading. With less than a screenful of scrolling, it needs 1
-  more than the window's height divided by the scrolling, rounded up. Both leave out a document that
-  doesn't scroll, a window with no height, and a heading that's behind a header even at the top.
-- **Jumps.** A clicked entry is highlighted until its jump has rested, unless the reader interrupts
-  or clicks another, or its section is removed. After a rest or an interruption, it keeps the
-  highlight just until there's a scroll, or its section is out of view with the window off its
-  target. This leaves out the clock's last instant.
+  unless a clicked entry has the highlight. Any other is highlighted at some scroll position, if 2
+  units of it come before the next heading. In a document with less than a screenful to scroll, it
+  needs 1 + the window's height ÷ that distance, rounded up. Neither is promised if the document
+  doesn't scroll, or the heading is behind a header even at the top.
+- **Jumps.** A clicked entry is highlighted for as long as its jump lasts, unless the reader clicks
+  another or its section is removed. Once the jump has ended or been interrupted, the entry keeps
+  the highlight just until there's a scroll, or its section is out of view with the window off its
+  target.
 - **The divider** starts above the first unread item, and is above that item for the whole visit,
-  whenever the layout has it. Otherwise an item from below the divider stands in, if the layout has
-  any, though which of them is only tested. If it has none, the first unread arrival does, and with
-  no such arrival the divider is hidden. So an arrival never takes a divider that would be showing.
-  The divider stays with a stand-in until that's deleted too, or an item that was below the divider
-  comes back. While there's a stand-in, every such item is below the divider again on its return.
-  Its target is that of a section that starts at its position.
-- **Counts.** Each unread item that has any height is counted exactly once, and no other is: as
-  above or below if it's above or below every uncovered row, and otherwise as in view. For a section
-  with no height, or in a window with no uncovered row, which side something is on is only tested.
+  whenever the layout has it. Its target is that of a section that starts at its position.
+- **While the divider's item is absent,** an item from below the divider stands in, though which of
+  them is only tested. If the layout has none, the first unread arrival does, and with no such
+  arrival the divider is hidden. A stand-in keeps the divider until it's deleted too, or an item
+  that was below the divider comes back. Each such item is below the divider again on its return.
+- **Counts.** Each unread item is counted exactly once, and no other is. It's above or below if it's
+  above or below every uncovered row. Otherwise it's in view, even if a dialog hides it.
 - **A window that's all covered** is taken to run from the first to the last row that would be open
-  without the covers that hide over half of it. If none would be, it's the whole window. The
-  highlight, the counts and scroll targets go by that.
+  without the covers that hide over half of it. If none would be, it's the whole window. Scroll
+  targets and the reading line go by that.
 - **`wake_at`** is the first time at which waiting would finish a part of an unread item, make an
-  item seen, or end flying or a jump. If that's past the end of the clock, it's its last instant.
+  item seen, or end flying or a jump.
+
+The limits:
+
+- An edit only counts from the time that you give `:edited`. If its layout has an earlier time and
+  clears `is_read`, the old text's time can get the item reported. See [REVIEWS.md](REVIEWS.md).
+- Whether something is above, in view or below is only tested for a section with no height, and in a
+  window that's all covered. The counts, the highlight and a clicked entry's hold all depend on it.
+- A window with no height is left out of the rules on scrolling speed, on reaching a section, and on
+  the highlighted section being in view.
+- The rules on flying, jumps and `wake_at` stop at the end of the clock, 18,000 years on.
 
 The rest is only tested: the options' defaults, the order of `newly_seen`, and which layouts are
 refused. The ranges of positions, extents and options are checked at run time, where you make
-them.
+them. The claims on whole runs of updates are in [proved.stet](proved.stet).
 
 Generated visits, each with its own options, window and nested sections, are compared with a model
 that looks at every pixel in every millisecond. That covers progress, the scroll targets and all of a
