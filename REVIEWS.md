@@ -50,3 +50,58 @@ These follow the rules as written, but could hurt a reader.
    of 400, a goes from 0–400 to 0–1200 at 0.9 s, and is reported at 1 s.
 5. **One time from the future stops all reading until the clock catches up.** After a tick at 1000
    hours and a scroll at 2 s, the reader is still flying at 60 s. It takes a caller's mistake.
+
+## 2027-01-08, a second review
+
+One more bug was found. The defaults are as above. A list such as [a, b] is a layout of items that
+are 100 tall and stacked from 0, of which only a and b are marked as read.
+
+### What was tried
+- 200,000 random updates with varied options, against a model that goes a row at a time. It agreed
+  on `newly_seen` and its order, counts, flying, progress and where to scroll for a section or to
+  continue, in all-covered windows too.
+- Reloads in pages with older history, read and unread, and deletions in threads that are reordered.
+- Sections with no height, tied with a parent or in columns. Dialogs, a minimized window, estimated
+  extents, collapsed posts, and scrolling just over the reading speed.
+- `stet release`, and the tests as JavaScript and as Wasm, in a scratch copy. All passed.
+- Reading 100,000 items through (0.4 s), 20,000 pages in one visit (0.2 s), and a part height of 1
+  under 100 covers (0.15 ms an update). The benchmark meets README.md's times.
+
+### Bug: old history keeps the divider after a reload has brought back the item that it was above
+**Input.** Start with [a, b, c, d]. Item c is withdrawn, so in [a, b, d] the divider is above d. The
+thread then reloads in pages from its start, where h is an older unread message that this visit
+hasn't had: [h], then [h, a, b], then [h, a, b, d]. Last, h is unloaded: [a, b, d].
+
+**Right answer.** The divider is above d in the last two layouts. SPEC.md says that it holds still,
+and NOTES.md puts it above "the next item that remains". By rule 7, an arrival never moves a divider
+that would otherwise be showing. It is above d if h is marked as read, or loads along with a and b.
+
+**What it did.** In [h, a, b, d] the divider stayed above h. In [a, b, d] it then went above a, with
+the target 0. So the same layout, in one visit, had it above d and later above two read messages.
+- With messages 950 to 999 loaded, and 990, the first unread, withdrawn, a reload from 0 in pages of
+  50 left it above message 10, the only old unread one. It belongs above 991.
+- It also happens once the divider has recovered. After [a, b, c, d], [h], [a, b, c, d] and
+  [a, b, d], it's above d. Then [h, a, b, d] moves it to h, though README.md says that history that
+  loads above known items doesn't take it.
+- It was misplaced in 1102 of 20,000 random runs with unread history, and none with read history.
+
+NOTES.md lets h take a hidden divider, and README.md treats it as any stand-in from then on. The
+fault is in the outcome: nothing was lost but c, and the divider doesn't return when d does.
+
+### For the owner to decide
+These follow the rules as written, but could hurt a reader.
+1. **Folding a long post away gets it reported as read through.** With a part height of 400, p is at
+   0–4000. At 0.1 s it's folded to its title, at 0–40. All ten parts now fit there, so a tick at
+   1.1 s reports it, and it has 10 of 10 when it's unfolded.
+2. **An estimated extent can fix too few parts.** With that part height, p is estimated at 0–100, as
+   README.md suggests, and measured at 0–1200 after 16 ms. It's reported at 1 s, its end never shown.
+3. **A last row that's never unread can take the divider below new messages.** Let t be a typing
+   indicator or the reader's unsent message, marked as read. After the unread items above t are
+   withdrawn, [a, d, e, t] has the divider above t, and so below both new messages.
+4. **A deletion that comes with a new order can carry the divider past unread items.** From
+   [a, b, c, d, e, f], a layout that drops c and moves d to the end has it above d, below e and f.
+5. **A dialog that touches the header counts as header,** as a menu does. Sections are 200 tall, the
+   scroll is 2000, and a header covers 0–64. A dialog at 60–740 moves the highlight on two sections,
+   and the target of a section at 5000 from 4936 to 4260. One at 65–740 changes neither.
+6. **One unit of overhang can keep an item unread for good.** `Layout` accepts it as rounding. With a
+   part height of 1, a window of 24 rows and a document of 40, an item at 20–41 stays at 20 of 21.
