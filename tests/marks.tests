@@ -1,0 +1,46 @@
+import reading { Extent, Item, Layout }
+import ./helpers { at, bar, open_in_parts, post }
+
+test "an item whose mark is cleared just before its edit isn't reported until it's read" {
+  var tracker = open_in_parts(post(0, 200, is_read: true), part_height: none)
+  expect tracker.update(:laid_out(post(0, 300), 0), at(5s)).newly_seen == []
+  expect tracker.update(:edited("p"), at(5001ms)).newly_seen == []
+  expect bar(tracker) == "0 of 1" and tracker.visible_time("p") == 5001ms
+  expect tracker.update(:tick, at(6s)).newly_seen == []
+  expect tracker.update(:tick, at(6001ms)).newly_seen == ["p"]
+}
+
+test "it has to be read even if no edit follows" {
+  var tracker = open_in_parts(post(0, 200, is_read: true), part_height: none)
+  expect tracker.update(:laid_out(post(0, 300), 0), at(5s)).wake_at == at(6s)
+  expect tracker.update(:tick, at(5999ms)).newly_seen == []
+  expect tracker.update(:tick, at(6s)).newly_seen == ["p"]
+}
+
+fn pair(is_read: Bool) -> Layout {
+  Layout(10_000, items: [
+    Item { id: "a", extent: Extent(0, 200), is_read },
+    Item { id: "b", extent: Extent(200, 400), is_read },
+  ])
+}
+
+test "one layout can clear the marks for several edits" {
+  var tracker = open_in_parts(pair(is_read: true), part_height: none)
+  expect tracker.update(:laid_out(pair(is_read: false), 0), at(5s)).newly_seen == []
+  expect tracker.update(:edited("a"), at(5001ms)).newly_seen == []
+  expect tracker.update(:edited("b"), at(5002ms)).newly_seen == []
+  expect tracker.update(:tick, at(6s)).newly_seen == []
+  expect tracker.update(:tick, at(6001ms)).newly_seen == ["a"]
+  expect tracker.update(:tick, at(6002ms)).newly_seen == ["b"]
+}
+
+test "while an item is marked as read, its parts keep what they had and gain nothing" {
+  var tracker = open_in_parts(post(0, 2000))
+  _ = tracker.update(:laid_out(post(0, 2000, is_read: true), 0), at(1s))
+  expect bar(tracker) == "5 of 5"
+  _ = tracker.update(:scrolled(800), at(2s))
+  _ = tracker.update(:scrolled(1600), at(4s))
+  place = tracker.update(:laid_out(post(0, 2000), 1600), at(6s))
+  expect bar(tracker) == "2 of 5" and tracker.visible_time("p") == 5500ms
+  expect tracker.continue_target() == 800 and place.wake_at == at(7s)
+}
