@@ -60,6 +60,31 @@ spec fn is_unedited(tracker: Tracker, id: Str) -> Bool {
     and not tracker.ledger.must_reread(id)
 }
 
+// Whatever marks as read have come and gone, an item has to be read to be reported.
+pub fn update_marked_items(
+  edit tracker: Tracker,
+  take event: Event,
+  now: MonotonicTime,
+) -> List<Text> {
+  spec start = old tracker
+
+  // Time while an item is marked as read never counts toward finishing its parts.
+  claim every item in start.items.all {
+    if item.is_read {
+      every k: Int {
+        tracker.ledger.part_time(item.id, k) <= start.ledger.part_time(item.id, k)
+      }
+    }
+  }
+
+  // No report is ever waiting to go off. An item that's reported still had a part to finish.
+  claim every item in start.items.all {
+    if result.has(item.id) { not start.ledger.has_finished(item) }
+  }
+
+  tracker.update(event, now).newly_seen
+}
+
 // Reports an edit to one tracker, and only the time to its twin.
 pub fn edit_one(edit tracker: Tracker, edit twin: Tracker, id: Str, now: MonotonicTime) {
   spec start = old tracker
