@@ -1,12 +1,7 @@
 # Notes
 
 ## Open questions about the spec
-- **Should an item that was reported, and then edited, be reported again once it's reread?** The
-  ticket on edits has it "read like any other unread item", but doesn't lift rule 1, and SPEC.md
-  says "once". So here it's unread again until it's reread, with no second report.
-  By rule 9, that holds even if it's reread while it's marked as read: marking it unread then would
-  leave "continue reading" with no part to finish and nothing to report. The alternative is one
-  report for each edit, which means changing rule 1.
+None.
 
 ## Rules that must always hold
 1. I'm never told twice that an item was seen.
@@ -23,6 +18,7 @@
    reading" says, and waiting there focused, finishes a part of an unread item or gets one reported.
 10. Time from before an edit never counts toward finishing a part of that item.
 11. An edit changes no other item's progress, or whether it's unread.
+12. Time while an item is marked as read never counts toward finishing its parts.
 
 ## Other rules that a user would notice
 - Under a title, or in a gap once the last section has scrolled away, the next heading is current if
@@ -42,8 +38,7 @@
 - An item that's wholly behind a header counts as above, and one behind a footer as below.
 - While the whole window is covered, visible time stops. The highlight, the counts and scroll
   targets then ignore any cover that hides over half of it, or every cover if nothing is left open.
-- An item that's marked as read gathers time, so it may be seen at once if it's marked unread again.
-  One that a tracker has reported can only become unread in that tracker by an edit.
+- An item that a tracker has reported can only become unread in that tracker by an edit.
 - While an item has no height, it isn't unread and isn't reported as seen. A divider that's above it
   stays there, and it can stand in for a deleted item.
 - A visit lasts from the tracker's creation until the caller says that a new one has begun. Losing
@@ -60,7 +55,7 @@
 - An item that arrives with no height is no longer an arrival once it has some. History that's new
   to the visit is an arrival if it loads with no known item beside it.
 - Of n parts, part k (from 0) starts k × height ÷ n below its item's top, rounded down.
-- The parts of an item that's seen or marked as read gather time too, which fixes their number.
+- The parts of an item that's seen gather time too, which fixes their number.
 - An item that's divided afresh doesn't get its progress back if its old height returns. Its number
   of parts follows each layout until one of them has time again.
 - The time before a new layout goes to the old one. So an item that was finished by then is reported,
@@ -68,7 +63,5 @@
 - The time before an edit is counted first too. So one update can report an item and make it unread.
 - An edit of an id that the layout lacks is ignored, even if the item comes back.
 - An item with no height shows 0 of 0 parts, even if it's seen or has progress to come back to.
-- An unread item with no unfinished part offers all its parts to "continue reading", and is reported
-  as soon as any of them is read again.
 - Progress and scroll targets are as of the last update. Asking for them changes nothing.
 - A time that's out of order counts as the latest one so far.

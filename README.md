@@ -95,6 +95,8 @@ The numbers are the defaults, and `Options` changes them.
 - **Continue reading** goes to the first unfinished part of an unread item that would be visible at
   its own target, or to the first of all if none would be.
 - **An item is unread** until it's seen or marked as read, except while it has no height.
+- **While an item is marked as read,** its parts gain no time, and keep what they had. So it still
+  has to be read if the mark is cleared. Its visible time grows, and all its parts show as finished.
 - **An edit starts an item over.** It's divided afresh, with no time in any part, and keeps its
   visible time. Even if it was seen, it's unread until its parts are all finished again, though
   `has_seen` stays true. The layout still has its say, so clear `is_read` if the edit should show.
@@ -116,11 +118,12 @@ the time since the last update, by the window, covers, focus and layout that you
 then applies its event.
 
 - **Seen.** A tracker never reports an item twice, or before all its parts are finished. It reports
-  an unread item in the first update in which the item gains time and has them all finished.
+  an unread item in the update that finishes the last of them.
 - **Visible.** A part gains exactly the time that was spent focused and not flying, if enough of its
-  rows are in the window and under no cover, and so does its item. Nothing else gains any. An item
-  that's all covered or off screen isn't reported, whatever the options. By default, a part that
-  fills all the uncovered rows is visible, if there are any and they're at least 15% of the window.
+  rows are in the window and under no cover, and so does its item. If the item is marked as read,
+  it gains that time and its parts don't. Nothing else gains any. An item that's all covered or off
+  screen isn't reported, whatever the options. By default, a part that fills all the uncovered rows
+  is visible, if there are any and they're at least 15% of the window.
 - **Parts** are numbered and placed as above, and each has at least one row. They keep their number
   and their times until an edit or a new height divides their item afresh. A new height leaves the
   item's visible time alone, and a seen item stays seen. With no part height, an item gains time and
@@ -131,10 +134,9 @@ then applies its event.
   the divider in a visit that has had none.
 - **Progress** is the number of finished parts. It's all of them for an item that isn't unread.
 - **Continue reading** gives the target described above, and has no answer only when nothing is
-  unread. An unread item with no unfinished part offers all its parts. If any offered part would be
-  visible at its target, then scrolling to the answer in a focused window, and waiting for
-  `settle_after` plus `seen_after`, finishes a part of an unread item or gets one reported. If none
-  would be, the button can be stuck, even where scrolling by hand would show a part.
+  unread. If any unfinished part of an unread item would be visible at its target, then scrolling to
+  the answer in a focused window, and waiting for `settle_after` plus `seen_after`, finishes such a
+  part. If none would be, the button can be stuck, even where scrolling by hand would show a part.
 - **Flying.** Only scrolling causes it, and it ends within `settle_after`. Scrolling that gets more
   than that ahead of the reading speed is flying, however it's split into events (to within 1 µs
   each). Scrolling within that speed never starts it, if each step is small: by default, a quarter
@@ -167,13 +169,13 @@ then applies its event.
 - **A window that's all covered** is taken to run from the first to the last row that would be open
   without the covers that hide over half of it. If none would be, it's the whole window. Scroll
   targets and the reading line go by that.
-- **`wake_at`** is the first time at which waiting would finish a part of an unread item, make an
-  item seen, or end flying or a jump.
+- **`wake_at`** is the first time at which waiting would finish a part of an unread item, or end
+  flying or a jump.
 
 The limits:
 
-- An edit only counts from the time that you give `:edited`. If its layout has an earlier time and
-  clears `is_read`, the old text's time can get the item reported. See [REVIEWS.md](REVIEWS.md).
+- An edit only counts from the time that you give `:edited`. If its layout has an earlier time, an
+  unread item that was all but finished can be reported in between. Give both the same time.
 - Whether something is above, in view or below is only tested for a section with no height, and in a
   window that's all covered. The counts, the highlight and a clicked entry's hold all depend on it.
 - A window with no height is left out of the rules on scrolling speed, on reaching a section, and on

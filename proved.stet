@@ -21,7 +21,7 @@ pub fn play(edit tracker: Tracker, steps: [(Event, MonotonicTime)]) -> List<Text
   reported
 }
 
-// With no part height, an item goes by its whole extent and its visible time since its last edit.
+// With no part height, an item goes by its whole extent and its countable time.
 pub fn update_whole_items(
   edit tracker: Tracker,
   take event: Event,
@@ -34,29 +34,33 @@ pub fn update_whole_items(
   claim every item in start.items.all {
     is_visible = items.shows_enough(item.extent, start.viewport, start.options.exposure)
     gain = if is_visible { start.reading_time(now) } else { 0s }
-    is_due = gain > 0s and start.ledger.time_since_edit(item.id) + gain >= start.options.seen_after
+    is_due = gain > 0s and start.ledger.countable_time(item.id) + gain >= start.options.seen_after
     tracker.visible_time(item.id) == start.visible_time(item.id) + gain
       and result.has(item.id)
         == (start.ledger.is_unread(item) and not start.has_seen(item.id) and is_due)
   }
 
-  // Until an item is edited, that's all of its visible time, and it's never to be reread.
+  // Until an item is edited or marked as read, that's all of its visible time, and it's never to be
+  // reread.
   claim every id: Text {
-    if is_unedited(start, id) and not start.is_edit_of(id, old event) { is_unedited(tracker, id) }
+    is_marked = any item in start.items.all { item.id == id and item.is_read }
+    if is_plain(start, id) and not is_marked and not start.is_edit_of(id, old event) {
+      is_plain(tracker, id)
+    }
   }
 
   prove every item in start.items.all {
     is_visible = items.shows_enough(item.extent, start.viewport, start.options.exposure)
     start.ledger.parts_of(item).shows(0, start.viewport, start.options.exposure) == is_visible
       and start.ledger.parts_of(item).count == min(item.extent.size(), 1)
-      and start.ledger.part_time(item.id, 0) == start.ledger.time_since_edit(item.id)
+      and start.ledger.part_time(item.id, 0) == start.ledger.countable_time(item.id)
   }
 
   tracker.update(event, now).newly_seen
 }
 
-spec fn is_unedited(tracker: Tracker, id: Str) -> Bool {
-  tracker.ledger.time_since_edit(id) == tracker.visible_time(id)
+spec fn is_plain(tracker: Tracker, id: Str) -> Bool {
+  tracker.ledger.countable_time(id) == tracker.visible_time(id)
     and not tracker.ledger.must_reread(id)
 }
 
@@ -175,18 +179,11 @@ fn wait_at(edit tracker: Tracker, scroll: Position, from: MonotonicTime, until: 
     }
   }
 
-  prove every item in start.items.all {
-    not (start.ledger.is_unread(item)
-      and start.ledger.has_finished(item)
-      and start.has_seen(item.id))
-  }
-
-  place = tracker.update(:tick, until)
-  prove every id: Text { tracker.has_seen(id) or not arrived.has_seen(id) }
+  _ = tracker.update(:tick, until)
   prove every item in arrived.items.all {
     every k: Int { arrived.gets_through(tracker.ledger, item, k) }
   } by {
-    reading.waiting_finishes(arrived, tracker.ledger, place.newly_seen, until, item, k)
+    reading.waiting_finishes(arrived, tracker.ledger, until, item, k)
   }
 }
 
@@ -196,13 +193,12 @@ spec fn is_long_wait(tracker: Tracker, from: MonotonicTime, until: MonotonicTime
     >= tracker.options.pace.settle_after.micros() + tracker.options.seen_after.micros()
 }
 
-// Whether the item was unread, and has now been reported or had this part finished.
+// Whether the item was unread, and has now had this part finished.
 spec fn has_progressed(start: Tracker, end: Tracker, item: Item, index: Int) -> Bool {
   start.ledger.is_unread(item)
-    and ((end.has_seen(item.id) and not start.has_seen(item.id))
-      or start.ledger.part_time(item.id, index)
-        < start.options.seen_after
-        <= end.ledger.part_time(item.id, index))
+    and start.ledger.part_time(item.id, index)
+      < start.options.seen_after
+      <= end.ledger.part_time(item.id, index)
 }
 
 // A pause, and then a scroll to this position.

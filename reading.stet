@@ -143,9 +143,9 @@ pub type Tracker {
   claim @ledger.has_room_for_parts(@items)
   // Flying never outlasts the scrolling by more than the option allows.
   claim @pace.options == @options.pace and @pace.flying_time(@now) <= @options.pace.settle_after
-  // Time from before an edit never counts toward a part.
+  // Time from before an edit, or while its item is marked as read, never counts toward a part.
   claim every id: Text {
-    every k: Int { @ledger.part_time(id, k) <= @ledger.time_since_edit(id) }
+    every k: Int { @ledger.part_time(id, k) <= @ledger.countable_time(id) }
   }
   // Nothing is seen until it has had enough visible time.
   claim every id: Text {
@@ -225,7 +225,7 @@ pub fn Tracker.update(edit self, take event: Event, now: MonotonicTime) -> Place
     if (old self).is_edit_of(id, event) {
       @ledger.has_started_over(id)
     } else {
-      credits_since_edit(old self, @ledger, id, now)
+      credits_countable(old self, @ledger, id, now)
     }
   }
 
@@ -410,7 +410,7 @@ fn Tracker.advance(edit self, now: MonotonicTime) -> List<Text> {
   claim credits_time(old self, @ledger, now)
   claim reports_when_due(old self, result, now)
   claim every id: Text { credits_parts(old self, @ledger, id, now) }
-  claim every id: Text { credits_since_edit(old self, @ledger, id, now) }
+  claim every id: Text { credits_countable(old self, @ledger, id, now) }
 
   elapsed = now - max(@now, @pace.reading_from())
   @now = now
@@ -447,7 +447,7 @@ fn Tracker.advance(edit self, now: MonotonicTime) -> List<Text> {
     @ledger.visible_time(id)
         == (old self).visible_time(id) + (if (old self).shows(id) { elapsed } else { 0s })
       and credits_parts(old self, @ledger, id, now)
-      and credits_since_edit(old self, @ledger, id, now)
+      and credits_countable(old self, @ledger, id, now)
       and newly_seen.has(id)
         == (@items.find(id) is some(at) and (old self).is_due(@items.all[at], now))
       and (not newly_seen.has(id)
@@ -655,19 +655,19 @@ spec fn Tracker.has_progress(self, item: Item, progress: Progress) -> Bool {
   progress.total == total and progress.finished == if is_done { total } else { finished }
 }
 
-// How much time a part will have had by then.
+// How much time a part will have had by then, if its item isn't marked as read.
 spec fn Tracker.part_time_by(self, item: Item, index: Int, until: MonotonicTime) -> Duration {
   @ledger.part_time(item.id, index)
     + if @shows_part(item, index) { @reading_time(until) } else { 0s }
 }
 
-// Each part that was showing has gained the reading time, which fixes its item's number of parts.
-// No other part has gained any.
+// Each part that was showing has gained the reading time, unless its item is marked as read. No
+// other part has gained any.
 spec fn credits_parts(before: Tracker, after: Ledger, id: Str, now: MonotonicTime) -> Bool {
   opaque
 
   earlier = before.ledger
-  if before.items.find(id) is some(at) and before.shows(id) and before.reading_time(now) > 0s {
+  if before.items.find(id) is some(at) and before.was_reading(id, now) {
     item = before.items.all[at]
     return after.kept_count(id) == earlier.parts_of(item).count
       and every k: Int { after.part_time(id, k) == before.part_time_by(item, k, now) }
@@ -681,14 +681,14 @@ internal spec fn Tracker.is_edit_of(self, id: Str, event: Event) -> Bool {
   event is :edited(edited) and edited == id and @items.find(id) is not none
 }
 
-// The time since the item's last edit has grown as its visible time has. If it had to be reread, it
-// still does, unless it has now been read through.
-spec fn credits_since_edit(before: Tracker, after: Ledger, id: Str, now: MonotonicTime) -> Bool {
+// The item's countable time has grown as its visible time has, unless it's marked as read. If it
+// had to be reread, it still does, unless it has now been read through.
+spec fn credits_countable(before: Tracker, after: Ledger, id: Str, now: MonotonicTime) -> Bool {
   opaque
 
-  gain = if before.shows(id) { before.reading_time(now) } else { 0s }
+  gain = if before.was_reading(id, now) { before.reading_time(now) } else { 0s }
   is_done = before.items.find(id) is some(at) and before.reads_through(before.items.all[at], now)
-  after.time_since_edit(id) == before.ledger.time_since_edit(id) + gain
+  after.countable_time(id) == before.ledger.countable_time(id) + gain
     and after.must_reread(id) == (before.ledger.must_reread(id) and not is_done)
 }
 
@@ -696,7 +696,7 @@ spec fn credits_since_edit(before: Tracker, after: Ledger, id: Str, now: Monoton
 spec fn Tracker.must_divide(self, id: Str, layout: Layout, until: MonotonicTime) -> Bool {
   opaque
 
-  kept = if @items.find(id) is some(at) and @shows(id) and @reading_time(until) > 0s {
+  kept = if @items.find(id) is some(at) and @was_reading(id, until) {
     @ledger.parts_of(@items.all[at]).count
   } else {
     @ledger.kept_count(id)
@@ -719,7 +719,7 @@ spec fn Tracker.is_due(self, item: Item, now: MonotonicTime) -> Bool {
 
 // Whether the item is being read, and by then none of its parts is short of its time.
 spec fn Tracker.reads_through(self, item: Item, now: MonotonicTime) -> Bool {
-  @shows(item.id) and @reading_time(now) > 0s and every k in 0..@ledger.parts_of(item).count {
+  @was_reading(item.id, now) and every k in 0..@ledger.parts_of(item).count {
     @part_time_by(item, k, now) >= @options.seen_after
   }
 }
@@ -769,8 +769,7 @@ spec fn Tracker.has_fresh_jump(self, id: Str) -> Bool {
   @jump is some(clicked) and clicked.section_id == id and clicked.ends_at == @now + rest
 }
 
-// Whether waiting until then would end the flying or a jump, finish a part of an unread item,
-// or make an item seen.
+// Whether waiting until then would end the flying or a jump, or finish a part of an unread item.
 spec fn Tracker.changes_by(self, time: MonotonicTime) -> Bool {
   if 0s < @pace.flying_time(@now) <= time - @now { return true }
   if @jump is some(clicked) and @now < clicked.ends_at <= time { return true }

@@ -5,7 +5,8 @@ import ./viewport { Viewport }
 pub data Item {
   id: Text,
   extent: Extent,
-  // Set this for what was read earlier or elsewhere, and for the reader's own messages.
+  // Set this for what was read earlier or elsewhere, and for the reader's own messages. While it's
+  // set, no time counts toward reading the item.
   is_read: Bool = false,
 }
 

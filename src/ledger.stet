@@ -13,8 +13,8 @@ pub type Outcome = unchanged | seen | reread
 
 data Times {
   visible: Duration = 0s,
-  // How much of that has come since the item was last edited.
-  since_edit: ProofOnly<Duration> = proof_only(0s),
+  // How much of that has come since the item was last edited, and while it wasn't marked as read.
+  countable: ProofOnly<Duration> = proof_only(0s),
   // This is empty until a part has time, and its size is the item's number of parts from then on.
   parts: List<Duration> = [],
 }
@@ -29,8 +29,10 @@ pub type Ledger {
 }
   claim @seen_after > 0s
   claim every _, times in @times { times.is_sound(@part_height) }
-  claim every id in @to_reread {
-    @seen.has(id) and not (@times.get(id) is some(times) and are_finished(times.parts, @seen_after))
+  claim every id in @to_reread { @seen.has(id) }
+  // An unread item always has a part to finish.
+  claim every id, times in @times {
+    if are_finished(times.parts, @seen_after) { @seen.has(id) and not @to_reread.has(id) }
   }
 
 pub fn Ledger.new(seen_after: Duration, part_height: PartHeight?) -> Ledger {
@@ -61,9 +63,6 @@ pub fn Ledger.parts_of(self, item: Item) -> Parts {
   kept = if @part_height is none { 0 } else { @part_times(item.id).size }
   Parts { whole: item.extent, count: if fresh > 0 and kept > 0 { kept } else { fresh } }
 }
-
-// Whether all of an item's parts are finished.
-fn Ledger.is_read_through(self, id: Str) -> Bool { are_finished(@part_times(id), @seen_after) }
 
 fn are_finished(times: [Duration], seen_after: Duration) -> Bool {
   not times.is_empty() and times.all(time => time >= seen_after)
@@ -99,16 +98,15 @@ pub fn Ledger.candidates(self, item: Item) -> List<Size> {
   claim every k in 0..@parts_of(item).count { result.has(k) == @offers(item, k) }
 
   times = @part_times(item.id)
-  offers_all = @is_read_through(item.id)
   var indexes = List<Size>()
   for index in 0..@parts_of(item).count {
-    if offers_all or (times.get(index) else 0s) < @seen_after { indexes.push(index) }
+    if (times.get(index) else 0s) < @seen_after { indexes.push(index) }
   }
 
   indexes
 }
 
-// Adds to the time of an item's visible parts, and to its own if it has any such part.
+// If an item has any visible parts, adds to its time, and to theirs unless it's marked as read.
 pub fn Ledger.credit(
   edit self,
   item: Item,
@@ -127,9 +125,11 @@ pub fn Ledger.credit(
   divided = @parts_of(item)
   visible = divided.visible(viewport, exposure)
   if visible.is_empty() { return :unchanged }
+  was_unread = @is_unread(item)
   edit times = @times.get_or_insert(item.id, Times {})
   times.visible += elapsed
-  times.since_edit = proof_only(times.since_edit + elapsed)
+  if item.is_read { return :unchanged }
+  times.countable = proof_only(times.countable + elapsed)
   times.parts.grow_to(divided.count, 0s)
   spec before = times.parts
   for done, index in visible {
@@ -141,14 +141,8 @@ pub fn Ledger.credit(
     times.parts[index] += elapsed
   }
 
-  // This doesn't wait for a mark as read to go. If it did, "continue reading" could lead to an item
-  // with no part to finish and nothing to report.
-  if @to_reread.has(item.id) and are_finished(times.parts, @seen_after) {
-    @to_reread.swap_remove(item.id)
-    return :reread
-  }
-
-  if not @is_unread(item) or not @is_read_through(item.id) { return :unchanged }
+  if not was_unread or not are_finished(times.parts, @seen_after) { return :unchanged }
+  if @to_reread.swap_remove(item.id) { return :reread }
   @seen.add(item.id)
   :seen
 }
@@ -167,7 +161,7 @@ pub fn Ledger.follow(edit self, items: Items) {
   if @part_height is none { return }
   for done, item in items.all {
     invariant every id: Text { @visible_time(id) == (old self).visible_time(id) }
-    invariant every id: Text { @time_since_edit(id) == (old self).time_since_edit(id) }
+    invariant every id: Text { @countable_time(id) == (old self).countable_time(id) }
     invariant every id: Text {
       if items.find(id) is some(at) and at < done and (old self).misfits(items.all[at]) {
         @part_times(id).is_empty()
@@ -194,7 +188,7 @@ pub fn Ledger.start_over(edit self, id: Str) {
   if @has_seen(id) { @to_reread.add(id) }
 }
 
-// How much more reading would finish a part of an unread item or get it reported, if any would.
+// How much more reading would finish a part of an unread item, if any would.
 pub fn Ledger.time_to_progress(
   self,
   item: Item,
@@ -218,9 +212,6 @@ pub fn Ledger.time_to_progress(
   if not @is_unread(item) { return none }
   visible = @parts_of(item).visible(viewport, exposure)
   if visible.is_empty() { return none }
-
-  // An item may have had all of its time while it was marked as read.
-  if @is_read_through(item.id) { return 1us }
   times = @part_times(item.id)
   var least: Duration? = none
   for index in visible {
@@ -235,14 +226,14 @@ pub spec fn Ledger.part_time(self, id: Str, index: Int) -> Duration {
   @part_times(id).get(index) else 0s
 }
 
-// An item's visible time since it was last edited, which is all of it if it never was.
-pub spec fn Ledger.time_since_edit(self, id: Str) -> Duration {
+// An item's visible time, less any from before its last edit or while it was marked as read.
+pub spec fn Ledger.countable_time(self, id: Str) -> Duration {
   times = @times.get(id) else return 0s
-  times.since_edit
+  times.countable
 }
 
 pub spec fn Ledger.has_started_over(self, id: Str) -> Bool {
-  @kept_count(id) == 0 and @time_since_edit(id) == 0s and @must_reread(id) == @has_seen(id)
+  @kept_count(id) == 0 and @countable_time(id) == 0s and @must_reread(id) == @has_seen(id)
 }
 
 pub spec fn Ledger.is_level_with(self, other: Ledger, item: Item) -> Bool {
@@ -262,27 +253,26 @@ pub spec fn Ledger.has_finished(self, item: Item) -> Bool {
   every k in 0..@parts_of(item).count { @part_time(item.id, k) >= @seen_after }
 }
 
-// Whether this is an unfinished part of an unread item, or any part of one that has none such.
+// Whether this is an unfinished part of an unread item.
 pub spec fn Ledger.offers(self, item: Item, index: Int) -> Bool {
   @is_unread(item)
     and 0 <= index < @parts_of(item).count
-    and (@part_time(item.id, index) < @seen_after or @has_finished(item))
+    and @part_time(item.id, index) < @seen_after
 }
 
 // The number of parts that an item keeps, or 0 while none of them has time.
 pub spec fn Ledger.kept_count(self, id: Str) -> Int { @part_times(id).size }
 
 spec fn Ledger.time_left(self, id: Str, index: Int) -> Duration {
-  max(@seen_after - @part_time(id, index), 1us)
+  @seen_after - @part_time(id, index)
 }
 
-// No part has more time than its item has had since its last edit, and with no part height the one
-// part has all of that.
+// No part has more than its item's countable time, and with no part height the one part has it all.
 spec fn Times.is_sound(self, part_height: PartHeight?) -> Bool {
   @parts.size <= 1000
-    and 0s <= @since_edit <= @visible
-    and (every time in @parts { 0s <= time <= @since_edit })
-    and (part_height is not none or (@parts.size <= 1 and (@parts.first() else 0s) == @since_edit))
+    and 0s <= @countable <= @visible
+    and (every time in @parts { 0s <= time <= @countable })
+    and (part_height is not none or (@parts.size <= 1 and (@parts.first() else 0s) == @countable))
 }
 
 pub spec fn agree_on(id: Str, before: Ledger, after: Ledger) -> Bool {
@@ -292,11 +282,12 @@ pub spec fn agree_on(id: Str, before: Ledger, after: Ledger) -> Bool {
 }
 
 pub spec fn agree_on_edits(id: Str, before: Ledger, after: Ledger) -> Bool {
-  after.time_since_edit(id) == before.time_since_edit(id)
+  after.countable_time(id) == before.countable_time(id)
     and after.must_reread(id) == before.must_reread(id)
 }
 
-// The item and each of its visible parts have gained this time, unless no part is visible.
+// The item has gained this time if any part is visible. So has each of those, unless it's marked as
+// read.
 pub spec fn credits(
   before: Ledger,
   after: Ledger,
@@ -307,16 +298,18 @@ pub spec fn credits(
 ) -> Bool {
   divided = before.parts_of(item)
   if not divided.shows_any(viewport, exposure) { return agree_on(item.id, before, after) }
+  gain = if item.is_read { 0s } else { elapsed }
   after.visible_time(item.id) == before.visible_time(item.id) + elapsed
-    and after.time_since_edit(item.id) == before.time_since_edit(item.id) + elapsed
-    and after.kept_count(item.id) == divided.count
+    and after.countable_time(item.id) == before.countable_time(item.id) + gain
+    and after.kept_count(item.id)
+      == (if item.is_read { before.kept_count(item.id) } else { divided.count })
     and after.must_reread(item.id) == (before.must_reread(item.id) and not after.has_finished(item))
     and after.has_seen(item.id)
       == (before.has_seen(item.id) or (before.is_unread(item) and after.has_finished(item)))
     and every k: Int {
       after.part_time(item.id, k)
         == before.part_time(item.id, k)
-          + if divided.shows(k, viewport, exposure) { elapsed } else { 0s }
+          + if divided.shows(k, viewport, exposure) { gain } else { 0s }
     }
 }
 

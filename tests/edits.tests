@@ -28,7 +28,9 @@ test "an edited item is divided afresh at its present height, and keeps its visi
 }
 
 test "an edited item that's marked as read loses its time, but isn't unread until the mark goes" {
-  var tracker = open_whole(post(0, 200, is_read: true))
+  var tracker = open_whole(post(0, 200))
+  _ = tracker.update(:laid_out(post(0, 200, is_read: true), 0), at(each(0s, 900ms)))
+  _ = tracker.update(:new_visit, at(1s))
   var place = tracker.update(:edited("p"), at(5s))
   expect bar(tracker) == "1 of 1" and counts(place) == (0, 0, 0) and place.divider is none
   place = tracker.update(:laid_out(post(0, 200), 0), at(5s))
@@ -114,11 +116,13 @@ test "a seen item that's edited while marked as read or collapsed is unread once
   expect counts(place) == (0, 1, 0) and bar(tracker) == "0 of 1" and place.divider == above("p", 0)
 }
 
-test "one that's reread while it's marked as read doesn't leave continue with nothing to do" {
+test "one can't be reread while it's marked as read" {
   var tracker = open_whole(post(0, 200))
   _ = tracker.update(:laid_out(post(0, 200, is_read: true), 0), at(1s))
   _ = tracker.update(:edited("p"), at(1s))
-  place = tracker.update(:laid_out(post(0, 200), 0), at(2s))
+  var place = tracker.update(:laid_out(post(0, 200), 0), at(2s))
+  expect counts(place) == (0, 1, 0) and bar(tracker) == "0 of 1" and tracker.continue_target() == 0
+  place = tracker.update(:tick, at(3s))
   expect place.newly_seen == [] and counts(place) == (0, 0, 0)
   expect tracker.continue_target() is none
 }

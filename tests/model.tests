@@ -240,10 +240,7 @@ fn Model.target_for(self, position: Int) -> Int {
 fn Model.target(self, number: Int?) -> Int? { @target_for((try @block(number)).top) }
 
 fn Model.candidates(self) -> List<Extent> {
-  @unread().flat_map(block => {
-    left = @unfinished(block).map(k => @parts(block)[k])
-    if left.is_empty() { @parts(block) } else { left }
-  })
+  @unread().flat_map(block => @unfinished(block).map(k => @parts(block)[k]))
 }
 
 fn Model.reachable(self) -> List<Extent> {
@@ -302,11 +299,12 @@ fn Model.pass_millisecond(edit self) {
   if not @is_focused or flying == 1ms { return }
   for block in @blocks.filter(block => @parts(block).any(extent => @is_visible(extent))) {
     @times[block.number] += 1ms - flying
+    if block.is_read { continue }
     for k, extent in @parts(block) {
       if @is_visible(extent) { @part_times[block.number][k] += 1ms - flying }
     }
 
-    if @unfinished(block).is_empty() and (not block.is_read or @reported.has(block.number)) {
+    if @unfinished(block).is_empty() {
       _ = @seen.push_unique(block.number)
       _ = @reported.push_unique(block.number)
     }
@@ -518,7 +516,7 @@ test "pressing continue again and again reads all that can be reached" (start: S
   }
 }
 
-test "after any visit, pressing continue finishes a part or gets a report" (
+test "after any visit, pressing continue finishes a part" (
   start: Start,
   steps: List<(Small, Step)>,
 ) {
@@ -532,8 +530,8 @@ test "after any visit, pressing continue finishes a part or gets a report" (
     var pressed = copy tracker
     _ = pressed.update(:focused, now)
     _ = pressed.update(:scrolled(tracker.continue_target() else panic("there's more to read")), now)
-    place = pressed.update(:tick, now + model.options.pace.settle_after + model.options.seen_after)
-    expect parts_left(pressed) < parts_left(tracker) or not place.newly_seen.is_empty()
+    _ = pressed.update(:tick, now + model.options.pace.settle_after + model.options.seen_after)
+    expect parts_left(pressed) < parts_left(tracker)
   }
 }
 

@@ -16,7 +16,7 @@ proof fn credit_of_id(before: Tracker, after: Ledger, id: Str, now: MonotonicTim
 
   claim after.visible_time(id)
     == before.visible_time(id) + if before.shows(id) { elapsed } else { 0s }
-  claim credits_parts(before, after, id, now) and credits_since_edit(before, after, id, now)
+  claim credits_parts(before, after, id, now) and credits_countable(before, after, id, now)
   claim is_new == (before.items.find(id) is some(at) and before.is_due(before.items.all[at], now))
   claim if is_new {
     before.was_reading(id, now) and after.visible_time(id) >= before.options.seen_after
@@ -34,38 +34,32 @@ proof fn keeps_credit(before: Tracker, advanced: Ledger, after: Ledger, now: Mon
 
   claim credits_time(before, after, now)
   claim every id: Text {
-    if credits_since_edit(before, advanced, id, now)
-        and ledger.agree_on_edits(id, advanced, after) {
-      credits_since_edit(before, after, id, now)
+    if credits_countable(before, advanced, id, now) and ledger.agree_on_edits(id, advanced, after) {
+      credits_countable(before, after, id, now)
     }
   }
 }
 
-// If this part shows, it ends up finished, and an unread item is reported if all already were.
+// If this part shows, and its item isn't marked as read, it ends up finished.
 internal spec fn Tracker.gets_through(self, after: Ledger, item: Item, index: Int) -> Bool {
-  if not @shows_part(item, index) { return true }
+  if item.is_read or not @shows_part(item, index) { return true }
   after.part_time(item.id, index) >= @options.seen_after
-    and (after.has_seen(item.id) or not (@ledger.has_finished(item) and @ledger.is_unread(item)))
 }
 
 internal proof fn waiting_finishes(
   before: Tracker,
   after: Ledger,
-  report: [Text],
   now: MonotonicTime,
   item: Item,
   index: Int,
 ) {
   require before.items.all.has(item) and before.reading_time(now) >= before.options.seen_after
-  require credits_parts(before, after, item.id, now) and reports_when_due(before, report, now)
-  require reports_once(before.ledger, after, report)
+  require credits_parts(before, after, item.id, now)
 
   claim before.gets_through(after, item, index)
 
   if not before.shows_part(item, index) { return }
   prove before.ledger.part_time(item.id, index) >= 0s
-  prove report.has(item.id) == before.is_due(item, now)
-  prove after.has_seen(item.id) == (before.has_seen(item.id) or report.has(item.id))
 }
 
 // The claims on `update` leave no choice in what the time does for an item.
@@ -81,8 +75,8 @@ internal proof fn same_credit(
   require before.items.all.has(item)
   require one.seen_after == other.seen_after and one.part_height == other.part_height
   require credits_parts(before, one, item.id, now) and credits_parts(before, other, item.id, now)
-  require credits_since_edit(before, one, item.id, now)
-  require credits_since_edit(before, other, item.id, now)
+  require credits_countable(before, one, item.id, now)
+  require credits_countable(before, other, item.id, now)
   require reports_when_due(before, one_report, now) and reports_when_due(before, other_report, now)
   require reports_once(before.ledger, one, one_report)
   require reports_once(before.ledger, other, other_report)
