@@ -1,5 +1,5 @@
 import reading { Extent, Item, Layout, Tracker }
-import ./helpers { at, bar, open_in_parts, post }
+import ./helpers { at, bar, counts, open_in_parts, post }
 
 // The reader has finished two of five parts, and gone to another window.
 fn partly_read() -> Tracker {
@@ -66,4 +66,26 @@ test "an item at the limit of 1000 parts keeps them" {
   _ = tracker.update(:tick, at(1s))
   expect bar(tracker) == "1 of 1000" and tracker.continue_target() == 1000
   expect bar_after(edit tracker, layout) == "1 of 1000" and tracker.continue_target() == 1000
+}
+
+test "a post whose height was estimated isn't seen until its end has shown" {
+  var tracker = open_in_parts(post(0, 100))
+  _ = tracker.update(:laid_out(post(0, 1200), 0), at(16ms))
+  expect tracker.update(:tick, at(1s)).newly_seen == [] and bar(tracker) == "0 of 3"
+  place = tracker.update(:tick, at(1016ms))
+  expect place.newly_seen == [] and counts(place) == (0, 1, 0)
+  expect bar(tracker) == "2 of 3" and tracker.continue_target() == 800
+}
+
+test "it keeps its time if the estimate gave the right number of parts" {
+  var tracker = open_in_parts(post(0, 100))
+  _ = tracker.update(:laid_out(post(0, 400), 0), at(16ms))
+  expect tracker.update(:tick, at(1s)).newly_seen == ["p"]
+}
+
+test "a preview that grows only threefold is divided afresh too" {
+  var tracker = open_in_parts(post(0, 400))
+  _ = tracker.update(:laid_out(post(0, 1200), 0), at(900ms))
+  expect tracker.update(:tick, at(1s)).newly_seen == [] and bar(tracker) == "0 of 3"
+  expect tracker.update(:tick, at(1900ms)).newly_seen == [] and bar(tracker) == "2 of 3"
 }
