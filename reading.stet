@@ -141,6 +141,8 @@ pub type Tracker {
   claim @ledger.seen_after == @options.seen_after and @ledger.part_height == @options.part_height
   // No part is too thin to be seen, whatever layouts have come and gone.
   claim @ledger.has_room_for_parts(@items)
+  // An item with no finished part has the number of parts that its present height gives.
+  claim @ledger.goes_by_heights(@items)
   // Flying never outlasts the scrolling by more than the option allows.
   claim @pace.options == @options.pace and @pace.flying_time(@now) <= @options.pace.settle_after
   // Time from before an edit, or while its item is marked as read, never counts toward a part.

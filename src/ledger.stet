@@ -253,6 +253,10 @@ pub spec fn Ledger.has_finished(self, item: Item) -> Bool {
   every k in 0..@parts_of(item).count { @part_time(item.id, k) >= @seen_after }
 }
 
+pub spec fn Ledger.has_finished_part(self, id: Str) -> Bool {
+  any k in 0..@kept_count(id) { @part_time(id, k) >= @seen_after }
+}
+
 // Whether this is an unfinished part of an unread item.
 pub spec fn Ledger.offers(self, item: Item, index: Int) -> Bool {
   @is_unread(item)
@@ -334,4 +338,13 @@ pub spec fn Ledger.has_room_for_parts(self, items: Items) -> Bool {
   opaque
 
   every item in items.all { @parts_of(item).count <= item.extent.size() }
+}
+
+pub spec fn Ledger.goes_by_heights(self, items: Items) -> Bool {
+  opaque
+
+  every item in items.all {
+    @has_finished_part(item.id)
+      or @parts_of(item).count == parts.count_for(item.extent, @part_height)
+  }
 }
