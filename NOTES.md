@@ -19,6 +19,7 @@ None.
 10. Time from before an edit never counts toward finishing a part of that item.
 11. An edit changes no other item's progress, or whether it's unread.
 12. Time while an item is marked as read never counts toward finishing its parts.
+13. An item with no finished part has the number of parts that its present height gives.
 
 ## Other rules that a user would notice
 - Under a title, or in a gap once the last section has scrolled away, the next heading is current if
@@ -55,9 +56,9 @@ None.
 - An item that arrives with no height is no longer an arrival once it has some. History that's new
   to the visit is an arrival if it loads with no known item beside it.
 - Of n parts, part k (from 0) starts k × height ÷ n below its item's top, rounded down.
-- The parts of an item that's seen gather time too, which fixes their number.
+- The parts of an item that's seen gather time too, and finishing one fixes their number.
 - An item that's divided afresh doesn't get its progress back if its old height returns. Its number
-  of parts follows each layout until one of them has time again.
+  of parts follows each layout until one of them is finished again.
 - The time before a new layout goes to the old one. So an item that was finished by then is reported,
   even if that layout divides it afresh.
 - The time before an edit is counted first too. So one update can report an item and make it unread.

@@ -88,10 +88,12 @@ The numbers are the defaults, and `Options` changes them.
   of the window is covered, that's 30% of half its height. It's **finished** after a second of that
   in all, while the window has focus and the reader isn't flying past.
 - **An item is visible** while any part is, and **seen** once they're all finished, in any order.
-- **Progress survives a new layout.** Once a part has time, the item keeps its parts, which move and
-  stretch with it. Stretching is a guess, which misplaces progress when text is added at one end. An
-  item is divided afresh, with no time in any part, if its height would give it over three times as
-  many parts, or is above zero and less than its number of parts.
+- **Until a part is finished,** an item has the number of parts that its present height gives. If a
+  height above zero changes that number, the item is divided afresh, with no time in any part.
+- **Progress survives a new layout.** Once a part is finished, the item keeps its parts, which move
+  and stretch with it. Stretching is a guess, which misplaces progress when text is added at one
+  end. It's then only divided afresh if its height would give it over three times as many parts, or
+  is above zero and less than its number of parts.
 - **Continue reading** goes to the first unfinished part of an unread item that would be visible at
   its own target, or to the first of all if none would be.
 - **An item is unread** until it's seen or marked as read, except while it has no height.
@@ -125,9 +127,10 @@ then applies its event.
   screen isn't reported, whatever the options. By default, a part that fills all the uncovered rows
   is visible, if there are any and they're at least 15% of the window.
 - **Parts** are numbered and placed as above, and each has at least one row. They keep their number
-  and their times until an edit or a new height divides their item afresh. A new height leaves the
-  item's visible time alone, and a seen item stays seen. With no part height, an item gains time and
-  is reported by its whole extent.
+  and their times until an edit or a new height divides their item afresh. An item with no finished
+  part has the number that its present height gives. A new height leaves the item's visible time
+  alone, and a seen item stays seen. With no part height, an item gains time and is reported by its
+  whole extent.
 - **An edit** starts its item over as above, if the layout has it. From then on, none of its parts
   counts any earlier time, and even a seen item has to be read through again. The edit changes no
   other item's progress, or whether it's unread. It doesn't affect flying or a jump, and only places

@@ -86,6 +86,10 @@ pub fn update_marked_items(
     if result.has(item.id) { not start.ledger.has_finished(item) }
   }
 
+  prove every item in start.items.all {
+    not (start.ledger.is_unread(item) and start.ledger.has_finished(item))
+  }
+
   tracker.update(event, now).newly_seen
 }
 

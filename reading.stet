@@ -698,14 +698,15 @@ spec fn credits_countable(before: Tracker, after: Ledger, id: Str, now: Monotoni
 spec fn Tracker.must_divide(self, id: Str, layout: Layout, until: MonotonicTime) -> Bool {
   opaque
 
-  kept = if @items.find(id) is some(at) and @was_reading(id, until) {
-    @ledger.parts_of(@items.all[at]).count
+  index = layout.items.find(id) else return false
+  if @items.find(id) is some(at) and @was_reading(id, until) {
+    item = @items.all[at]
+    kept = @ledger.parts_of(item).count
+    has_finished_part = any k in 0..kept { @part_time_by(item, k, until) >= @options.seen_after }
+    parts.is_misfit(kept, has_finished_part, layout.items.all[index].extent, @options.part_height)
   } else {
-    @ledger.kept_count(id)
+    @ledger.misfits(layout.items.all[index])
   }
-
-  layout.items.find(id) is some(index)
-    and parts.is_misfit(kept, layout.items.all[index].extent, @options.part_height)
 }
 
 // An unread item that has never been reported is reported just when it's read through.

@@ -15,7 +15,7 @@ data Times {
   visible: Duration = 0s,
   // How much of that has come since the item was last edited, and while it wasn't marked as read.
   countable: ProofOnly<Duration> = proof_only(0s),
-  // This is empty until a part has time, and its size is the item's number of parts from then on.
+  // This is empty until a part has time, and then its size is the item's number of parts.
   parts: List<Duration> = [],
 }
 
@@ -171,7 +171,10 @@ pub fn Ledger.follow(edit self, items: Items) {
     }
 
     edit times = @times.get(item.id) else continue
-    if not parts.can_keep(times.parts.size, item.extent, @part_height) { times.parts = [] }
+    has_finished_part = times.parts.any(time => time >= @seen_after)
+    if not parts.can_keep(times.parts.size, has_finished_part, item.extent, @part_height) {
+      times.parts = []
+    }
   }
 }
 
@@ -318,7 +321,7 @@ pub spec fn credits(
 }
 
 pub spec fn Ledger.misfits(self, item: Item) -> Bool {
-  parts.is_misfit(@kept_count(item.id), item.extent, @part_height)
+  parts.is_misfit(@kept_count(item.id), @has_finished_part(item.id), item.extent, @part_height)
 }
 
 // Just the items that don't suit their parts in this layout have lost their parts' times.

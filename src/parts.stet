@@ -23,12 +23,20 @@ pub fn count_for(extent: Extent, part_height: PartHeight?) -> PartCount {
   min(extent.size().ceil_div(height), max_parts)
 }
 
-// Whether an item can keep this number of parts at a new extent. Growing by much more than turning
-// a phone would explain means that there's new text.
-pub fn can_keep(count: Size, extent: Extent, part_height: PartHeight?) -> Bool {
-  claim result == not is_misfit(count, extent, part_height)
+// Whether an item can keep this number of parts at a new extent. They only stretch once one is
+// finished, since the old height may have been an estimate. Growing by much more than turning a
+// phone would explain means that there's new text.
+pub fn can_keep(
+  count: Size,
+  has_finished_part: Bool,
+  extent: Extent,
+  part_height: PartHeight?,
+) -> Bool {
+  claim result == not is_misfit(count, has_finished_part, extent, part_height)
 
-  extent.size() == 0 or (count <= extent.size() and count_for(extent, part_height) <= 3 * count)
+  if extent.size() == 0 { return true }
+  fresh = count_for(extent, part_height)
+  if has_finished_part { count <= extent.size() and fresh <= 3 * count } else { fresh == count }
 }
 
 // The parts aren't stored, so they cost nothing until they're looked at.
@@ -104,7 +112,16 @@ pub spec fn Parts.shows_any(self, viewport: Viewport, exposure: Exposure) -> Boo
   any i in 0..@count { @shows(i, viewport, exposure) }
 }
 
-pub spec fn is_misfit(count: Int, extent: Extent, part_height: PartHeight?) -> Bool {
+pub spec fn is_misfit(
+  count: Int,
+  has_finished_part: Bool,
+  extent: Extent,
+  part_height: PartHeight?,
+) -> Bool {
+  if not has_finished_part {
+    return extent.top < extent.bottom and count_for(extent, part_height) != count
+  }
+
   count_for(extent, part_height) > 3 * count or 0 < extent.bottom - extent.top < count
 }
 

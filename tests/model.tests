@@ -188,8 +188,13 @@ fn Model.divide(edit self) {
     var fresh = List<Duration>()
     while fresh.size * (@options.part_height else block.height) < block.height { fresh.push(0s) }
     kept = @part_times[block.number]
-    is_misfit = fresh.size > 3 * kept.size or block.height < kept.size
-    if is_misfit or kept.all(time => time == 0s) { @part_times[block.number] = fresh }
+    is_misfit = if kept.all(time => time < @options.seen_after) {
+      fresh.size != kept.size
+    } else {
+      fresh.size > 3 * kept.size or block.height < kept.size
+    }
+
+    if is_misfit { @part_times[block.number] = fresh }
   }
 }
 

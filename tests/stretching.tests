@@ -29,7 +29,7 @@ test "an item is divided afresh once it has fewer rows than parts" {
   expect bar_after(edit tracker, post(0, bottom)) == progress
 }
 
-test "lost progress doesn't come back, and the parts follow the layout until one has time" {
+test "lost progress doesn't come back, and the parts follow the layout until one is finished" {
   var tracker = partly_read()
   expect bar_after(edit tracker, post(2000, 10_000)) == "0 of 20"
   expect bar_after(edit tracker, post(0, 2000)) == "0 of 5"
@@ -41,10 +41,25 @@ test "progress survives a new visit" {
   expect bar(tracker) == "2 of 5"
 }
 
-test "any time at all fixes the number of parts, and still counts after they stretch" {
-  var tracker = open_in_parts(post(0, 400))
-  place = tracker.update(:laid_out(post(0, 1200), 0), at(1us))
-  expect bar(tracker) == "0 of 1" and place.wake_at == at(1s)
+test "only a finished part fixes the number of parts, whether the item grows or shrinks" {
+  (bottom, fresh) = each((4000, "0 of 10"), (1200, "0 of 3"))
+  (time, progress) = each((1s - 1us, fresh), (1s, "2 of 5"))
+  var tracker = open_in_parts(post(0, 2000))
+  _ = tracker.update(:laid_out(post(0, bottom), 0), at(time))
+  expect bar(tracker) == progress
+}
+
+test "once one is finished, another's time still counts after they stretch" {
+  var tracker = open_in_parts(post(0, 2000))
+  _ = tracker.update(:scrolled(200), at(600ms))
+  place = tracker.update(:laid_out(post(0, 4000), 1600), at(1s))
+  expect bar(tracker) == "2 of 5" and place.wake_at == at(1600ms)
+}
+
+test "an item with no finished part keeps its times while it's absent or has no height" {
+  var tracker = open_in_parts(post(0, 2000))
+  _ = tracker.update(:laid_out(each(Layout(10_000), post(0, 0)), 0), at(600ms))
+  expect tracker.update(:laid_out(post(0, 2000), 0), at(1m)).wake_at == at(1m + 400ms)
 }
 
 test "an expanded preview has to be read from the start" {
