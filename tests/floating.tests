@@ -1,4 +1,4 @@
-import reading { Extent, Item, Layout, Section, Tracker, Window }
+import reading { Event, Extent, Item, Layout, Section, Tracker, Window }
 import ./helpers { at, counts }
 
 // 120 messages that are 80 tall, from 100 down, and a section at 5000.
@@ -43,4 +43,49 @@ test "how near is near enough goes by the window's present height" {
   expect tracker.scroll_target("s") == 5000
   _ = tracker.update(:resized(800), at(0s))
   expect tracker.scroll_target("s") == 4904
+}
+
+type Height = Int where 20 <= it <= 1000
+type Row = Int where 0 <= it <= 1000
+type Scroll = Int where 0 <= it <= 9200
+
+// A header that floats, in a window of this height, with a keyboard, a dialog or neither.
+data Screen { height: Height, gap: Row, size: Row, other_ends: (Row, Row)? }
+
+fn Screen.header(self) -> Extent {
+  top = @gap % (@height / 20 + 1)
+  Extent(top, top + 1 + @size % (@height / 2))
+}
+
+fn Screen.covers(self, header_top: Int) -> List<Extent> {
+  header = Extent(header_top, @header().bottom)
+  (one, other) = @other_ends else return [header]
+  [Extent(min(one, other), max(one, other)), header]
+}
+
+test "no scroll target is behind a floating header" (screen: Screen) {
+  window = Window { height: screen.height, is_focused: true, covers: [screen.header()] }
+  var tracker = Tracker(long_thread(), window, at(0s))
+  expect tracker.scroll_target("s") == 5000 - screen.header().bottom
+  expect tracker.divider_target() == max(100 - screen.header().bottom, 0)
+}
+
+test "every answer under a floating header is as if it had been reported from 0" (
+  steps: List<(Screen, Scroll)>,
+) {
+  var floating = open_under(Extent(0, 0)), fixed = open_under(Extent(0, 0))
+  for step, (screen, scroll) in steps {
+    // The covers come first, so it's the new height that has to decide what they are.
+    now = at(step * 2s)
+    _ = floating.update(:covered(screen.covers(screen.header().top)), now)
+    _ = fixed.update(:covered(screen.covers(0)), now)
+    for event in [Event.resized(screen.height), :scrolled(scroll)] {
+      expect floating.update(event, now) == fixed.update(event, now)
+    }
+
+    expect floating.update(:tick, now + 2s) == fixed.update(:tick, now + 2s)
+    expect floating.scroll_target("s") == fixed.scroll_target("s")
+    expect floating.continue_target() == fixed.continue_target()
+    expect floating.divider_target() == fixed.divider_target()
+  }
 }
