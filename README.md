@@ -73,12 +73,16 @@ at any time. Asking changes nothing, and a scroll to either target is reported l
 | `tracker.divider_target()` | Where to scroll for the unread divider. | There's no divider. |
 
 Pad the document so that its ends can be scrolled clear of any header and footer. A part that can
-never show keeps its whole item unread.
+never show keeps its whole item unread. A header that floats more than a twentieth of the window's
+height below its top has to be reported from the top, or the scroll targets put things behind it.
 
 ## How it decides
 
 The numbers are the defaults, and `Options` changes them.
 
+- **A floating header** is taken to reach the window's top, and every answer is as if it had been
+  reported from 0. That's any cover that starts at most a twentieth of the window's present height
+  down, and hides some of the window but no more than half.
 - **A heading is current** once it reaches a line a quarter of the way down the uncovered window.
   The line slides to the edges near the document's ends, so that short sections there get a turn.
   It only goes behind a footer if the last heading can't be scrolled out from there.
@@ -169,6 +173,8 @@ then applies its event.
   that was below the divider comes back. Each such item is below the divider again on its return.
 - **Counts.** Each unread item is counted exactly once, and no other is. It's above or below if it's
   above or below every uncovered row. Otherwise it's in view, even if a dialog hides it.
+- **A floating header** covers every row from the window's top in all these rules, and other covers
+  are taken as you reported them.
 - **A window that's all covered** is taken to run from the first to the last row that would be open
   without the covers that hide over half of it. If none would be, it's the whole window. Scroll
   targets and the reading line go by that.

@@ -80,7 +80,8 @@ pub type Event =
   | scrolled(Position)
   // The window's new height.
   | resized(Length)
-  // All that now covers the window, measured from its top edge.
+  // All that now covers the window, measured from its top edge. A header that starts within a
+  // twentieth of the window's height of that edge is taken to reach it.
   | covered(List<Extent>)
   // A new layout, and the scroll position in it. That isn't taken for scrolling, so loading older
   // messages above the reader doesn't interrupt them.

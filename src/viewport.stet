@@ -4,6 +4,7 @@ import ./geometry { Extent, Length, Position }
 pub type Viewport {
   pub scroll: Position,
   pub readonly height: Length,
+  // These are as they were reported, since a new height may change which of them reach the top.
   pub readonly covers: List<Extent>,
   // The stretches that nothing covers, from the top down. Like the covers, they're measured from
   // the window's top edge, so scrolling doesn't change them.
@@ -15,16 +16,18 @@ pub type Viewport {
 }
   claim every opening in @openings { 0 <= opening.top < opening.bottom <= @height }
   claim are_apart(@openings)
-  claim are_uncovered_rows(@openings, @height, @covers)
-  claim @open_height == range_list(0, @height).count(row => not is_in_any(@covers, row))
+  claim are_uncovered_rows(@openings, @height, as_taken(@covers, @height))
+  claim @open_height
+    == range_list(0, @height).count(row => not is_in_any(as_taken(@covers, @height), row))
   claim 0 <= @page.top and @page.bottom <= @height and (@page.size() > 0 or @height == 0)
-  claim is_page(@page, @height, @covers)
+  claim is_page(@page, @height, as_taken(@covers, @height))
 
 pub fn Viewport.new(scroll: Position, height: Length, take covers: List<Extent>) -> Viewport {
-  openings = find_openings(height, covers)
+  taken = as_taken(covers, height)
+  openings = find_openings(height, taken)
   proof overlaps_count_rows(openings, 0, height)
   open_height = openings.sum(opening => opening.size())
-  page = find_page(height, covers)
+  page = find_page(height, taken)
   Viewport { scroll, height, covers, openings, open_height, page }
 }
 
@@ -35,6 +38,21 @@ pub fn Viewport.cover(edit self, take covers: List<Extent>) {
 }
 
 pub fn Viewport.scrolled_to(self, scroll: Position) -> Viewport { Viewport { ..self, scroll } }
+
+// Takes a header that floats just below the window's top to reach it. Otherwise the strip above it
+// would be the top of the page, and scroll targets would put things behind the header.
+fn as_taken(covers: [Extent], height: Length) -> List<Extent> {
+  claim result.size == covers.size
+  claim every i, cover in covers {
+    floats = 0 < cover.top <= height / 20 and 0 < overlap(cover, 0, height) <= height / 2
+    result[i].top == (if floats { 0 } else { cover.top }) and result[i].bottom == cover.bottom
+  }
+
+  covers.map(cover => {
+    floats = 0 < 20 * cover.top <= height and cover.size() > 0 and not is_dialog(cover, height)
+    if floats { Extent(0, cover.bottom) } else { cover }
+  })
+}
 
 fn find_openings(height: Length, covers: [Extent]) -> List<Extent> {
   claim are_uncovered_rows(result, height, covers) and are_apart(result)
@@ -92,7 +110,8 @@ pub fn Viewport.frame(self) -> Extent {
   }
 
   claim (@is_open(result.top) and @is_open(result.bottom - 1))
-    or (is_page(result, @height, @covers) and every row: Int { not @is_open(row) })
+    or (is_page(result, @height, as_taken(@covers, @height))
+      and every row: Int { not @is_open(row) })
 
   span(@openings) else @page
 }
@@ -132,7 +151,7 @@ pub fn Viewport.shown(self, extent: Extent) -> Int {
 
 // Whether this row, counted from the window's top edge, is in the window and under no cover.
 pub spec fn Viewport.is_open(self, row: Int) -> Bool {
-  0 <= row < @height and not is_in_any(@covers, row)
+  0 <= row < @height and not is_in_any(as_taken(@covers, @height), row)
 }
 
 // Goes through this part of the document a row at a time, and counts those that are open.

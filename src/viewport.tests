@@ -37,8 +37,15 @@ test "what's shown agrees with counting pixels" (
   covers = cover_ends.map(between)
   item = between(item_ends)
   var pixels = 0
+
+  // At these heights, a header can only float one row down.
+  has_floating_header =
+    height >= 20 and covers.any(cover => cover.top == 1 and 1 <= cover.size() <= height / 2)
+
   for y in 0..height.abs() {
-    is_covered = covers.any(cover => cover.top <= y < cover.bottom)
+    is_covered =
+      covers.any(cover => cover.top <= y < cover.bottom) or (y == 0 and has_floating_header)
+
     if item.top <= scroll + y < item.bottom and not is_covered { pixels += 1 }
   }
 

@@ -37,6 +37,13 @@ test "a cover that's lower, larger or empty isn't taken to reach the top" {
   expect open_under(cover).scroll_target("s") == 5000
 }
 
+test "behind a dialog, a floating header counts by its size from the top" {
+  (header, target) = each((Extent(8, 400), 4600), (Extent(8, 401), 5000))
+  var tracker = open_under(header)
+  _ = tracker.update(:covered([header, Extent(0, 800)]), at(0s))
+  expect tracker.scroll_target("s") == target
+}
+
 test "how near is near enough goes by the window's present height" {
   var tracker = open_under(Extent(40, 96))
   _ = tracker.update(:resized(799), at(0s))

@@ -20,7 +20,8 @@ fn Block.extent(self) -> Extent { Extent(@top, @top + @height) }
 data Cover { top: Small, height: Small }
 
 fn Cover.extent(self) -> Extent { Extent(@top, @top + @height) }
-fn Cover.has(self, row: Int) -> Bool { @top <= row < @top + @height }
+
+fn is_under(cover: Extent, row: Int) -> Bool { cover.top <= row < cover.bottom }
 
 // With more of them, the window would seldom have anything showing.
 type Covers = List<Cover> where it.size <= 2
@@ -31,6 +32,8 @@ type Step =
   | arrive
   | continue_reading
   | resize(Small)
+  // Makes the window about tall enough for a header to float one row down.
+  | enlarge(Few)
   | cover(Covers)
   | put(Block)
   | delete(Small)
@@ -158,18 +161,29 @@ fn Model.unread(self) -> List<Block> {
   @blocks.filter(block => block.height > 0 and not block.is_read and not @seen.has(block.number))
 }
 
-fn Model.rows_clear_of(self, covers: [Cover]) -> List<Int> {
-  up_to(@height).filter(row => not covers.any(cover => cover.has(row)))
+fn Model.rows_clear_of(self, covers: [Extent]) -> List<Int> {
+  up_to(@height).filter(row => not covers.any(cover => is_under(cover, row)))
 }
 
-fn Model.open_rows(self) -> List<Int> { @rows_clear_of(@covers) }
+fn Model.is_dialog(self, cover: Extent) -> Bool {
+  up_to(@height).count(row => is_under(cover, row)) > @height / 2
+}
+
+// A header that floats is stretched up to the top.
+fn Model.taken_covers(self) -> List<Extent> {
+  @covers.map(cover => cover.extent()).map(cover => {
+    hides_some = up_to(@height).any(row => is_under(cover, row))
+    floats = F64(cover.top) <= F64(@height) / 20.0 and hides_some and not @is_dialog(cover)
+    if floats { Extent(0, cover.bottom) } else { cover }
+  })
+}
+
+fn Model.open_rows(self) -> List<Int> { @rows_clear_of(@taken_covers()) }
 
 // The rows that hold the reader's place, which they keep behind a dialog.
 fn Model.page_rows(self) -> List<Int> {
   if not @open_rows().is_empty() { return @open_rows() }
-  @rows_clear_of(
-    @covers.filter(cover => up_to(@height).count(row => cover.has(row)) <= @height / 2)
-  )
+  @rows_clear_of(@taken_covers().filter(cover => not @is_dialog(cover)))
 }
 
 fn Model.first_row(self) -> Int { @page_rows().first() else 0 }
@@ -390,6 +404,10 @@ fn Model.perform(edit self, step: Step) -> Event {
     :resize(height) => {
       @height = height
       :resized(height)
+    }
+    :enlarge(extra) => {
+      @height = 18 + extra
+      :resized(@height)
     }
     :cover(covers) => {
       @covers = covers

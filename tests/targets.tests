@@ -73,8 +73,10 @@ test "a part that's stuck behind the header doesn't block the rest, but keeps it
 }
 
 test "one row of height can decide which part would be visible" {
-  // The parts are 3, 3 and 4 tall, and the window's second and third rows are covered.
+  // The parts are 3, 3 and 4 tall, and the window's second and third rows are covered. In a taller
+  // window, that would be a floating header.
   var tracker = open_in_parts(post(1000, 1010), part_height: 4)
+  _ = tracker.update(:resized(19), at(0s))
   _ = tracker.update(:covered([Extent(1, 3)]), at(0s))
   expect tracker.continue_target() == 1006
 }
