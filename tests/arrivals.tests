@@ -89,6 +89,34 @@ test "an item that only an earlier visit had is an arrival" {
   expect load(edit tracker, "abed") == above("e", 160)
 }
 
+test "old history only borrows the divider, until an item from below it is back" {
+  var tracker = start("abcd")
+  expect load(edit tracker, "abd") == above("d", 160)
+  expect load(edit tracker, "h") == above("h", 0)
+  expect load(edit tracker, "hab") == above("h", 0)
+  expect load(edit tracker, "habd") == above("d", 240)
+  expect load(edit tracker, "abd") == above("d", 160)
+  expect load(edit tracker, "ab") is none
+}
+
+// Begins a visit with the first of these layouts, and says where the divider is in the last.
+fn divider_after(layouts: Str) -> Text? {
+  (first, rest) = layouts.cut(' ')
+  var tracker = start(first), divider: Divider? = none
+  for ids in (try rest).words() { divider = load(edit tracker, ids) }
+  divider?.item_id
+}
+
+test "it can't take the divider again once it has given it back" {
+  expect divider_after("abcd h abcd abd habd") == "d"
+}
+
+test "it gives the divider back to an earlier arrival too" {
+  expect divider_after("abc ab abd h habd") == "d"
+}
+
+test "it gives it back in a thread with nothing read" { expect divider_after("cd d h hd") == "d" }
+
 // Which of the letters a to f a layout has.
 type Page = [Bool; 6]
 
