@@ -135,3 +135,42 @@ test "however a thread is reloaded, arrivals don't move a divider that's showing
     expect load(edit busier, "{ids}xy") == (divider else above("x", ids.size * 80))
   }
 }
+
+type Message = Int where 0 <= it <= 5
+
+// These messages in this order, without repeats. Only those in `unread` haven't been read.
+fn listing(messages: [Message], unread: [Message]) -> Layout {
+  items = Set.of(messages).keys().map(number => {
+    Item { id: "{number}", extent: Extent(0, 80), is_read: not unread.has(number) }
+  })
+
+  Layout(80, items: items)
+}
+
+// Few messages, so that a layout often has none from below the divider.
+type Listed = List<Message> where it.size <= 4
+
+// In the twin's visit, whatever is new after the earlier layouts is marked as read, and so can't
+// take the divider.
+test "no arrival moves a divider that would otherwise be showing, then or in any later layout" (
+  first: Listed,
+  earlier: List<Listed>,
+  later: List<Listed>,
+) {
+  all: List<Message> = [0, 1, 2, 3, 4, 5]
+  var tracker = Tracker(listing(first, all), Window { height: 800, is_focused: false }, at(0s))
+  for messages in earlier {
+    _ = tracker.update(:laid_out(listing(messages, all), 0), at(0s))
+  }
+
+  known = first + earlier.flat_map(messages => messages)
+
+  // A visit that has yet to have a divider has none to lend.
+  if known.is_empty() { return }
+  var twin = copy tracker
+  for messages in later {
+    divider = tracker.update(:laid_out(listing(messages, all), 0), at(0s)).divider
+    otherwise = twin.update(:laid_out(listing(messages, known), 0), at(0s)).divider
+    expect otherwise is none or divider == otherwise
+  }
+}
