@@ -115,6 +115,10 @@ The numbers are the defaults, and `Options` changes them.
 - **The divider** goes above the first item that's found unread in a visit. If that item and all
   below it are deleted, it goes above the first unread **arrival**: an item that's new to this visit,
   and listed after all those that aren't. So history that loads above known items doesn't take it.
+- **An arrival only borrows the divider.** Whenever a layout has an item that was below the divider
+  before that, the divider goes where it would be if the arrival had never taken it. Whatever is
+  then listed above it counts as above it. Until then the arrival keeps it, even if it's old history
+  that loaded with no known item beside it. If it's unloaded, the next item stands in, read or not.
 
 ## What's proved
 
@@ -168,9 +172,10 @@ then applies its event.
 - **The divider** starts above the first unread item, and is above that item for the whole visit,
   whenever the layout has it. Its target is that of a section that starts at its position.
 - **While the divider's item is absent,** an item from below the divider stands in, though which of
-  them is only tested. If the layout has none, the first unread arrival does, and with no such
+  them is only tested. If the layout has none, the first unread arrival borrows it, and with no such
   arrival the divider is hidden. A stand-in keeps the divider until it's deleted too, or an item
-  that was below the divider comes back. Each such item is below the divider again on its return.
+  that was below the divider comes back. Each such item is below the divider again on its return,
+  unless it was below a borrowed one, and the layout has an item with an earlier right to it.
 - **Counts.** Each unread item is counted exactly once, and no other is. It's above or below if it's
   above or below every uncovered row. Otherwise it's in view, even if a dialog hides it.
 - **A floating header** covers every row from the window's top in all these rules, and other covers

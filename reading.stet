@@ -268,7 +268,9 @@ pub fn Tracker.update(edit self, take event: Event, now: MonotonicTime) -> Place
   // A click takes the highlight, and keeps it throughout the jump. The clock's very last instant
   // is left out, since no time remains there for a jump.
   claim if @jump is some(clicked) { result.highlighted == clicked.section_id }
-  claim if @now < MonotonicTime.distant_future() { keeps_jump(old self, event, self) }
+  claim if @now < MonotonicTime.distant_future() { keeps_jump(old self, event, self) } by {
+    cases event
+  }
 
   // The divider starts at the first unread item, and is above that item whenever the layout has it.
   claim if event is :new_visit or old @visit.anchor_id is none {
@@ -290,8 +292,8 @@ pub fn Tracker.update(edit self, take event: Event, now: MonotonicTime) -> Place
     visit.holds_still(old @visit, old @items, @visit, @items)
   }
 
-  // A divider that would be hidden goes to the first unread arrival, which moves no other. What's
-  // an arrival goes by all the layouts of this visit.
+  // A divider that would be hidden is lent to the first unread arrival, which moves no other, then
+  // or later. What's an arrival goes by all the layouts of this visit.
   claim if event is :laid_out(_, _) and old @visit.anchor_id is not none {
     visit.admits_arrivals(old @visit, old @items, @visit, @items, @ledger)
   }

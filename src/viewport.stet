@@ -23,6 +23,8 @@ pub type Viewport {
   claim is_page(@page, @height, as_taken(@covers, @height))
 
 pub fn Viewport.new(scroll: Position, height: Length, take covers: List<Extent>) -> Viewport {
+  claim result.scroll == scroll and result.height == height and result.covers == old covers
+
   taken = as_taken(covers, height)
   openings = find_openings(height, taken)
   proof overlaps_count_rows(openings, 0, height)

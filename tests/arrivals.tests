@@ -117,6 +117,24 @@ test "it gives the divider back to an earlier arrival too" {
 
 test "it gives it back in a thread with nothing read" { expect divider_after("cd d h hd") == "d" }
 
+test "it gives it back to an item that only came below the divider after the loan" {
+  expect divider_after("abcd h abcde abe habe") == "e"
+}
+
+test "an arrival that was away when the divider went back can still stand in" {
+  expect divider_after("abcd h abcd hab") == "h"
+  expect divider_after("abcd h abcd x xh") == "h"
+}
+
+test "an arrival that was listed above the divider when it went back can't" {
+  expect divider_after("abcd h habd hab") is none
+}
+
+test "an arrival keeps the divider from newer messages, until one from below it is back" {
+  expect divider_after("abc ab h hab habd") == "h"
+  expect divider_after("abc ab h hab habd abd") == "a"
+}
+
 // Which of the letters a to f a layout has.
 type Page = [Bool; 6]
 

@@ -122,8 +122,9 @@ data Model {
   anchor: Int? = none,
   // The blocks from the divider down.
   below_divider: List<Int> = [],
-  // For each number, whether its block was below the divider when it was last in the document.
-  was_below: List<Bool> = List.filled(8, false),
+  // The blocks that were below the divider when they were last in the document. The first list is
+  // for the visit's own divider, and each arrival that borrows it starts another.
+  were_below: List<List<Int>> = [[]],
   // The numbers in each layout of this visit so far.
   layouts: List<List<Int>> = [],
   clicked: Int? = none,
@@ -384,14 +385,25 @@ fn Model.place_divider(edit self) {
   arrival = @blocks.find_where(block => @is_arrival(block) and @unread().has(block))
   @layouts.push(numbers)
   anchor = @anchor else return
-  survivor = @below_divider.first_where(number => numbers.has(number))
+
+  // It's placed as if no later arrival had ever taken it.
+  owner = @were_below.find_where(group => group.any(number => numbers.has(number)))
+  group: List<Int> = if owner is some(index) { @were_below[index] } else { [] }
+  survivor = @below_divider.first_where(number => numbers.has(number) and group.has(number))
   stand_in = numbers.find_where(number => {
-    number == survivor or (@was_below[number] and not @below_divider.has(number))
+    number == survivor or (group.has(number) and not @below_divider.has(number))
   })
 
   first = numbers.find(anchor) else stand_in else arrival else numbers.size
   @below_divider = numbers[first..]
-  for index, number in numbers { @was_below[number] = index >= first }
+  for edit each in @were_below { each.retain(number => not numbers.has(number)) }
+  if numbers.has(anchor) {
+    @were_below[0].extend(@below_divider)
+  } else if owner is some(index) {
+    @were_below[index].extend(@below_divider)
+  } else if arrival is not none {
+    @were_below.push(@below_divider)
+  }
 }
 
 // Takes a step, and returns the event that tells the tracker of it.
@@ -455,7 +467,7 @@ fn Model.perform(edit self, step: Step) -> Event {
     :new_visit => {
       @anchor = none
       @below_divider = []
-      @was_below = List.filled(8, false)
+      @were_below = [[]]
       @layouts = []
       :new_visit
     }
