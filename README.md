@@ -176,6 +176,9 @@ then applies its event.
   arrival the divider is hidden. A stand-in keeps the divider until it's deleted too, or an item
   that was below the divider comes back. Each such item is below the divider again on its return,
   unless it was below a borrowed one, and the layout has an item with an earlier right to it.
+- **An arrival that borrows the divider** never changes where it is in a later layout that has an
+  item with an earlier right to it. That's an item that would be below the divider if neither this
+  arrival nor any later one had taken it.
 - **Counts.** Each unread item is counted exactly once, and no other is. It's above or below if it's
   above or below every uncovered row. Otherwise it's in view, even if a dialog hides it.
 - **A floating header** covers every row from the window's top in all these rules, and other covers

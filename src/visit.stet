@@ -3,6 +3,8 @@ import ./geometry { Position }
 import ./items { Items }
 import ./ledger { Ledger }
 
+part proofs/loans
+
 // Draw it just above this item. The position is the item's top.
 pub data Divider { item_id: Text, position: Position }
 
