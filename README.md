@@ -76,6 +76,10 @@ Pad the document so that its ends can be scrolled clear of any header and footer
 never show keeps its whole item unread. A header that floats more than a twentieth of the window's
 height below its top has to be reported from the top, or the scroll targets put things behind it.
 
+Lay out a folded item with no height, which keeps its progress. If you give it the height of its
+title, that looks just like an item that has become short, and it's reported as read through once
+the title has been read.
+
 ## How it decides
 
 The numbers are the defaults, and `Options` changes them.

@@ -104,3 +104,19 @@ test "a preview that grows only threefold is divided afresh too" {
   expect tracker.update(:tick, at(1s)).newly_seen == [] and bar(tracker) == "0 of 3"
   expect tracker.update(:tick, at(1900ms)).newly_seen == [] and bar(tracker) == "2 of 3"
 }
+
+test "a post that's folded to no height keeps its progress, and isn't reported" {
+  var tracker = open_in_parts(post(0, 4000))
+  expect tracker.update(:laid_out(post(0, 0), 0), at(1s)).newly_seen == []
+  expect tracker.update(:laid_out(post(0, 4000), 0), at(60s)).newly_seen == []
+  expect not tracker.has_seen("p") and bar(tracker) == "2 of 10"
+  expect tracker.continue_target() == 800
+}
+
+test "one that's folded to its title is taken to have become short" {
+  folded_at = each(100ms, 1s)
+  var tracker = open_in_parts(post(0, 4000))
+  _ = tracker.update(:laid_out(post(0, 40), 0), at(folded_at))
+  expect tracker.update(:tick, at(folded_at + 999ms)).newly_seen == []
+  expect tracker.update(:tick, at(folded_at + 1s)).newly_seen == ["p"]
+}
