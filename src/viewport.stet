@@ -142,10 +142,24 @@ pub fn Viewport.side_of(self, extent: Extent) -> Side {
 
 // How much of this part of the document is on screen and uncovered.
 pub fn Viewport.shown(self, extent: Extent) -> Int {
+  claim never panics
+  claim 0 <= result <= @height
   claim if extent.bottom <= @top() or extent.top >= @bottom() { result == 0 }
   claim result == @open_rows_of(extent)
 
   proof overlaps_count_rows(@openings, extent.top - @scroll, extent.bottom - @scroll)
+
+  // So the sum never overflows on its way.
+  prove every end in 0..=@openings.size {
+    0
+      <= @openings[..end].sum(
+        opening => overlap(opening, extent.top - @scroll, extent.bottom - @scroll)
+      )
+      <= @height
+  } by {
+    overlaps_fit(@openings[..end], extent.top - @scroll, extent.bottom - @scroll, @height)
+  }
+
   @openings.sum(opening => {
     max(min(extent.bottom - @scroll, opening.bottom) - max(extent.top - @scroll, opening.top), 0)
   })
@@ -221,4 +235,15 @@ proof fn overlaps_count_rows(openings: [Extent], top: Int, bottom: Int) {
 
   if bottom <= top { return }
   overlaps_count_rows(openings, top, bottom - 1)
+}
+
+proof fn overlaps_fit(openings: [Extent], top: Int, bottom: Int, height: Int) {
+  require are_apart(openings) and height >= 0
+  require every opening in openings { 0 <= opening.top and opening.bottom <= height }
+
+  claim openings.sum(opening => overlap(opening, top, bottom)) <= height
+  decreases openings.size
+
+  last = openings.last() else return
+  overlaps_fit(openings[..openings.size - 1], top, bottom, last.top)
 }
