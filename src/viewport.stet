@@ -147,17 +147,15 @@ pub fn Viewport.shown(self, extent: Extent) -> Int {
   claim if extent.bottom <= @top() or extent.top >= @bottom() { result == 0 }
   claim result == @open_rows_of(extent)
 
-  proof overlaps_count_rows(@openings, extent.top - @scroll, extent.bottom - @scroll)
+  spec top = extent.top - @scroll
+  spec bottom = extent.bottom - @scroll
+  proof overlaps_count_rows(@openings, top, bottom)
 
   // So the sum never overflows on its way.
   prove every end in 0..=@openings.size {
-    0
-      <= @openings[..end].sum(
-        opening => overlap(opening, extent.top - @scroll, extent.bottom - @scroll)
-      )
-      <= @height
+    0 <= @openings[..end].sum(opening => overlap(opening, top, bottom)) <= @height
   } by {
-    overlaps_fit(@openings[..end], extent.top - @scroll, extent.bottom - @scroll, @height)
+    overlaps_fit(@openings[..end], top, bottom, @height)
   }
 
   @openings.sum(opening => {

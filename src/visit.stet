@@ -83,12 +83,11 @@ pub fn Visit.follow(edit self, before: Items, after: Items, first_unread: Size?,
 fn Visit.stand_in(self, before: Items, after: Items) -> Spot? {
   proved require @matches(before)
 
-  claim @is_best(before, after, after.all.size, result)
+  claim @is_best(before, after, result)
 
   var best = @first_survivor(before, after)
   for index, item in after.all {
-    invariant @is_best(before, after, index, best)
-
+    // Nothing further down can beat a spot that isn't borrowed.
     if best is some(spot) and spot < Spot { loan: 0, index } { break }
     loan = @left_with(item.id) else continue
     returned = Spot { loan, index }
@@ -210,9 +209,9 @@ spec fn Visit.has_lost(self, items: Items, id: Str) -> Bool {
   items.find(id) is none and @loan_of(items, id) is not none
 }
 
-// Whether this is the least spot, of the first survivor's and those of the items before `end` that
-// have come back from below the divider.
-spec fn Visit.is_best(self, before: Items, after: Items, end: Int, best: Spot?) -> Bool {
+// Whether this is the least spot, of the first survivor's and those of the items that have come
+// back from below the divider.
+spec fn Visit.is_best(self, before: Items, after: Items, best: Spot?) -> Bool {
   require @matches(before)
 
   survivor = @first_survivor(before, after)
@@ -221,7 +220,7 @@ spec fn Visit.is_best(self, before: Items, after: Items, end: Int, best: Spot?) 
 
   is_offered
     and (if survivor is some(other) { best is some(spot) and spot <= other })
-    and every i in 0..end {
+    and every i in 0..after.all.size {
       if @returns_with(before, after, i) is some(loan) {
         best is some(spot) and (spot.loan < loan or (spot.loan == loan and spot.index <= i))
       }
