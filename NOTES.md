@@ -12,7 +12,8 @@ None.
 5. The unread divider stays above the same item for my whole visit.
 6. Every unread item that has any height is counted exactly once: above me, in view or below me. No
    other item is counted.
-7. An arrival never moves a divider that would otherwise be showing, in that layout or any later one.
+7. An arrival never moves a divider that would otherwise be showing, in that layout or any later
+   one.
 8. An item is never reported while any part of it is short of its time.
 9. If anything that's left to read would be visible at its target, then scrolling to where "continue
    reading" says, and waiting there focused, finishes a part of an unread item or gets one reported.
@@ -50,9 +51,9 @@ None.
   to its item if that comes back. Until then, any item that was below it is below it again on its
   return, however a reload is split into pages, unless it was only below a borrowed divider.
 - If a new layout has neither the divider's item nor any from below it, the first unread arrival
-  borrows it, and the divider is hidden if there's none. An arrival is an item that no earlier layout
-  of this visit had, and that's listed after every item that one did have. The layout in force when
-  the visit began counts as earlier.
+  borrows it, and the divider is hidden if there's none. An arrival is an item that no earlier
+  layout of this visit had, and that's listed after every item that one did have. The layout in
+  force when the visit began counts as earlier.
 - Items that were below a borrowed divider can still stand in, however often it has gone back while
   they were away. They yield to any item from below an unborrowed divider, or from an earlier loan.
   For rule 7, a divider that only a later arrival would have taken isn't "otherwise showing".

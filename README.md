@@ -76,9 +76,9 @@ Pad the document so that its ends can be scrolled clear of any header and footer
 never show keeps its whole item unread. A header that floats more than a twentieth of the window's
 height below its top has to be reported from the top, or the scroll targets put things behind it.
 
-Lay out a folded item with no height, which keeps its progress. If you give it the height of its
-title, that looks just like an item that has become short, and it's reported as read through once
-the title has been read.
+Lay out a folded item with no height, which keeps its progress, and leaves it out of the counts until
+it's unfolded. If you give it the height of its title, that looks just like an item that has become
+short, and it's reported as read through once the title has been read.
 
 ## How it decides
 
@@ -86,7 +86,7 @@ The numbers are the defaults, and `Options` changes them.
 
 - **A floating header** is taken to reach the window's top, and every answer is as if it had been
   reported from 0. That's any cover that starts at most a twentieth of the window's present height
-  down, and hides some of the window but no more than half.
+  down, and hides some of the window but no more than half. No option changes that.
 - **A heading is current** once it reaches a line a quarter of the way down the uncovered window.
   The line slides to the edges near the document's ends, so that short sections there get a turn.
   It only goes behind a footer if the last heading can't be scrolled out from there.
@@ -205,7 +205,8 @@ The limits:
 
 The rest is only tested: the options' defaults, the order of `newly_seen`, and which layouts are
 refused. The ranges of positions, extents and options are checked at run time, where you make
-them. The claims on whole runs of updates are in [proved.stet](proved.stet).
+them. The claims on whole runs of updates are in [proved.stet](proved.stet), and the one on
+borrowing the divider is in [src/proofs/loans.stet](src/proofs/loans.stet).
 
 Generated visits, each with its own options, window and nested sections, are compared with a model
 that looks at every pixel in every millisecond. That covers progress, the scroll targets and all of a

@@ -1,5 +1,8 @@
 # Reviews
 
+Both bugs below have since been fixed, and so have the floating header and the estimated or expanded
+height. The owner has decided that the other points stand as built.
+
 ## 2027-01-08, after the ticket on edits
 
 One bug was found. Unless a case says otherwise, the options are the defaults, and the document is
