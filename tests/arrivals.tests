@@ -1,17 +1,5 @@
 import reading { Divider, Extent, Item, Layout, Tracker, Window }
-import ./helpers { above, at }
-
-// An item for each letter, 80 tall, except that z has no height. Only a, b and r have been read.
-fn letters(ids: Str) -> Layout {
-  var items = List<Item>(), top = 0
-  for id in ids.chars {
-    bottom = if id == 'z' { top } else { top + 80 }
-    items.push(Item { id: "{id}", extent: Extent(top, bottom), is_read: id is 'a' | 'b' | 'r' })
-    top = bottom
-  }
-
-  Layout(top, items: items)
-}
+import ./helpers { above, at, letters }
 
 fn start(ids: Str) -> Tracker {
   Tracker(letters(ids), Window { height: 800, is_focused: false }, at(0s))
@@ -24,15 +12,15 @@ fn load(edit tracker: Tracker, ids: Str) -> Divider? {
 test "an arrival takes a hidden divider, until the divider's own item returns" {
   var tracker = start("abc")
   expect load(edit tracker, "ab") is none
-  expect load(edit tracker, "abde") == above("d", 160)
-  expect load(edit tracker, "abdef") == above("d", 160)
-  expect load(edit tracker, "abcdef") == above("c", 160)
+  expect load(edit tracker, "abde") == above("d", 200)
+  expect load(edit tracker, "abdef") == above("d", 200)
+  expect load(edit tracker, "abcdef") == above("c", 200)
 }
 
 test "older history and a reload in pages don't take it" {
   var tracker = start("abc")
   for ids in ["ab", "hab", "", "h", "hab"] { expect load(edit tracker, ids) is none }
-  expect load(edit tracker, "habd") == above("d", 240)
+  expect load(edit tracker, "habd") == above("d", 300)
 }
 
 test "an arrival may come with the deletion, and needs no item above it" {
@@ -42,13 +30,13 @@ test "an arrival may come with the deletion, and needs no item above it" {
 
 test "a new item between two known ones isn't an arrival" {
   var tracker = start("abc")
-  expect load(edit tracker, "ahbd") == above("d", 240)
+  expect load(edit tracker, "ahbd") == above("d", 300)
 }
 
 test "an arrival that's read or has no height is passed over" {
   var tracker = start("abc")
   if each(true, false) { expect load(edit tracker, "abrz") is none }
-  expect load(edit tracker, "abrzd") == above("d", 240)
+  expect load(edit tracker, "abrzd") == above("d", 300)
 }
 
 test "so is one that was seen in an earlier visit" {
@@ -56,28 +44,28 @@ test "so is one that was seen in an earlier visit" {
   _ = tracker.update(:focused, at(0s))
   expect tracker.update(:blurred, at(1s)).newly_seen == ["d"]
   _ = load(edit tracker, "abc")
-  expect tracker.update(:new_visit, at(1s)).divider == above("c", 160)
-  expect load(edit tracker, "abde") == above("e", 240)
+  expect tracker.update(:new_visit, at(1s)).divider == above("c", 200)
+  expect load(edit tracker, "abde") == above("e", 300)
 }
 
 test "an arrival is deleted and returns like any other stand-in" {
   var tracker = start("abc")
-  expect load(edit tracker, "abde") == above("d", 160)
-  expect load(edit tracker, "abe") == above("e", 160)
-  expect load(edit tracker, "abf") == above("f", 160)
-  expect load(edit tracker, "abdef") == above("d", 160)
+  expect load(edit tracker, "abde") == above("d", 200)
+  expect load(edit tracker, "abe") == above("e", 200)
+  expect load(edit tracker, "abf") == above("f", 200)
+  expect load(edit tracker, "abdef") == above("d", 200)
 }
 
 test "an arrival doesn't take the divider from an item that stays or returns, even a read one" {
   var tracker = start("abcr")
   if each(true, false) { expect load(edit tracker, "ab") is none }
-  expect load(edit tracker, "abrd") == above("r", 160)
+  expect load(edit tracker, "abrd") == above("r", 200)
 }
 
 test "an item that left before the visit had a divider isn't an arrival" {
   var tracker = start("ab")
   expect load(edit tracker, "a") is none
-  expect load(edit tracker, "ac") == above("c", 80)
+  expect load(edit tracker, "ac") == above("c", 100)
   unread_again = Layout(80, items: [Item { id: "b", extent: Extent(0, 80) }])
   expect tracker.update(:laid_out(unread_again, 0), at(0s)).divider is none
 }
@@ -86,16 +74,16 @@ test "an item that only an earlier visit had is an arrival" {
   var tracker = start("abcd")
   _ = load(edit tracker, "abc")
   _ = tracker.update(:new_visit, at(0s))
-  expect load(edit tracker, "abed") == above("e", 160)
+  expect load(edit tracker, "abed") == above("e", 200)
 }
 
 test "old history only borrows the divider, until an item from below it is back" {
   var tracker = start("abcd")
-  expect load(edit tracker, "abd") == above("d", 160)
+  expect load(edit tracker, "abd") == above("d", 200)
   expect load(edit tracker, "h") == above("h", 0)
   expect load(edit tracker, "hab") == above("h", 0)
-  expect load(edit tracker, "habd") == above("d", 240)
-  expect load(edit tracker, "abd") == above("d", 160)
+  expect load(edit tracker, "habd") == above("d", 300)
+  expect load(edit tracker, "abd") == above("d", 200)
   expect load(edit tracker, "ab") is none
 }
 
@@ -150,7 +138,7 @@ test "however a thread is reloaded, arrivals don't move a divider that's showing
 
     var busier = copy tracker
     divider = load(edit tracker, ids)
-    expect load(edit busier, "{ids}xy") == (divider else above("x", ids.size * 80))
+    expect load(edit busier, "{ids}xy") == (divider else above("x", ids.size * 100))
   }
 }
 

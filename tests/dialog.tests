@@ -1,13 +1,8 @@
 import reading { Extent, Item, Layout, Place, Section, Tracker, Window }
-import ./helpers { at, open }
+import ./helpers { Slot, at, column, open, up_to }
 
 type BarHeight = Int where 0 <= it < 100
 type Scroll = Int where 0 <= it <= 1600
-
-fn page() -> Layout {
-  items = List.filled_by(100, row => Item { id: "{row}", extent: Extent(row * 20, row * 20 + 20) })
-  Layout(2000, items.map(item => Section { id: item.id, extent: item.extent }), items)
-}
 
 test "a dialog that hides the page stops its time, and changes nothing else" (
   header: BarHeight,
@@ -15,11 +10,13 @@ test "a dialog that hides the page stops its time, and changes nothing else" (
   scroll: Scroll,
   is_over_bars: Bool,
 ) {
+  items = column(up_to(100).map(number => Slot { id: "{number}", height: 20 }))
+  page = Layout(2000, items.map(item => Section { id: item.id, extent: item.extent }), items)
   bars: List<Extent> = [Extent(0, header), Extent(400 - footer, 400)]
   dialog = if is_over_bars { Extent(0, 400) } else { Extent(header, 400 - footer) }
-  var tracker = open(page())
+  var tracker = open(page)
   _ = tracker.update(:covered(bars), at(0s))
-  before = tracker.update(:laid_out(page(), scroll), at(0s))
+  before = tracker.update(:laid_out(page, scroll), at(0s))
   target = tracker.scroll_target("50")
 
   _ = tracker.update(:covered(bars + [dialog]), at(0s))

@@ -1,15 +1,12 @@
 import reading { Event, Extent, Item, Layout, Progress, Section, Tracker }
-import ./helpers { above, at, bar, counts, open, open_in_parts, post, thread, up_to }
-
-// A document that's 10,000 long, of unread items that are 200 tall and have these ids and tops.
-fn messages(tops: [(Str, Int)]) -> Layout {
-  Layout(10_000, items: tops.map(((id, top)) => Item { id, extent: Extent(top, top + 200) }))
+import ./helpers {
+  above, at, bar, counts, document, item, open, open_in_parts, post, thread, up_to,
 }
 
 fn open_whole(take layout: Layout) -> Tracker { open_in_parts(layout, part_height: none) }
 
 test "an edited item needs its whole time again, and its neighbor doesn't" {
-  var tracker = open_whole(messages([("a", 0), ("b", 200)]))
+  var tracker = open_whole(document([item("a", 0, 200), item("b", 200, 400)]))
   _ = tracker.update(:edited("a"), at(600ms))
   place = tracker.update(:tick, at(1s))
   expect place.newly_seen == ["b"] and place.wake_at == at(1600ms)
@@ -40,10 +37,10 @@ test "an edited item that's marked as read loses its time, but isn't unread unti
 }
 
 test "an edit of an id that the layout lacks is ignored" {
-  var tracker = open_whole(messages([("a", 0)]))
-  _ = tracker.update(:laid_out(messages([]), 0), at(600ms))
+  var tracker = open_whole(document([item("a", 0, 200)]))
+  _ = tracker.update(:laid_out(document([]), 0), at(600ms))
   _ = tracker.update(:edited("a"), at(700ms))
-  _ = tracker.update(:laid_out(messages([("a", 0)]), 0), at(1s))
+  _ = tracker.update(:laid_out(document([item("a", 0, 200)]), 0), at(1s))
   expect tracker.update(:tick, at(1399ms)).newly_seen == []
   expect tracker.update(:tick, at(1400ms)).newly_seen == ["a"]
 }
@@ -63,7 +60,7 @@ fn scrolled_past(take layout: Layout) -> Tracker {
 }
 
 test "a seen item is unread again after an edit, and stays so through a new layout" {
-  layout = messages([("a", 0), ("b", 2000)])
+  layout = document([item("a", 0, 200), item("b", 2000, 2200)])
   var tracker = scrolled_past(layout)
   expect counts(tracker.update(:tick, at(2s))) == (1, 0, 0) and tracker.continue_target() == 2000
   for event in [Event.edited("a"), :laid_out(layout, 5000)] {
@@ -74,14 +71,14 @@ test "a seen item is unread again after an edit, and stays so through a new layo
 }
 
 test "an edit gives a divider to a visit that has had none" {
-  var tracker = scrolled_past(messages([("a", 0)]))
+  var tracker = scrolled_past(document([item("a", 0, 200)]))
   expect tracker.update(:new_visit, at(3s)).divider is none
   place = tracker.update(:edited("a"), at(4s))
   expect place.divider == above("a", 0) and counts(place) == (1, 0, 0)
 }
 
 test "an edit doesn't move a divider, but the next visit does" {
-  var tracker = scrolled_past(messages([("a", 0), ("b", 2000)]))
+  var tracker = scrolled_past(document([item("a", 0, 200), item("b", 2000, 2200)]))
   expect tracker.update(:new_visit, at(3s)).divider == above("b", 2000)
   expect tracker.update(:edited("a"), at(4s)).divider == above("b", 2000)
   expect tracker.divider_target() == 2000 and tracker.continue_target() == 0
@@ -89,9 +86,9 @@ test "an edit doesn't move a divider, but the next visit does" {
 }
 
 test "an edit doesn't bring back a divider that's hidden" {
-  var tracker = scrolled_past(messages([("a", 0), ("b", 2000)]))
+  var tracker = scrolled_past(document([item("a", 0, 200), item("b", 2000, 2200)]))
   _ = tracker.update(:new_visit, at(3s))
-  _ = tracker.update(:laid_out(messages([("a", 0)]), 5000), at(3s))
+  _ = tracker.update(:laid_out(document([item("a", 0, 200)]), 5000), at(3s))
   place = tracker.update(:edited("a"), at(4s))
   expect place.divider is none and counts(place) == (1, 0, 0)
 }
@@ -133,7 +130,7 @@ test "an edit in mid-jump isn't scrolling, and leaves the jump as it was" {
     Section { id: "end", extent: Extent(5000, 10_000) },
   ]
 
-  var tracker = open_whole(Layout(10_000, sections, [Item { id: "a", extent: Extent(0, 200) }]))
+  var tracker = open_whole(document([item("a", 0, 200)], sections))
   _ = tracker.update(:clicked("end"), at(0s))
   place = tracker.update(:edited("a"), at(500ms))
   expect place.highlighted == "end" and not place.is_flying and place.wake_at == at(1s)

@@ -1,17 +1,15 @@
 import reading { Event, Extent, Item, Layout, Section, Tracker, Window }
-import ./helpers { at, counts }
+import ./helpers { Slot, at, column, counts, document, up_to }
 
-// 120 messages that are 80 tall, from 100 down, and a section at 5000.
-fn long_thread() -> Layout {
-  items = List.filled_by(120, row => {
-    Item { id: "{row}", extent: Extent(100 + row * 80, 180 + row * 80) }
-  })
-
-  Layout(10_000, [Section { id: "s", extent: Extent(5000, 6000) }], items)
-}
+const messages = column(up_to(120).map(number => Slot { id: "{number}", height: 80 }), top: 100)
+const sections = [Section { id: "s", extent: Extent(5000, 6000) }]
 
 fn open_under(cover: Extent) -> Tracker {
-  Tracker(long_thread(), Window { height: 800, is_focused: true, covers: [cover] }, at(0s))
+  Tracker(
+    document(messages, sections),
+    Window { height: 800, is_focused: true, covers: [cover] },
+    at(0s),
+  )
 }
 
 test "continue reads a thread through under a floating header" {
@@ -72,7 +70,7 @@ fn Screen.covers(self, header_top: Int) -> List<Extent> {
 
 test "no scroll target is behind a floating header" (screen: Screen) {
   window = Window { height: screen.height, is_focused: true, covers: [screen.header()] }
-  var tracker = Tracker(long_thread(), window, at(0s))
+  var tracker = Tracker(document(messages, sections), window, at(0s))
   expect tracker.scroll_target("s") == 5000 - screen.header().bottom
   expect tracker.divider_target() == max(100 - screen.header().bottom, 0)
 }

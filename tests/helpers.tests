@@ -5,15 +5,46 @@ import reading {
 // The tests count time from an arbitrary start.
 pub fn at(elapsed: Duration) -> MonotonicTime { MonotonicTime.distant_past() + 24h + elapsed }
 
-// Messages that are 100 tall, with these numbers for ids. Those below first_unread have been read.
-pub fn thread(numbers: [Int], first_unread: Int = 0) -> Layout {
-  var items = List<Item>()
-  for row, number in numbers {
-    extent = Extent(row * 100, row * 100 + 100)
-    items.push(Item { id: "{number}", extent, is_read: number < first_unread })
+pub fn item(id: Str, top: Int, bottom: Int, is_read: Bool = false) -> Item {
+  Item { id, extent: Extent(top, bottom), is_read }
+}
+
+// An item of a column, before it has a position.
+pub data Slot { id: Text, height: Int = 100, is_read: Bool = false }
+
+// Stacks the items one below another.
+pub fn column(slots: [Slot], top: Int = 0) -> List<Item> {
+  var items = List<Item>(), position = top
+  for slot in slots {
+    items.push(item(slot.id, position, position + slot.height, slot.is_read))
+    position += slot.height
   }
 
-  Layout(numbers.size * 100, items: items)
+  items
+}
+
+pub fn document(take items: List<Item>, sections: [Section] = []) -> Layout {
+  Layout(10_000, sections, items)
+}
+
+// A document with one item, "p".
+pub fn post(top: Int, bottom: Int, is_read: Bool = false) -> Layout {
+  document([item("p", top, bottom, is_read)])
+}
+
+// A column with these numbers for ids, and nothing below it. Those before first_unread are read.
+pub fn thread(numbers: [Int], first_unread: Int = 0) -> Layout {
+  slots = numbers.map(number => Slot { id: "{number}", is_read: number < first_unread })
+  Layout(slots.sum(slot => slot.height), items: column(slots))
+}
+
+// A document with a column of these letters. Only a, b and r are read, and z has no height.
+pub fn letters(ids: Str) -> Layout {
+  slots = ids.char_list().map(id => {
+    Slot { id: "{id}", height: if id == 'z' { 0 } else { 100 }, is_read: id is 'a' | 'b' | 'r' }
+  })
+
+  document(column(slots))
 }
 
 pub fn up_to(count: Size) -> List<Int> { List.filled_by(count, number => number) }
@@ -40,11 +71,6 @@ pub fn manual() -> Layout {
     Section { id: "thanks", extent: Extent(2900, 2980) },
     Section { id: "license", extent: Extent(2980, 3000) },
   ])
-}
-
-// A document that's 10,000 long, with one item, "p".
-pub fn post(top: Int, bottom: Int, is_read: Bool = false) -> Layout {
-  Layout(10_000, items: [Item { id: "p", extent: Extent(top, bottom), is_read }])
 }
 
 // A focused window at the top of the layout, which is 800 tall.

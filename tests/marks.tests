@@ -1,5 +1,5 @@
 import reading { Extent, Item, Layout }
-import ./helpers { at, bar, open_in_parts, post }
+import ./helpers { at, bar, document, item, open_in_parts, post }
 
 test "an item whose mark is cleared just before its edit isn't reported until it's read" {
   var tracker = open_in_parts(post(0, 200, is_read: true), part_height: none)
@@ -17,16 +17,11 @@ test "it has to be read even if no edit follows" {
   expect tracker.update(:tick, at(6s)).newly_seen == ["p"]
 }
 
-fn pair(is_read: Bool) -> Layout {
-  Layout(10_000, items: [
-    Item { id: "a", extent: Extent(0, 200), is_read },
-    Item { id: "b", extent: Extent(200, 400), is_read },
-  ])
-}
-
 test "one layout can clear the marks for several edits" {
-  var tracker = open_in_parts(pair(is_read: true), part_height: none)
-  expect tracker.update(:laid_out(pair(is_read: false), 0), at(5s)).newly_seen == []
+  cleared = [item("a", 0, 200), item("b", 200, 400)]
+  marked = cleared.map(message => Item { ..message, is_read: true })
+  var tracker = open_in_parts(document(marked), part_height: none)
+  expect tracker.update(:laid_out(document(cleared), 0), at(5s)).newly_seen == []
   expect tracker.update(:edited("a"), at(5001ms)).newly_seen == []
   expect tracker.update(:edited("b"), at(5002ms)).newly_seen == []
   expect tracker.update(:tick, at(6s)).newly_seen == []

@@ -1,5 +1,5 @@
 import reading { Extent, Item, Layout, Tracker }
-import ./helpers { at, bar, open, open_in_parts, post, thread, up_to }
+import ./helpers { at, bar, document, item, open, open_in_parts, post, thread, up_to }
 
 test "the divider's target puts it below the header, or as near as the document goes" {
   (first_unread, target) = each((0, 0), (5, 460), (19, 1600))
@@ -17,11 +17,7 @@ test "the divider's target follows a stand-in, and goes when the divider does" {
 }
 
 test "an item that's stuck behind the header is offered last" {
-  layout = Layout(10_000, items: [
-    Item { id: "a", extent: Extent(0, 60) },
-    Item { id: "b", extent: Extent(2000, 2080) },
-    Item { id: "c", extent: Extent(9900, 9980) },
-  ])
+  layout = document([item("a", 0, 60), item("b", 2000, 2080), item("c", 9900, 9980)])
 
   var tracker = open_in_parts(layout, header: 100, part_height: none)
   expect tracker.continue_target() == 1900
@@ -36,10 +32,7 @@ fn targets(tracker: Tracker) -> (Int?, Int?) {
 }
 
 test "reading moves only the target to continue at, and a dialog or a new visit moves neither" {
-  layout = Layout(10_000, items: [
-    Item { id: "a", extent: Extent(0, 3000), is_read: true },
-    Item { id: "p", extent: Extent(3000, 5000) },
-  ])
+  layout = document([item("a", 0, 3000, is_read: true), item("p", 3000, 5000)])
 
   var tracker = open_in_parts(layout, header: 100)
   expect targets(tracker) == (2900, 2900)
@@ -53,10 +46,7 @@ test "reading moves only the target to continue at, and a dialog or a new visit 
 }
 
 test "items that sit side by side are continued in their listed order" {
-  layout = Layout(10_000, items: [
-    Item { id: "p", extent: Extent(0, 2000) },
-    Item { id: "aside", extent: Extent(790, 890) },
-  ])
+  layout = document([item("p", 0, 2000), item("aside", 790, 890)])
 
   var tracker = open_in_parts(layout)
   _ = tracker.update(:tick, at(1s))
