@@ -1,16 +1,12 @@
-import reading { Divider, Extent, Item, Layout, Tracker, Window }
-import ./helpers { above, at, letters }
-
-fn start(ids: Str) -> Tracker {
-  Tracker(letters(ids), Window { height: 800, is_focused: false }, at(0s))
-}
+import reading { Divider, Extent, Item, Layout, Tracker }
+import ./helpers { above, at, letters, open }
 
 fn load(edit tracker: Tracker, ids: Str) -> Divider? {
   tracker.update(:laid_out(letters(ids), 0), at(0s)).divider
 }
 
 test "an arrival takes a hidden divider, until the divider's own item returns" {
-  var tracker = start("abc")
+  var tracker = open(letters("abc"), is_focused: false)
   expect load(edit tracker, "ab") is none
   expect load(edit tracker, "abde") == above("d", 200)
   expect load(edit tracker, "abdef") == above("d", 200)
@@ -18,29 +14,29 @@ test "an arrival takes a hidden divider, until the divider's own item returns" {
 }
 
 test "older history and a reload in pages don't take it" {
-  var tracker = start("abc")
+  var tracker = open(letters("abc"), is_focused: false)
   for ids in ["ab", "hab", "", "h", "hab"] { expect load(edit tracker, ids) is none }
   expect load(edit tracker, "habd") == above("d", 300)
 }
 
 test "an arrival may come with the deletion, and needs no item above it" {
-  var tracker = start("c")
+  var tracker = open(letters("c"), is_focused: false)
   expect load(edit tracker, "d") == above("d", 0)
 }
 
 test "a new item between two known ones isn't an arrival" {
-  var tracker = start("abc")
+  var tracker = open(letters("abc"), is_focused: false)
   expect load(edit tracker, "ahbd") == above("d", 300)
 }
 
 test "an arrival that's read or has no height is passed over" {
-  var tracker = start("abc")
+  var tracker = open(letters("abc"), is_focused: false)
   if each(true, false) { expect load(edit tracker, "abrz") is none }
   expect load(edit tracker, "abrzd") == above("d", 300)
 }
 
 test "so is one that was seen in an earlier visit" {
-  var tracker = start("d")
+  var tracker = open(letters("d"), is_focused: false)
   _ = tracker.update(:focused, at(0s))
   expect tracker.update(:blurred, at(1s)).newly_seen == ["d"]
   _ = load(edit tracker, "abc")
@@ -49,7 +45,7 @@ test "so is one that was seen in an earlier visit" {
 }
 
 test "an arrival is deleted and returns like any other stand-in" {
-  var tracker = start("abc")
+  var tracker = open(letters("abc"), is_focused: false)
   expect load(edit tracker, "abde") == above("d", 200)
   expect load(edit tracker, "abe") == above("e", 200)
   expect load(edit tracker, "abf") == above("f", 200)
@@ -57,13 +53,13 @@ test "an arrival is deleted and returns like any other stand-in" {
 }
 
 test "an arrival doesn't take the divider from an item that stays or returns, even a read one" {
-  var tracker = start("abcr")
+  var tracker = open(letters("abcr"), is_focused: false)
   if each(true, false) { expect load(edit tracker, "ab") is none }
   expect load(edit tracker, "abrd") == above("r", 200)
 }
 
 test "an item that left before the visit had a divider isn't an arrival" {
-  var tracker = start("ab")
+  var tracker = open(letters("ab"), is_focused: false)
   expect load(edit tracker, "a") is none
   expect load(edit tracker, "ac") == above("c", 100)
   unread_again = Layout(80, items: [Item { id: "b", extent: Extent(0, 80) }])
@@ -71,14 +67,14 @@ test "an item that left before the visit had a divider isn't an arrival" {
 }
 
 test "an item that only an earlier visit had is an arrival" {
-  var tracker = start("abcd")
+  var tracker = open(letters("abcd"), is_focused: false)
   _ = load(edit tracker, "abc")
   _ = tracker.update(:new_visit, at(0s))
   expect load(edit tracker, "abed") == above("e", 200)
 }
 
 test "old history only borrows the divider, until an item from below it is back" {
-  var tracker = start("abcd")
+  var tracker = open(letters("abcd"), is_focused: false)
   expect load(edit tracker, "abd") == above("d", 200)
   expect load(edit tracker, "h") == above("h", 0)
   expect load(edit tracker, "hab") == above("h", 0)
@@ -90,7 +86,7 @@ test "old history only borrows the divider, until an item from below it is back"
 // Begins a visit with the first of these layouts, and says where the divider is in the last.
 fn divider_after(layouts: Str) -> Text? {
   (first, rest) = layouts.cut(' ')
-  var tracker = start(first), divider: Divider? = none
+  var tracker = open(letters(first), is_focused: false), divider: Divider? = none
   for ids in (try rest).words() { divider = load(edit tracker, ids) }
   divider?.item_id
 }
@@ -129,7 +125,7 @@ type Page = [Bool; 6]
 test "however a thread is reloaded, arrivals don't move a divider that's showing" (
   pages: List<Page>,
 ) {
-  var tracker = start("abc")
+  var tracker = open(letters("abc"), is_focused: false)
   for page in pages {
     var ids = ""
     for index, id in "abcdef".char_list() {
@@ -164,7 +160,7 @@ test "no arrival moves a divider that would otherwise be showing, then or in any
   later: List<Listed>,
 ) {
   all: List<Message> = [0, 1, 2, 3, 4, 5]
-  var tracker = Tracker(listing(first, all), Window { height: 800, is_focused: false }, at(0s))
+  var tracker = open(listing(first, all), height: 800, is_focused: false)
   for messages in earlier {
     _ = tracker.update(:laid_out(listing(messages, all), 0), at(0s))
   }

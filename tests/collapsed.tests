@@ -1,9 +1,8 @@
-import reading { Extent, Item, Layout, Tracker, Window }
+import reading { Layout }
 import ./helpers { above, at, counts, document, item, open }
 
 test "an item isn't unread until it has some height" {
-  window = Window { height: 800, is_focused: true }
-  var tracker = Tracker(document([item("z", 0, 0), item("m", 0, 80)]), window, at(0s))
+  var tracker = open(document([item("z", 0, 0), item("m", 0, 80)]), height: 800)
   var place = tracker.update(:tick, at(0s))
   expect counts(place) == (0, 1, 0) and place.divider == above("m", 0)
   place = tracker.update(:tick, at(1s))
@@ -22,8 +21,8 @@ test "a collapsed item isn't counted above or below either" {
 }
 
 test "the divider stays above an item that collapses, until the next visit" {
-  window = Window { height: 800, is_focused: false }
-  var tracker = Tracker(document([item("c", 0, 80), item("d", 80, 160)]), window, at(0s))
+  var tracker =
+    open(document([item("c", 0, 80), item("d", 80, 160)]), height: 800, is_focused: false)
   place = tracker.update(:laid_out(document([item("c", 0, 0), item("d", 0, 80)]), 0), at(0s))
   expect place.divider == above("c", 0) and counts(place) == (0, 1, 0)
   expect tracker.update(:new_visit, at(0s)).divider == above("d", 0)

@@ -1,4 +1,4 @@
-import reading { Extent, Item, Layout, Place, Section, Tracker, Window }
+import reading { Extent, Layout, Place, Section }
 import ./helpers { Slot, at, column, open, up_to }
 
 type BarHeight = Int where 0 <= it < 100
@@ -33,6 +33,6 @@ test "behind a dialog, a scroll target clears a header of up to half the window"
   ]
 
   (header, target) = each((300, 1700), (301, 2000))
-  window = Window { height: 600, is_focused: true, covers: [Extent(0, header), Extent(0, 600)] }
-  expect Tracker(Layout(5000, sections), window, at(0s)).scroll_target("x") == target
+  tracker = open(Layout(5000, sections), height: 600, covers: [Extent(0, header), Extent(0, 600)])
+  expect tracker.scroll_target("x") == target
 }

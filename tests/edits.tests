@@ -1,12 +1,8 @@
-import reading { Event, Extent, Item, Layout, Progress, Section, Tracker }
-import ./helpers {
-  above, at, bar, counts, document, item, open, open_in_parts, post, thread, up_to,
-}
-
-fn open_whole(take layout: Layout) -> Tracker { open_in_parts(layout, part_height: none) }
+import reading { Event, Extent, Layout, Progress, Section, Tracker }
+import ./helpers { above, at, bar, counts, document, in_parts, item, open, post, thread, up_to }
 
 test "an edited item needs its whole time again, and its neighbor doesn't" {
-  var tracker = open_whole(document([item("a", 0, 200), item("b", 200, 400)]))
+  var tracker = open(document([item("a", 0, 200), item("b", 200, 400)]), height: 800)
   _ = tracker.update(:edited("a"), at(600ms))
   place = tracker.update(:tick, at(1s))
   expect place.newly_seen == ["b"] and place.wake_at == at(1600ms)
@@ -15,7 +11,7 @@ test "an edited item needs its whole time again, and its neighbor doesn't" {
 }
 
 test "an edited item is divided afresh at its present height, and keeps its visible time" {
-  var tracker = open_in_parts(post(0, 2000))
+  var tracker = open(post(0, 2000), in_parts, height: 800)
   _ = tracker.update(:blurred, at(1s))
   _ = tracker.update(:laid_out(post(0, 4000), 0), at(1s))
   expect bar(tracker) == "2 of 5" and tracker.continue_target() == 1600
@@ -25,7 +21,7 @@ test "an edited item is divided afresh at its present height, and keeps its visi
 }
 
 test "an edited item that's marked as read loses its time, but isn't unread until the mark goes" {
-  var tracker = open_whole(post(0, 200))
+  var tracker = open(post(0, 200), height: 800)
   _ = tracker.update(:laid_out(post(0, 200, is_read: true), 0), at(each(0s, 900ms)))
   _ = tracker.update(:new_visit, at(1s))
   var place = tracker.update(:edited("p"), at(5s))
@@ -37,7 +33,7 @@ test "an edited item that's marked as read loses its time, but isn't unread unti
 }
 
 test "an edit of an id that the layout lacks is ignored" {
-  var tracker = open_whole(document([item("a", 0, 200)]))
+  var tracker = open(document([item("a", 0, 200)]), height: 800)
   _ = tracker.update(:laid_out(document([]), 0), at(600ms))
   _ = tracker.update(:edited("a"), at(700ms))
   _ = tracker.update(:laid_out(document([item("a", 0, 200)]), 0), at(1s))
@@ -46,14 +42,14 @@ test "an edit of an id that the layout lacks is ignored" {
 }
 
 test "an edit whose time is out of order still takes all the time so far" {
-  var tracker = open_whole(post(0, 200))
+  var tracker = open(post(0, 200), height: 800)
   _ = tracker.update(:tick, at(900ms))
   expect tracker.update(:edited("p"), at(100ms)).wake_at == at(1900ms)
 }
 
 // Item a has been reported, and the reader has scrolled far past everything.
 fn scrolled_past(take layout: Layout) -> Tracker {
-  var tracker = open_whole(layout)
+  var tracker = open(layout, height: 800)
   expect tracker.update(:tick, at(1s)).newly_seen == ["a"]
   _ = tracker.update(:scrolled(5000), at(2s))
   tracker
@@ -94,7 +90,7 @@ test "an edit doesn't bring back a divider that's hidden" {
 }
 
 test "a seen item that's edited and reread stops being unread, but isn't reported twice" {
-  var tracker = open_whole(post(0, 200))
+  var tracker = open(post(0, 200), height: 800)
   var place = tracker.update(:edited("p"), at(1s))
   expect place.newly_seen == ["p"] and counts(place) == (0, 1, 0) and place.wake_at == at(2s)
   expect tracker.has_seen("p") and counts(tracker.update(:tick, at(1999ms))) == (0, 1, 0)
@@ -104,7 +100,7 @@ test "a seen item that's edited and reread stops being unread, but isn't reporte
 }
 
 test "a seen item that's edited while marked as read or collapsed is unread once that ends" {
-  var tracker = open_whole(post(0, 200))
+  var tracker = open(post(0, 200), height: 800)
   _ = tracker.update(:laid_out(each(post(0, 200, is_read: true), post(0, 0)), 0), at(1s))
   _ = tracker.update(:new_visit, at(1s))
   var place = tracker.update(:edited("p"), at(1s))
@@ -114,7 +110,7 @@ test "a seen item that's edited while marked as read or collapsed is unread once
 }
 
 test "one can't be reread while it's marked as read" {
-  var tracker = open_whole(post(0, 200))
+  var tracker = open(post(0, 200), height: 800)
   _ = tracker.update(:laid_out(post(0, 200, is_read: true), 0), at(1s))
   _ = tracker.update(:edited("p"), at(1s))
   var place = tracker.update(:laid_out(post(0, 200), 0), at(2s))
@@ -130,7 +126,7 @@ test "an edit in mid-jump isn't scrolling, and leaves the jump as it was" {
     Section { id: "end", extent: Extent(5000, 10_000) },
   ]
 
-  var tracker = open_whole(document([item("a", 0, 200)], sections))
+  var tracker = open(document([item("a", 0, 200)], sections), height: 800)
   _ = tracker.update(:clicked("end"), at(0s))
   place = tracker.update(:edited("a"), at(500ms))
   expect place.highlighted == "end" and not place.is_flying and place.wake_at == at(1s)

@@ -1,5 +1,5 @@
 import reading { Extent, Item, Layout, Length, Options, Position, Section, Tracker, Window }
-import ./helpers { at, bar, counts, open_in_parts }
+import ./helpers { at, bar, counts, open }
 
 test "no size, position, time or option overflows" (
   length: Length,
@@ -45,7 +45,7 @@ test "the largest document can be read for the longest time" {
 test "the largest document can be read through, a part at a time" {
   most = 1 << 53
   layout = Layout(most, items: [Item { id: "p", extent: Extent(0, most) }])
-  var tracker = open_in_parts(layout, part_height: 1)
+  var tracker = open(layout, Options { part_height: 1 }, height: 800)
   for done in 0..1000 {
     expect bar(tracker) == "{done} of 1000"
     target = tracker.continue_target() else panic("there's more to read")
@@ -57,7 +57,7 @@ test "the largest document can be read through, a part at a time" {
 test "the largest document can be edited and read through again, and is reported once" {
   most = 1 << 53
   layout = Layout(most, items: [Item { id: "p", extent: Extent(0, most) }])
-  var tracker = open_in_parts(layout, part_height: 1)
+  var tracker = open(layout, Options { part_height: 1 }, height: 800)
   for step in 0..2000 {
     if step == 1000 { _ = tracker.update(:edited("p"), at(step * 2s)) }
     expect bar(tracker) == "{step % 1000} of 1000"

@@ -1,19 +1,11 @@
-import reading { Event, Extent, Item, Layout, Section, Tracker, Window }
-import ./helpers { Slot, at, column, counts, document, up_to }
+import reading { Event, Extent, Section }
+import ./helpers { Slot, at, column, counts, document, open, up_to }
 
 const messages = column(up_to(120).map(number => Slot { id: "{number}", height: 80 }), top: 100)
 const sections = [Section { id: "s", extent: Extent(5000, 6000) }]
 
-fn open_under(cover: Extent) -> Tracker {
-  Tracker(
-    document(messages, sections),
-    Window { height: 800, is_focused: true, covers: [cover] },
-    at(0s),
-  )
-}
-
 test "continue reads a thread through under a floating header" {
-  var tracker = open_under(Extent(8, 64))
+  var tracker = open(document(messages, sections), height: 800, covers: [Extent(8, 64)])
   var place = tracker.update(:tick, at(2s))
   expect tracker.continue_target() == 756
   for press in 1..=13 {
@@ -27,23 +19,25 @@ test "continue reads a thread through under a floating header" {
 
 test "a section lands below a cover that's near the top, and hides up to half the window" {
   (cover, target) = each((Extent(8, 64), 4936), (Extent(40, 96), 4904), (Extent(8, 408), 4592))
-  expect open_under(cover).scroll_target("s") == target
+  tracker = open(document(messages, sections), height: 800, covers: [cover])
+  expect tracker.scroll_target("s") == target
 }
 
 test "a cover that's lower, larger or empty isn't taken to reach the top" {
   cover = each(Extent(41, 97), Extent(8, 409), Extent(8, 8))
-  expect open_under(cover).scroll_target("s") == 5000
+  tracker = open(document(messages, sections), height: 800, covers: [cover])
+  expect tracker.scroll_target("s") == 5000
 }
 
 test "behind a dialog, a floating header counts by its size from the top" {
   (header, target) = each((Extent(8, 400), 4600), (Extent(8, 401), 5000))
-  var tracker = open_under(header)
+  var tracker = open(document(messages, sections), height: 800, covers: [header])
   _ = tracker.update(:covered([header, Extent(0, 800)]), at(0s))
   expect tracker.scroll_target("s") == target
 }
 
 test "how near is near enough goes by the window's present height" {
-  var tracker = open_under(Extent(40, 96))
+  var tracker = open(document(messages, sections), height: 800, covers: [Extent(40, 96)])
   _ = tracker.update(:resized(799), at(0s))
   expect tracker.scroll_target("s") == 5000
   _ = tracker.update(:resized(800), at(0s))
@@ -69,8 +63,7 @@ fn Screen.covers(self, header_top: Int) -> List<Extent> {
 }
 
 test "no scroll target is behind a floating header" (screen: Screen) {
-  window = Window { height: screen.height, is_focused: true, covers: [screen.header()] }
-  var tracker = Tracker(document(messages, sections), window, at(0s))
+  var tracker = open(document(messages, sections), height: screen.height, covers: [screen.header()])
   expect tracker.scroll_target("s") == 5000 - screen.header().bottom
   expect tracker.divider_target() == max(100 - screen.header().bottom, 0)
 }
@@ -78,7 +71,7 @@ test "no scroll target is behind a floating header" (screen: Screen) {
 test "every answer under a floating header is as if it had been reported from 0" (
   steps: List<(Screen, Scroll)>,
 ) {
-  var floating = open_under(Extent(0, 0)), fixed = open_under(Extent(0, 0))
+  var floating = open(document(messages, sections), height: 800), fixed = copy floating
   for step, (screen, scroll) in steps {
     // The covers come first, so it's the new height that has to decide what they are.
     now = at(step * 2s)

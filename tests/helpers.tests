@@ -1,5 +1,5 @@
 import reading {
-  Divider, Extent, Item, Layout, Options, PartHeight, Place, Section, Tracker, Window,
+  Divider, Extent, Item, Layout, Length, Options, Place, Position, Section, Tracker, Window,
 }
 
 // The tests count time from an arbitrary start.
@@ -49,9 +49,18 @@ pub fn letters(ids: Str) -> Layout {
 
 pub fn up_to(count: Size) -> List<Int> { List.filled_by(count, number => number) }
 
-// A focused window at the top of the layout, with room for four messages.
-pub fn open(take layout: Layout, options: Options = Options {}) -> Tracker {
-  Tracker(layout, Window { height: 400, is_focused: true }, at(0s), options)
+pub const in_parts = Options { part_height: 400 }
+
+// Starts tracking at time 0. By default, the window has room for four of a thread's messages.
+pub fn open(
+  take layout: Layout,
+  options: Options = Options {},
+  height: Length = 400,
+  covers: [Extent] = [],
+  is_focused: Bool = true,
+  scroll: Position = 0,
+) -> Tracker {
+  Tracker(layout, Window { height, is_focused, scroll, covers }, at(0s), options)
 }
 
 pub fn counts(place: Place) -> (Int, Int, Int) {
@@ -71,16 +80,6 @@ pub fn manual() -> Layout {
     Section { id: "thanks", extent: Extent(2900, 2980) },
     Section { id: "license", extent: Extent(2980, 3000) },
   ])
-}
-
-// A focused window at the top of the layout, which is 800 tall.
-pub fn open_in_parts(
-  take layout: Layout,
-  header: Int = 0,
-  part_height: PartHeight? = 400,
-) -> Tracker {
-  window = Window { height: 800, is_focused: true, covers: [Extent(0, header)] }
-  Tracker(layout, window, at(0s), Options { part_height })
 }
 
 // What a progress bar would say of "p".

@@ -1,4 +1,4 @@
-import reading { Extent, Layout, Position, Section, Tracker, Window }
+import reading { Extent, Layout, Position, Section, Tracker }
 import ./helpers { at, manual, open }
 
 test "a clicked entry is highlighted at once, and wherever its jump goes" (path: List<Position>) {
@@ -120,8 +120,7 @@ fn click_behind_footer() -> Tracker {
     Section { id: "e", extent: Extent(4960, 5000) },
   ]
 
-  window = Window { height: 800, is_focused: true, covers: [Extent(680, 800)] }
-  var tracker = Tracker(Layout(5000, sections), window, at(0s))
+  var tracker = open(Layout(5000, sections), height: 800, covers: [Extent(680, 800)])
   _ = tracker.update(:clicked("d"), at(0s))
   tracker
 }

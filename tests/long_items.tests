@@ -1,8 +1,8 @@
 import reading { Extent }
-import ./helpers { at, bar, counts, open_in_parts, post }
+import ./helpers { at, bar, counts, in_parts, open, post }
 
 test "a long item is reported once all its parts are finished" {
-  var tracker = open_in_parts(post(0, 2000))
+  var tracker = open(post(0, 2000), in_parts, height: 800)
   expect tracker.update(:tick, at(0s)).wake_at == at(1s) and bar(tracker) == "0 of 5"
   place = tracker.update(:tick, at(1s))
   expect place.newly_seen == [] and counts(place) == (0, 1, 0) and bar(tracker) == "2 of 5"
@@ -20,12 +20,12 @@ test "a long item is reported once all its parts are finished" {
 }
 
 test "without a part height, a long item is one part" {
-  var tracker = open_in_parts(post(0, 2000), part_height: none)
+  var tracker = open(post(0, 2000), height: 800)
   expect tracker.update(:tick, at(1s)).newly_seen == ["p"] and bar(tracker) == "1 of 1"
 }
 
 test "a part that was skipped keeps the whole item unread, until it's finished too" {
-  var tracker = open_in_parts(post(0, 2000))
+  var tracker = open(post(0, 2000), in_parts, height: 800)
   _ = tracker.update(:scrolled(1200), at(1s))
   place = tracker.update(:tick, at(60s))
   expect place.newly_seen == [] and counts(place) == (0, 1, 0) and place.wake_at is none
@@ -37,7 +37,7 @@ test "a part that was skipped keeps the whole item unread, until it's finished t
 }
 
 test "half of a part has to show" {
-  var tracker = open_in_parts(post(0, 1001), header: 100)
+  var tracker = open(post(0, 1001), in_parts, height: 800, covers: [Extent(0, 100)])
   expect tracker.update(:tick, at(1s)).newly_seen == [] and bar(tracker) == "2 of 3"
   expect tracker.continue_target() == 567
   _ = tracker.update(:scrolled(33), at(1s))
@@ -47,20 +47,20 @@ test "half of a part has to show" {
 }
 
 test "an item gains no time while too little of each of its parts shows" {
-  var tracker = open_in_parts(post(0, 2000))
+  var tracker = open(post(0, 2000), in_parts, height: 800)
   _ = tracker.update(:covered([Extent(0, 300), Extent(500, 800)]), at(0s))
   expect tracker.update(:tick, at(1m)).wake_at is none and tracker.visible_time("p") == 0s
 }
 
 test "the caller is woken as each part is finished" {
-  var tracker = open_in_parts(post(0, 2000))
+  var tracker = open(post(0, 2000), in_parts, height: 800)
   expect tracker.update(:scrolled(200), at(600ms)).wake_at == at(1s)
   expect tracker.update(:tick, at(1s)).wake_at == at(1600ms)
   expect tracker.update(:tick, at(1600ms)).wake_at is none
 }
 
 test "an item that was only visible while marked as read needs its whole time when it's next read" {
-  var tracker = open_in_parts(post(0, 800, is_read: true))
+  var tracker = open(post(0, 800, is_read: true), in_parts, height: 800)
   expect tracker.update(:tick, at(0s)).wake_at is none and bar(tracker) == "2 of 2"
   expect tracker.divider_target() is none and tracker.continue_target() is none
 
@@ -74,7 +74,7 @@ test "an item that was only visible while marked as read needs its whole time wh
 }
 
 test "being marked as read for a while finishes no part" {
-  var tracker = open_in_parts(post(0, 2000, is_read: true))
+  var tracker = open(post(0, 2000, is_read: true), in_parts, height: 800)
   expect bar(tracker) == "5 of 5" and tracker.progress("other") is none
   _ = tracker.update(:laid_out(post(0, 2000), 0), at(1s))
   expect bar(tracker) == "0 of 5"

@@ -1,8 +1,8 @@
-import reading { Extent, Item, Layout }
-import ./helpers { at, bar, document, item, open_in_parts, post }
+import reading { Item }
+import ./helpers { at, bar, document, in_parts, item, open, post }
 
 test "an item whose mark is cleared just before its edit isn't reported until it's read" {
-  var tracker = open_in_parts(post(0, 200, is_read: true), part_height: none)
+  var tracker = open(post(0, 200, is_read: true), height: 800)
   expect tracker.update(:laid_out(post(0, 300), 0), at(5s)).newly_seen == []
   expect tracker.update(:edited("p"), at(5001ms)).newly_seen == []
   expect bar(tracker) == "0 of 1" and tracker.visible_time("p") == 5001ms
@@ -11,7 +11,7 @@ test "an item whose mark is cleared just before its edit isn't reported until it
 }
 
 test "it has to be read even if no edit follows" {
-  var tracker = open_in_parts(post(0, 200, is_read: true), part_height: none)
+  var tracker = open(post(0, 200, is_read: true), height: 800)
   expect tracker.update(:laid_out(post(0, 300), 0), at(5s)).wake_at == at(6s)
   expect tracker.update(:tick, at(5999ms)).newly_seen == []
   expect tracker.update(:tick, at(6s)).newly_seen == ["p"]
@@ -20,7 +20,7 @@ test "it has to be read even if no edit follows" {
 test "one layout can clear the marks for several edits" {
   cleared = [item("a", 0, 200), item("b", 200, 400)]
   marked = cleared.map(message => Item { ..message, is_read: true })
-  var tracker = open_in_parts(document(marked), part_height: none)
+  var tracker = open(document(marked), height: 800)
   expect tracker.update(:laid_out(document(cleared), 0), at(5s)).newly_seen == []
   expect tracker.update(:edited("a"), at(5001ms)).newly_seen == []
   expect tracker.update(:edited("b"), at(5002ms)).newly_seen == []
@@ -30,7 +30,7 @@ test "one layout can clear the marks for several edits" {
 }
 
 test "while an item is marked as read, its parts keep what they had and gain nothing" {
-  var tracker = open_in_parts(post(0, 2000))
+  var tracker = open(post(0, 2000), in_parts, height: 800)
   _ = tracker.update(:laid_out(post(0, 2000, is_read: true), 0), at(1s))
   expect bar(tracker) == "5 of 5"
   _ = tracker.update(:scrolled(800), at(2s))

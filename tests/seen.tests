@@ -1,4 +1,4 @@
-import reading { Exposure, Extent, Item, Layout, Length, Options, Tracker, Window }
+import reading { Exposure, Extent, Item, Layout, Length, Options }
 import ./helpers { at, open, thread, up_to }
 
 test "an item is reported after a second in view, and only once" {
@@ -19,13 +19,12 @@ test "time adds up across a loss of focus, which doesn't count" {
 }
 
 test "a tab that opens in the background sees nothing" {
-  var tracker = Tracker(thread([0]), Window { height: 400, is_focused: false }, at(0s))
+  var tracker = open(thread([0]), is_focused: false)
   expect tracker.update(:tick, at(1h)).newly_seen == []
 }
 
 test "an item that's behind a dialog from the start isn't seen until the dialog closes" {
-  window = Window { height: 400, is_focused: true, covers: [Extent(100, 300)] }
-  var tracker = Tracker(thread(up_to(4)), window, at(0s))
+  var tracker = open(thread(up_to(4)), covers: [Extent(100, 300)])
   expect tracker.update(:covered([]), at(1h)).newly_seen == ["0", "3"]
   expect tracker.update(:tick, at(1h + 999ms)).newly_seen == []
   expect tracker.update(:tick, at(1h + 1s)).newly_seen == ["1", "2"]
@@ -62,7 +61,7 @@ fn is_seen(
   options: Options = Options {},
 ) -> Bool {
   layout = Layout(2000, items: [Item { id: "message", extent }])
-  var tracker = Tracker(layout, Window { height, is_focused: true, covers }, at(0s), options)
+  var tracker = open(layout, options, height, covers)
   expect tracker.update(:tick, at(999ms)).newly_seen == []
   newly_seen = tracker.update(:tick, at(1s)).newly_seen
   expect tracker.update(:tick, at(60s)).newly_seen == []
@@ -134,7 +133,7 @@ test "a time that's out of order isn't counted twice" {
 test "items may sit side by side" {
   tall = Item { id: "tall", extent: Extent(0, 1000) }
   layout = Layout(1000, items: [tall, Item { id: "short", extent: Extent(0, 100) }])
-  var tracker = Tracker(layout, Window { height: 400, is_focused: true, scroll: 500 }, at(0s))
+  var tracker = open(layout, scroll: 500)
   expect tracker.update(:tick, at(1s)).newly_seen == ["tall"]
 }
 

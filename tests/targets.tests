@@ -1,5 +1,5 @@
-import reading { Extent, Item, Layout, Tracker }
-import ./helpers { at, bar, document, item, open, open_in_parts, post, thread, up_to }
+import reading { Extent, Options, Tracker }
+import ./helpers { at, bar, document, in_parts, item, open, post, thread, up_to }
 
 test "the divider's target puts it below the header, or as near as the document goes" {
   (first_unread, target) = each((0, 0), (5, 460), (19, 1600))
@@ -19,7 +19,7 @@ test "the divider's target follows a stand-in, and goes when the divider does" {
 test "an item that's stuck behind the header is offered last" {
   layout = document([item("a", 0, 60), item("b", 2000, 2080), item("c", 9900, 9980)])
 
-  var tracker = open_in_parts(layout, header: 100, part_height: none)
+  var tracker = open(layout, height: 800, covers: [Extent(0, 100)])
   expect tracker.continue_target() == 1900
   _ = tracker.update(:scrolled(1900), at(0s))
   expect tracker.update(:tick, at(2s)).newly_seen == ["b"] and tracker.continue_target() == 9200
@@ -34,7 +34,7 @@ fn targets(tracker: Tracker) -> (Int?, Int?) {
 test "reading moves only the target to continue at, and a dialog or a new visit moves neither" {
   layout = document([item("a", 0, 3000, is_read: true), item("p", 3000, 5000)])
 
-  var tracker = open_in_parts(layout, header: 100)
+  var tracker = open(layout, in_parts, height: 800, covers: [Extent(0, 100)])
   expect targets(tracker) == (2900, 2900)
   _ = tracker.update(:scrolled(2900), at(0s))
   _ = tracker.update(:tick, at(1250ms))
@@ -48,13 +48,14 @@ test "reading moves only the target to continue at, and a dialog or a new visit 
 test "items that sit side by side are continued in their listed order" {
   layout = document([item("p", 0, 2000), item("aside", 790, 890)])
 
-  var tracker = open_in_parts(layout)
+  var tracker = open(layout, in_parts, height: 800)
   _ = tracker.update(:tick, at(1s))
   expect tracker.continue_target() == 800
 }
 
 test "a part that's stuck behind the header doesn't block the rest, but keeps its item unread" {
-  var tracker = open_in_parts(post(0, 1000), header: 100, part_height: 100)
+  options = Options { part_height: 100 }
+  var tracker = open(post(0, 1000), options, height: 800, covers: [Extent(0, 100)])
   _ = tracker.update(:tick, at(1s))
   expect tracker.continue_target() == 700
   _ = tracker.update(:scrolled(700), at(1s))
@@ -65,7 +66,7 @@ test "a part that's stuck behind the header doesn't block the rest, but keeps it
 test "one row of height can decide which part would be visible" {
   // The parts are 3, 3 and 4 tall, and the window's second and third rows are covered. In a taller
   // window, that would be a floating header.
-  var tracker = open_in_parts(post(1000, 1010), part_height: 4)
+  var tracker = open(post(1000, 1010), Options { part_height: 4 }, height: 800)
   _ = tracker.update(:resized(19), at(0s))
   _ = tracker.update(:covered([Extent(1, 3)]), at(0s))
   expect tracker.continue_target() == 1006
