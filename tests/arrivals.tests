@@ -44,7 +44,7 @@ test "so is one that was seen in an earlier visit" {
   expect load(edit tracker, "abde") == above("e", 300)
 }
 
-test "an arrival is deleted and returns like any other stand-in" {
+test "a borrowed divider moves on when its arrival is deleted, and goes back when that returns" {
   var tracker = open(letters("abc"), is_focused: false)
   expect load(edit tracker, "abde") == above("d", 200)
   expect load(edit tracker, "abe") == above("e", 200)

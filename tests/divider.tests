@@ -22,7 +22,7 @@ test "it keeps its item when older unread messages load, or all are read elsewhe
   expect tracker.update(:laid_out(longer, 500), at(0s)).divider == above("5", 500)
 }
 
-test "a visit with nothing unread gets its divider from the first arrival" {
+test "a visit with nothing unread gets its divider from the first item that's unread" {
   var tracker = open(thread([0], first_unread: 1))
   expect tracker.update(:tick, at(0s)).divider is none
   expect tracker.update(:laid_out(thread([0, 1], 1), 0), at(1m)).divider == above("1", 100)

@@ -55,3 +55,11 @@ test "sections may nest to any depth, as in a long chain of replies" {
   var tracker = open(Layout(depth, sections))
   expect tracker.update(:scrolled(depth - 400), at(0s)).path.size == depth
 }
+
+test "items that make no sense are refused" {
+  first = Item { id: "a", extent: Extent(0, 10) }
+  second = Item { id: "b", extent: Extent(10, 20) }
+  expect Layout(20, items: [first, first]) fails :duplicate_id("a")
+  expect Layout(20, items: [second, first]) fails :out_of_order("a")
+  expect Layout(9, items: [first, second]) fails :past_end("b")
+}

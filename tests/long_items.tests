@@ -58,24 +58,3 @@ test "the caller is woken as each part is finished" {
   expect tracker.update(:tick, at(1s)).wake_at == at(1600ms)
   expect tracker.update(:tick, at(1600ms)).wake_at is none
 }
-
-test "an item that was only visible while marked as read needs its whole time when it's next read" {
-  var tracker = open(post(0, 800, is_read: true), in_parts, height: 800)
-  expect tracker.update(:tick, at(0s)).wake_at is none and bar(tracker) == "2 of 2"
-  expect tracker.divider_target() is none and tracker.continue_target() is none
-
-  _ = tracker.update(:scrolled(5000), at(2s))
-  place = tracker.update(:laid_out(post(0, 800), 5000), at(3s))
-  expect counts(place) == (1, 0, 0) and bar(tracker) == "0 of 2" and tracker.continue_target() == 0
-
-  _ = tracker.update(:scrolled(0), at(4s))
-  expect tracker.update(:tick, at(5249ms)).newly_seen == []
-  expect tracker.update(:tick, at(5250ms)).newly_seen == ["p"]
-}
-
-test "being marked as read for a while finishes no part" {
-  var tracker = open(post(0, 2000, is_read: true), in_parts, height: 800)
-  expect bar(tracker) == "5 of 5" and tracker.progress("other") is none
-  _ = tracker.update(:laid_out(post(0, 2000), 0), at(1s))
-  expect bar(tracker) == "0 of 5"
-}

@@ -1,5 +1,5 @@
 import reading { Item }
-import ./helpers { at, bar, document, in_parts, item, open, post }
+import ./helpers { at, bar, counts, document, in_parts, item, open, post, thread, up_to }
 
 test "an item whose mark is cleared just before its edit isn't reported until it's read" {
   var tracker = open(post(0, 200, is_read: true), height: 800)
@@ -38,4 +38,37 @@ test "while an item is marked as read, its parts keep what they had and gain not
   place = tracker.update(:laid_out(post(0, 2000), 1600), at(6s))
   expect bar(tracker) == "2 of 5" and tracker.visible_time("p") == 5500ms
   expect tracker.continue_target() == 800 and place.wake_at == at(7s)
+}
+
+test "an item that was already read gathers time, but isn't reported" {
+  var tracker = open(thread(up_to(2), first_unread: 1))
+  expect tracker.update(:tick, at(1s)).newly_seen == ["1"]
+  expect tracker.visible_time("0") == 1s
+}
+
+test "the caller is woken a second after an item in view is marked unread" {
+  var tracker = open(thread([0], first_unread: 1))
+  expect tracker.update(:laid_out(thread([0]), 0), at(1m)).wake_at == at(1m + 1s)
+  expect tracker.update(:tick, at(1m + 1s)).newly_seen == ["0"]
+}
+
+test "an item that was only visible while marked as read needs its whole time when it's next read" {
+  var tracker = open(post(0, 800, is_read: true), in_parts, height: 800)
+  expect tracker.update(:tick, at(0s)).wake_at is none and bar(tracker) == "2 of 2"
+  expect tracker.divider_target() is none and tracker.continue_target() is none
+
+  _ = tracker.update(:scrolled(5000), at(2s))
+  place = tracker.update(:laid_out(post(0, 800), 5000), at(3s))
+  expect counts(place) == (1, 0, 0) and bar(tracker) == "0 of 2" and tracker.continue_target() == 0
+
+  _ = tracker.update(:scrolled(0), at(4s))
+  expect tracker.update(:tick, at(5249ms)).newly_seen == []
+  expect tracker.update(:tick, at(5250ms)).newly_seen == ["p"]
+}
+
+test "being marked as read for a while finishes no part" {
+  var tracker = open(post(0, 2000, is_read: true), in_parts, height: 800)
+  expect bar(tracker) == "5 of 5" and tracker.progress("other") is none
+  _ = tracker.update(:laid_out(post(0, 2000), 0), at(1s))
+  expect bar(tracker) == "0 of 5"
 }

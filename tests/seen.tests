@@ -111,12 +111,6 @@ test "that share is of the whole window if nothing covers it" {
   expect not is_seen(Extent(401 - 4 * window_percent, 2000), 400, [], options)
 }
 
-test "an item that was already read gathers time, but isn't reported" {
-  var tracker = open(thread(up_to(2), first_unread: 1))
-  expect tracker.update(:tick, at(1s)).newly_seen == ["1"]
-  expect tracker.visible_time("0") == 1s
-}
-
 test "an item that leaves the layout and comes back isn't reported again" {
   var tracker = open(thread([0]))
   expect tracker.update(:laid_out(thread([]), 0), at(1s)).newly_seen == ["0"]
@@ -135,12 +129,4 @@ test "items may sit side by side" {
   layout = Layout(1000, items: [tall, Item { id: "short", extent: Extent(0, 100) }])
   var tracker = open(layout, scroll: 500)
   expect tracker.update(:tick, at(1s)).newly_seen == ["tall"]
-}
-
-test "items that make no sense are refused" {
-  first = Item { id: "a", extent: Extent(0, 10) }
-  second = Item { id: "b", extent: Extent(10, 20) }
-  expect Layout(20, items: [first, first]) fails :duplicate_id("a")
-  expect Layout(20, items: [second, first]) fails :out_of_order("a")
-  expect Layout(9, items: [first, second]) fails :past_end("b")
 }

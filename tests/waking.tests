@@ -21,9 +21,3 @@ test "the caller is woken when flying ends, and when a jump does" {
   expect tracker.update(:tick, at(250ms)).wake_at == at(1s)
   expect tracker.update(:tick, at(1s)).wake_at is none
 }
-
-test "the caller is woken a second after an item in view is marked unread" {
-  var tracker = open(thread([0], first_unread: 1))
-  expect tracker.update(:laid_out(thread([0]), 0), at(1m)).wake_at == at(1m + 1s)
-  expect tracker.update(:tick, at(1m + 1s)).newly_seen == ["0"]
-}
