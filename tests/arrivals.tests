@@ -1,5 +1,5 @@
 import reading { Divider, Extent, Item, Layout, Tracker }
-import ./helpers { above, at, letters, open }
+import ./helpers { Slot, above, at, column, counts, document, letters, open }
 
 fn load(edit tracker: Tracker, ids: Str) -> Divider? {
   tracker.update(:laid_out(letters(ids), 0), at(0s)).divider
@@ -64,6 +64,19 @@ test "an item that left before the visit had a divider isn't an arrival" {
   expect load(edit tracker, "ac") == above("c", 100)
   unread_again = Layout(80, items: [Item { id: "b", extent: Extent(0, 80) }])
   expect tracker.update(:laid_out(unread_again, 0), at(0s)).divider is none
+}
+
+test "an item that arrives with no height is no longer an arrival once it has some" {
+  var tracker = open(letters("abc"), height: 800, is_focused: false)
+  var place = tracker.update(:laid_out(letters("abz"), 0), at(0s))
+  expect place.divider is none and counts(place) == (0, 0, 0)
+
+  grown = column(["a", "b", "z", "d"].map(id => Slot { id, is_read: id is "a" | "b" }))
+  place = tracker.update(:laid_out(document(grown[..3]), 0), at(0s))
+  expect place.divider is none and counts(place) == (0, 1, 0)
+  place = tracker.update(:laid_out(document(grown), 0), at(0s))
+  expect place.divider == above("d", 300) and counts(place) == (0, 2, 0)
+  expect tracker.update(:new_visit, at(0s)).divider == above("z", 200)
 }
 
 test "an item that only an earlier visit had is an arrival" {

@@ -1,4 +1,4 @@
-import ./helpers { above, at, open, thread, up_to }
+import ./helpers { above, at, letters, open, thread, up_to }
 
 test "the divider stays above the first unread item after that has been seen" {
   var tracker = open(thread(up_to(9), first_unread: 2))
@@ -67,6 +67,13 @@ test "it isn't lost if its item is deleted while the later messages are reloadin
   _ = tracker.update(:laid_out(thread([0, 1], 1), 0), at(0s))
   _ = tracker.update(:laid_out(thread([0], 1), 0), at(0s))
   expect tracker.update(:laid_out(thread([0, 2, 3], 1), 0), at(0s)).divider == above("2", 100)
+}
+
+test "it follows the next item that remains, even if that moves below others" {
+  var tracker = open(letters("abcdef"), height: 800, is_focused: false)
+  expect tracker.update(:laid_out(letters("abefd"), 0), at(0s)).divider == above("d", 400)
+  expect tracker.continue_target() == 200
+  expect tracker.update(:laid_out(letters("abcefd"), 0), at(0s)).divider == above("c", 200)
 }
 
 type Number = Int where 0 <= it < 8

@@ -47,6 +47,23 @@ test "an edit whose time is out of order still takes all the time so far" {
   expect tracker.update(:edited("p"), at(100ms)).wake_at == at(1900ms)
 }
 
+test "an edit that has its layout's time comes before any report" {
+  var tracker = open(post(0, 200), height: 800)
+  expect tracker.update(:laid_out(post(0, 300), 0), at(999ms)).newly_seen == []
+  expect tracker.update(:edited("p"), at(999ms)).newly_seen == []
+  expect tracker.update(:tick, at(1998ms)).newly_seen == []
+  expect tracker.update(:tick, at(1999ms)).newly_seen == ["p"]
+}
+
+test "an item can be reported between its layout and a later edit, and then never again" {
+  var tracker = open(post(0, 200), height: 800)
+  expect tracker.update(:laid_out(post(0, 300), 0), at(999ms)).newly_seen == []
+  var place = tracker.update(:edited("p"), at(1s))
+  expect place.newly_seen == ["p"] and counts(place) == (0, 1, 0)
+  place = tracker.update(:tick, at(2s))
+  expect place.newly_seen == [] and counts(place) == (0, 0, 0)
+}
+
 // Item a has been reported, and the reader has scrolled far past everything.
 fn scrolled_past(take layout: Layout) -> Tracker {
   var tracker = open(layout, height: 800)

@@ -1,5 +1,5 @@
 import reading { Options, PaceOptions, Place, Tracker }
-import ./helpers { at, open, thread, up_to }
+import ./helpers { Slot, at, column, counts, document, open, thread, up_to }
 
 // Scrolls down from the top for four seconds, and returns each Place. The speed is per second.
 fn glide(edit tracker: Tracker, speed: Int, frame_ms: Int) -> List<Place> {
@@ -69,4 +69,17 @@ test "loading older messages above the reader isn't flying" {
 test "an option turns flying off" {
   var tracker = open(thread(up_to(200)), Options { pace: PaceOptions { time_per_window: 0s } })
   expect not tracker.update(:scrolled(19_000), at(0s)).is_flying
+}
+
+test "in quick paging, only the start of each pause is flying" {
+  pages = column(["a", "b", "c", "d"].map(id => Slot { id, height: 800 }))
+  var tracker = open(document(pages), height: 800)
+  expect tracker.update(:scrolled(800), at(400ms)).newly_seen == []
+  expect tracker.update(:scrolled(1600), at(800ms)).newly_seen == []
+  var place = tracker.update(:scrolled(2400), at(1200ms))
+  expect place.newly_seen == [] and place.wake_at == at(1450ms)
+  expect pages.map(page => tracker.visible_time(page.id)) == [400ms, 150ms, 150ms, 0s]
+  expect tracker.update(:tick, at(2449ms)).newly_seen == []
+  place = tracker.update(:tick, at(2450ms))
+  expect place.newly_seen == ["d"] and counts(place) == (3, 0, 0)
 }

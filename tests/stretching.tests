@@ -75,6 +75,15 @@ test "a preview that was seen stays seen when it's expanded, and isn't reported 
   expect bar(tracker) == "4 of 4" and tracker.update(:tick, at(1m)).newly_seen == []
 }
 
+test "the parts of a seen item gather time too, and finishing one fixes their number" {
+  (time, progress) = each((2s, "5 of 5"), (1999ms, "6 of 6"))
+  var tracker = open(post(0, 400), in_parts, height: 800)
+  expect tracker.update(:laid_out(post(0, 2000), 0), at(1s)).newly_seen == ["p"]
+  expect bar(tracker) == "5 of 5"
+  expect tracker.update(:laid_out(post(0, 2400), 0), at(time)).newly_seen == []
+  expect bar(tracker) == progress
+}
+
 test "an item at the limit of 1000 parts keeps them" {
   layout = Layout(1_000_000, items: [Item { id: "p", extent: Extent(0, 1_000_000) }])
   var tracker = open(layout, Options { part_height: 1 }, height: 800)

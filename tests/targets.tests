@@ -71,3 +71,11 @@ test "one row of height can decide which part would be visible" {
   _ = tracker.update(:covered([Extent(1, 3)]), at(0s))
   expect tracker.continue_target() == 1006
 }
+
+test "a menu counts as header only if it touches the header" {
+  (menu, target) = each((Extent(64, 264), 4736), (Extent(65, 264), 4936))
+  var tracker = open(post(5000, 5200), height: 800, covers: [Extent(0, 64)])
+  expect targets(tracker) == (4936, 4936)
+  _ = tracker.update(:covered([Extent(0, 64), menu]), at(0s))
+  expect targets(tracker) == (target, target)
+}
