@@ -360,7 +360,8 @@ pub fn Tracker.scroll_target(self, section_id: Str) -> Length? {
     }
   }
 
-  @outline.scroll_target(try @outline.find(section_id), @viewport)
+  heading = @outline.headings[try @outline.find(section_id)]
+  @target_for(heading.extent.top)
 }
 
 // Where to scroll for the unread divider, or none while there isn't one.
@@ -368,13 +369,11 @@ pub fn Tracker.divider_target(self) -> Length? {
   claim never panics
   claim (result is none) == (@visit.item_id(@items) is none)
   claim every item in @items.all {
-    if item.id == @visit.item_id(@items) {
-      result == @outline.target_for(item.extent.top, @viewport)
-    }
+    if item.id == @visit.item_id(@items) { result == @target_for(item.extent.top) }
   }
 
   divider = try @visit.divider(@items)
-  @outline.target_for(divider.position, @viewport)
+  @target_for(divider.position)
 }
 
 // Where to scroll to continue reading, or none if nothing is unread. It passes over parts that
@@ -403,6 +402,10 @@ pub fn Tracker.continue_target(self) -> Length? {
   prove not @can_go_on()
   proof first_choice_is_target(self, @unread.indexes[0], @ledger.candidates(first)[0], false)
   @part_target(first, @ledger.candidates(first)[0])
+}
+
+fn Tracker.target_for(self, position: Position) -> Length {
+  @viewport.target_for(position, @outline.length)
 }
 
 // Lets time pass with the window as it is, and returns the items that this makes seen.

@@ -16,7 +16,7 @@ fn Tracker.first_reachable(self, item: Item) -> Size? {
 fn Tracker.can_reach(self, extent: Extent) -> Bool {
   claim result == @shows_at_target(extent)
 
-  there = @viewport.scrolled_to(@outline.target_for(extent.top, @viewport))
+  there = @viewport.scrolled_to(@target_for(extent.top))
   items.is_visible(extent, there, @options.exposure)
 }
 
@@ -36,19 +36,19 @@ fn Tracker.may_reach(self, divided: Parts) -> Bool {
 
   row = @viewport.frame().top
   divided.whole.top < row
-    or divided.whole.bottom - row > @outline.max_scroll(@viewport)
+    or divided.whole.bottom - row > @viewport.max_scroll(@outline.length)
     or @can_reach(divided.at(0))
     or @can_reach(divided.at(divided.count - 1))
 }
 
 fn Tracker.part_target(self, item: Item, index: Int) -> Length {
-  @outline.target_for(@ledger.parts_of(item).at(index).top, @viewport)
+  @target_for(@ledger.parts_of(item).at(index).top)
 }
 
 spec fn Tracker.shows_at_target(self, extent: Extent) -> Bool {
   opaque
 
-  there = @viewport.scrolled_to(@outline.target_for(extent.top, @viewport))
+  there = @viewport.scrolled_to(@target_for(extent.top))
   items.shows_enough(extent, there, @options.exposure)
 }
 
@@ -89,8 +89,7 @@ spec fn Tracker.is_first_choice(self, at: Int, index: Int, must_show: Bool) -> B
 spec fn Tracker.is_first_target(self, target: Int, must_show: Bool) -> Bool {
   any i, item in @items.all {
     any k in 0..@ledger.parts_of(item).count {
-      @is_first_choice(i, k, must_show)
-        and target == @outline.target_for(@ledger.parts_of(item).at(k).top, @viewport)
+      @is_first_choice(i, k, must_show) and target == @target_for(@ledger.parts_of(item).at(k).top)
     }
   }
 }
@@ -104,7 +103,7 @@ proof fn first_choice_is_target(tracker: Tracker, at: Int, index: Int, must_show
 
 proof fn height_decides(tracker: Tracker, one: Extent, other: Extent) {
   spec row = tracker.viewport.frame().top
-  spec end = tracker.outline.max_scroll(tracker.viewport)
+  spec end = tracker.viewport.max_scroll(tracker.outline.length)
 
   claim if one.size() == other.size()
       and 0 <= one.top - row <= end

@@ -112,25 +112,6 @@ pub fn Outline.current(self, viewport: Viewport, line_percent: Percent) -> Size?
   if viewport.side_of(next.extent) is :in_view { reached } else { none }
 }
 
-// The scroll position that puts a heading just below any header, or as near as the document goes.
-pub fn Outline.scroll_target(self, index: Size, viewport: Viewport) -> Length {
-  claim result == 0 or result + viewport.height <= @length
-  claim result == 0 or result + viewport.frame().top <= @headings[index].extent.top
-  claim result + viewport.height >= @length
-    or result + viewport.frame().top >= @headings[index].extent.top
-
-  @target_for(@headings[index].extent.top, viewport)
-}
-
-// The scroll target that a section would have if it started at this position.
-pub fn Outline.target_for(self, top: Position, viewport: Viewport) -> Length {
-  claim result == max(min(top - viewport.frame().top, @length - viewport.height), 0)
-
-  (top - viewport.frame().top).clamp(0, @max_scroll(viewport))
-}
-
-pub fn Outline.max_scroll(self, viewport: Viewport) -> Length { max(@length - viewport.height, 0) }
-
 fn Outline.reading_line(self, viewport: Viewport, line_percent: Percent) -> Int {
   spec window_bottom = viewport.scroll + viewport.height
 
@@ -155,7 +136,7 @@ fn Outline.reading_line(self, viewport: Viewport, line_percent: Percent) -> Int 
 // its resting place, and slides on to the bottom as the end comes up.
 fn Outline.line_offset(self, viewport: Viewport, line_percent: Percent) -> Int {
   frame = viewport.frame()
-  max_scroll = @max_scroll(viewport)
+  max_scroll = viewport.max_scroll(@length)
   if max_scroll == 0 or frame.size() == 0 { return frame.top }
   scrolled = viewport.scroll.clamp(0, max_scroll)
   end = @line_end(viewport)
@@ -172,7 +153,7 @@ fn Outline.line_offset(self, viewport: Viewport, line_percent: Percent) -> Int {
 fn Outline.line_end(self, viewport: Viewport) -> Position {
   bottom = viewport.frame().bottom
   last = @headings.last() else return bottom
-  if last.extent.top < @max_scroll(viewport) + bottom { bottom } else { viewport.height }
+  if last.extent.top < viewport.max_scroll(@length) + bottom { bottom } else { viewport.height }
 }
 
 // Whether the document scrolls, and the window is at its last section's scroll target. That leaves
@@ -181,7 +162,7 @@ pub spec fn Outline.is_at_last_section(self, viewport: Viewport) -> Bool {
   0 < viewport.height < @length
     and @headings.last() is some(last)
     and last.extent.top >= viewport.frame().top
-    and viewport.scroll == @scroll_target(@headings.size - 1, viewport)
+    and viewport.scroll == viewport.target_for(last.extent.top, @length)
 }
 
 // Whether the window has any height, and scrolling to the end brings every heading above its
@@ -268,13 +249,14 @@ pub proof fn gets_a_turn(outline: Outline, index: Size, viewport: Viewport, line
   require outline.own_height(index) >= outline.line_step(viewport)
 
   claim any scroll: Length {
-    scroll <= outline.max_scroll(viewport)
+    scroll <= viewport.max_scroll(outline.length)
       and outline.at_line(viewport.scrolled_to(scroll), line_percent) == index
   }
 
   top = outline.headings[index].extent.top
-  arrival = outline.arrival(top, outline.max_scroll(viewport), viewport, line_percent)
-  arrives(outline, top, outline.max_scroll(viewport), viewport, line_percent)
+  max_scroll = viewport.max_scroll(outline.length)
+  arrival = outline.arrival(top, max_scroll, viewport, line_percent)
+  arrives(outline, top, max_scroll, viewport, line_percent)
   prove outline.at_line(viewport.scrolled_to(arrival), line_percent) == index
 }
 

@@ -90,16 +90,6 @@ test "with a screenful of scrolling, every section gets its turn, in order" (
   for index, turn in turns { expect turn == index }
 }
 
-test "a scroll target clears the header, and stays inside the document" {
-  outline = manual()
-  viewport = Viewport(0, 400, [Extent(0, 100)])
-  targets = ["intro", "run", "license"].filter_map(id => {
-    outline.find(id).map(index => outline.scroll_target(index, viewport))
-  })
-
-  expect targets == [0, 1430, 2600]
-}
-
 test "sections that make no sense are refused, and rounding errors aren't" {
   expect Outline(99, [section("a", 0, 50, [section("a", 9, 20)])]) fails :duplicate_id("a")
   expect Outline(99, [section("a", 10, 50, [section("b", 9, 20)])]) fails :out_of_order("b")

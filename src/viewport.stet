@@ -1,4 +1,5 @@
-// The part of the document that the window shows, less whatever covers it.
+// The part of the document that the window shows, less whatever covers it, and where to scroll to
+// show another.
 import ./geometry { Extent, Length, Position }
 
 pub type Viewport {
@@ -121,6 +122,18 @@ pub fn Viewport.frame(self) -> Extent {
 // The frame's edges as positions in the document.
 pub fn Viewport.top(self) -> Int { @scroll + @frame().top }
 pub fn Viewport.bottom(self) -> Int { @scroll + @frame().bottom }
+
+pub fn Viewport.max_scroll(self, document_length: Length) -> Length {
+  max(document_length - @height, 0)
+}
+
+// Where to scroll to put a position just below any header, or as near as the document goes. That's
+// the scroll target of whatever starts there: a section, the divider or an item's part.
+pub fn Viewport.target_for(self, position: Position, document_length: Length) -> Length {
+  claim result == max(min(position - @frame().top, document_length - @height), 0)
+
+  (position - @frame().top).clamp(0, @max_scroll(document_length))
+}
 
 pub type Side = above | in_view | below
 

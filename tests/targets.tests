@@ -1,5 +1,17 @@
-import reading { Extent, Options, Tracker }
+import reading { Extent, Layout, Options, Section, Tracker }
 import ./helpers { at, bar, document, in_parts, item, open, post, thread, up_to }
+
+test "a section's target clears the header, and stays inside the document" {
+  run = Section { id: "run", extent: Extent(1530, 2000) }
+  sections = [
+    Section { id: "intro", extent: Extent(80, 1000) },
+    Section { id: "usage", extent: Extent(1000, 2900), children: [run] },
+    Section { id: "license", extent: Extent(2980, 3000) },
+  ]
+
+  tracker = open(Layout(3000, sections), covers: [Extent(0, 100)])
+  expect ["intro", "run", "license"].filter_map(id => tracker.scroll_target(id)) == [0, 1430, 2600]
+}
 
 test "the divider's target puts it below the header, or as near as the document goes" {
   (first_unread, target) = each((0, 0), (5, 460), (19, 1600))

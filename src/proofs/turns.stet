@@ -56,7 +56,7 @@ proof fn line_moves_steadily(
   claim 1 <= step <= outline.line_step(viewport)
 
   slide = outline.line_end(viewport) - viewport.frame().top
-  shares_are_even(slide, viewport.height, scroll, max(outline.max_scroll(viewport), 1))
+  shares_are_even(slide, viewport.height, scroll, max(viewport.max_scroll(outline.length), 1))
 }
 
 proof fn shares_are_even(total: Int, limit: Int, count: Int, shares: Int) {
