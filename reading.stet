@@ -16,7 +16,7 @@ import ./src/unread { Unread }
 import ./src/viewport { Viewport }
 import ./src/visit { Visit }
 
-part src/onward, src/proofs/credit
+part src/tracker/onward, src/tracker/time, src/tracker/waking, src/proofs/credit
 
 pub type Position = geometry.Position
 pub type Length = geometry.Length
@@ -331,24 +331,6 @@ pub fn Tracker.update(edit self, take event: Event, now: MonotonicTime) -> Place
   @place(newly_seen)
 }
 
-// How long any part of an item had been visible to the reader, in all, as of the last update.
-pub fn Tracker.visible_time(self, item_id: Str) -> Duration { @ledger.visible_time(item_id) }
-
-// Whether this tracker has reported the item as seen. An edit doesn't take that back.
-pub fn Tracker.has_seen(self, item_id: Str) -> Bool { @ledger.has_seen(item_id) }
-
-// How far the reader is through an item, or none if the layout doesn't have it. One that's seen or
-// marked as read shows all its parts as finished.
-pub fn Tracker.progress(self, item_id: Str) -> Progress? {
-  claim never panics
-  claim (result is none) == every item in @items.all { item.id != item_id }
-  claim every item in @items.all {
-    if item.id == item_id { result is some(progress) and @has_progress(item, progress) }
-  }
-
-  @ledger.progress(@items.all[try @items.find(item_id)])
-}
-
 // Where to scroll for a section, or none if the layout doesn't have it.
 pub fn Tracker.scroll_target(self, section_id: Str) -> Length? {
   claim every heading in @outline.headings {
@@ -376,96 +358,8 @@ pub fn Tracker.divider_target(self) -> Length? {
   @target_for(divider.position)
 }
 
-// Where to scroll to continue reading, or none if nothing is unread. It passes over parts that
-// wouldn't be visible there, such as one that's stuck behind a header, unless that's all of them.
-pub fn Tracker.continue_target(self) -> Length? {
-  claim never panics
-  claim (result is none) == every item in @items.all { not @ledger.is_unread(item) }
-  claim if result is some(target) { @is_first_target(target, @can_go_on()) }
-  claim if @can_go_on() {
-    result is some(target) and @shows_candidate(@viewport.scrolled_to(target))
-  }
-
-  first = @items.all[try @unread.first()]
-  for done, index in @unread.indexes {
-    invariant every i in 0..(@unread.indexes.get(done) else @items.all.size) {
-      every k: Int { not @leads_to(@items.all[i], k) }
-    }
-
-    item = @items.all[index]
-    if @first_reachable(item) is some(candidate) {
-      proof first_choice_is_target(self, index, candidate, true)
-      return @part_target(item, candidate)
-    }
-  }
-
-  prove not @can_go_on()
-  proof first_choice_is_target(self, @unread.indexes[0], @ledger.candidates(first)[0], false)
-  @part_target(first, @ledger.candidates(first)[0])
-}
-
 fn Tracker.target_for(self, position: Position) -> Length {
   @viewport.target_for(position, @outline.length)
-}
-
-// Lets time pass with the window as it is, and returns the items that this makes seen.
-fn Tracker.advance(edit self, now: MonotonicTime) -> List<Text> {
-  proved require now >= @now
-
-  claim reports_once(old @ledger, @ledger, result)
-  claim every id in result { (old self).was_reading(id, now) }
-  claim identical(self, Tracker { ..old self, now, ledger: @ledger, unread: @unread })
-  claim credits_time(old self, @ledger, now)
-  claim reports_when_due(old self, result, now)
-  claim every id: Text { credits_parts(old self, @ledger, id, now) }
-  claim every id: Text { credits_countable(old self, @ledger, id, now) }
-
-  elapsed = now - max(@now, @pace.reading_from())
-  @now = now
-  var newly_seen = List<Text>()
-  if not @is_focused or elapsed <= 0s { return newly_seen }
-  var has_reread = false
-  in_view = @items.in_view(@viewport)
-  for done, index in in_view {
-    invariant reports_once(old @ledger, @ledger, newly_seen)
-    invariant every id: Text {
-      has_reread or @ledger.must_reread(id) == (old @ledger).must_reread(id)
-    }
-
-    invariant @ledger.seen_after == @options.seen_after
-      and @ledger.part_height == @options.part_height
-    invariant every id: Text {
-      if @items.find(id) is some(at) and in_view[..done].has(at) {
-        ledger.credits(old @ledger, @ledger, @items.all[at], elapsed, @viewport, @options.exposure)
-      } else {
-        ledger.agree_on(id, old @ledger, @ledger)
-      }
-    }
-
-    item = @items.all[index]
-    match @ledger.credit(item, elapsed, @viewport, @options.exposure) {
-      :seen => newly_seen.push(item.id)
-      :reread => has_reread = true
-      :unchanged => {}
-    }
-  }
-
-  prove every id: Text { (old self).has_credited(@ledger, id, elapsed) }
-  prove every id: Text {
-    @ledger.visible_time(id)
-        == (old self).visible_time(id) + (if (old self).shows(id) { elapsed } else { 0s })
-      and credits_parts(old self, @ledger, id, now)
-      and credits_countable(old self, @ledger, id, now)
-      and newly_seen.has(id)
-        == (@items.find(id) is some(at) and (old self).is_due(@items.all[at], now))
-      and (not newly_seen.has(id)
-        or ((old self).was_reading(id, now) and @ledger.visible_time(id) >= @options.seen_after))
-  } by {
-    credit_of_id(old self, @ledger, id, now)
-  }
-
-  if has_reread or not newly_seen.is_empty() { @unread.drop_seen(@items, @viewport, @ledger) }
-  newly_seen
 }
 
 fn Tracker.apply(edit self, take event: Event) {
@@ -558,45 +452,6 @@ fn Tracker.place(self, take newly_seen: List<Text>) -> Place {
   }
 }
 
-fn Tracker.wake_at(self) -> MonotonicTime? {
-  claim @wakes_in_time(result)
-
-  reading_from = max(@now, @pace.reading_from())
-  var times: List<MonotonicTime> = [reading_from]
-  if @jump is some(clicked) { times.push(clicked.ends_at) }
-  if @is_focused {
-    in_view = @items.in_view(@viewport)
-    for done, index in in_view {
-      invariant every time in times {
-        time <= @now or time == MonotonicTime.distant_future() or @changes_by(time)
-      }
-
-      invariant every at in in_view[..done] {
-        every time: MonotonicTime {
-          if @progresses_by(@items.all[at], time) {
-            any each in times { @now < each <= time }
-          }
-        }
-      }
-
-      remaining =
-        @ledger.time_to_progress(@items.all[index], @viewport, @options.exposure) else continue
-      times.push(reading_from + remaining)
-    }
-  }
-
-  prove every time: MonotonicTime {
-    if @changes_by(time) {
-      any each in times { @now < each <= time }
-    }
-  }
-
-  times.filter(time => time > @now).min()
-}
-
-// The claims above use these definitions, which are never compiled. The opaque ones would slow down
-// the proofs that don't need them.
-
 spec fn Tracker.has_layout(self, layout: Layout) -> Bool {
   identical(@outline, layout.outline) and identical(@items, layout.items)
 }
@@ -617,87 +472,8 @@ spec fn follows_pace(before: Tracker, event: Event, after: Tracker) -> Bool {
   pace.adds_scroll(before.pace, distance, before.viewport.height, after.now, after.pace)
 }
 
-// The report has just the ids that became seen, once each, and nothing became unseen.
-spec fn reports_once(before: Ledger, after: Ledger, report: [Text]) -> Bool {
-  every id: Text {
-    report.count(each => each == id) == Int(after.has_seen(id)) - Int(before.has_seen(id))
-  }
-}
-
-// How much of the time from the last update until then is spent focused and not flying.
-internal spec fn Tracker.reading_time(self, until: MonotonicTime) -> Duration {
-  if @is_focused { max(until - @now - @pace.flying_time(@now), 0s) } else { 0s }
-}
-
-spec fn Tracker.shows_part(self, item: Item, index: Int) -> Bool {
-  @ledger.parts_of(item).shows(index, @viewport, @options.exposure)
-}
-
-spec fn Tracker.shows(self, id: Str) -> Bool {
-  any item in @items.all {
-    item.id == id and @ledger.parts_of(item).shows_any(@viewport, @options.exposure)
-  }
-}
-
-// Whether this is an item that isn't marked as read, and was showing for some reading time.
-spec fn Tracker.was_reading(self, id: Str, until: MonotonicTime) -> Bool {
-  @reading_time(until) > 0s
-    and @shows(id)
-    and any item in @items.all { item.id == id and not item.is_read }
-}
-
-// Each item that was showing has gained the reading time, and no other has gained any.
-spec fn credits_time(before: Tracker, after: Ledger, now: MonotonicTime) -> Bool {
-  opaque
-
-  every id: Text {
-    after.visible_time(id)
-      == before.visible_time(id) + if before.shows(id) { before.reading_time(now) } else { 0s }
-  }
-}
-
-spec fn Tracker.has_progress(self, item: Item, progress: Progress) -> Bool {
-  total = @ledger.parts_of(item).count
-  finished = range_list(0, total).count(k => @ledger.part_time(item.id, k) >= @options.seen_after)
-  is_done = item.is_read or (@has_seen(item.id) and not @ledger.must_reread(item.id))
-  progress.total == total and progress.finished == if is_done { total } else { finished }
-}
-
-// How much time a part will have had by then, if its item isn't marked as read.
-spec fn Tracker.part_time_by(self, item: Item, index: Int, until: MonotonicTime) -> Duration {
-  @ledger.part_time(item.id, index)
-    + if @shows_part(item, index) { @reading_time(until) } else { 0s }
-}
-
-// Each part that was showing has gained the reading time, unless its item is marked as read. No
-// other part has gained any.
-spec fn credits_parts(before: Tracker, after: Ledger, id: Str, now: MonotonicTime) -> Bool {
-  opaque
-
-  earlier = before.ledger
-  if before.items.find(id) is some(at) and before.was_reading(id, now) {
-    item = before.items.all[at]
-    return after.kept_count(id) == earlier.parts_of(item).count
-      and every k: Int { after.part_time(id, k) == before.part_time_by(item, k, now) }
-  }
-
-  after.kept_count(id) == earlier.kept_count(id)
-    and every k: Int { after.part_time(id, k) == earlier.part_time(id, k) }
-}
-
 internal spec fn Tracker.is_edit_of(self, id: Str, event: Event) -> Bool {
   event is :edited(edited) and edited == id and @items.find(id) is not none
-}
-
-// The item's countable time has grown as its visible time has, unless it's marked as read. If it
-// had to be reread, it still does, unless it has now been read through.
-spec fn credits_countable(before: Tracker, after: Ledger, id: Str, now: MonotonicTime) -> Bool {
-  opaque
-
-  gain = if before.was_reading(id, now) { before.reading_time(now) } else { 0s }
-  is_done = before.items.find(id) is some(at) and before.reads_through(before.items.all[at], now)
-  after.countable_time(id) == before.ledger.countable_time(id) + gain
-    and after.must_reread(id) == (before.ledger.must_reread(id) and not is_done)
 }
 
 // Whether the layout gives the item a height that doesn't suit the parts that it keeps by then.
@@ -712,24 +488,6 @@ spec fn Tracker.must_divide(self, id: Str, layout: Layout, until: MonotonicTime)
     parts.is_misfit(kept, has_finished_part, layout.items.all[index].extent, @options.part_height)
   } else {
     @ledger.misfits(layout.items.all[index])
-  }
-}
-
-// An unread item that has never been reported is reported just when it's read through.
-spec fn reports_when_due(before: Tracker, report: [Text], now: MonotonicTime) -> Bool {
-  opaque
-
-  every item in before.items.all { report.has(item.id) == before.is_due(item, now) }
-}
-
-spec fn Tracker.is_due(self, item: Item, now: MonotonicTime) -> Bool {
-  @ledger.is_unread(item) and not @has_seen(item.id) and @reads_through(item, now)
-}
-
-// Whether the item is being read, and by then none of its parts is short of its time.
-spec fn Tracker.reads_through(self, item: Item, now: MonotonicTime) -> Bool {
-  @was_reading(item.id, now) and every k in 0..@ledger.parts_of(item).count {
-    @part_time_by(item, k, now) >= @options.seen_after
   }
 }
 
@@ -776,29 +534,4 @@ spec fn Tracker.has_fresh_jump(self, id: Str) -> Bool {
   }
 
   @jump is some(clicked) and clicked.section_id == id and clicked.ends_at == @now + rest
-}
-
-// Whether waiting until then would end the flying or a jump, or finish a part of an unread item.
-spec fn Tracker.changes_by(self, time: MonotonicTime) -> Bool {
-  if 0s < @pace.flying_time(@now) <= time - @now { return true }
-  if @jump is some(clicked) and @now < clicked.ends_at <= time { return true }
-  any item in @items.all { @progresses_by(item, time) }
-}
-
-spec fn Tracker.progresses_by(self, item: Item, time: MonotonicTime) -> Bool {
-  opaque
-
-  @reading_time(time) > 0s and any k: Int {
-    @shows_part(item, k)
-      and @ledger.offers(item, k)
-      and @ledger.part_time(item.id, k) + @reading_time(time) >= @options.seen_after
-  }
-}
-
-// Whether this is the first time at which waiting changes anything, or else the end of the clock.
-spec fn Tracker.wakes_in_time(self, wake_at: MonotonicTime?) -> Bool {
-  wake = wake_at else return every time: MonotonicTime { not @changes_by(time) }
-  wake > @now
-    and (@changes_by(wake) or wake == MonotonicTime.distant_future())
-    and every time: MonotonicTime { time >= wake or not @changes_by(time) }
 }

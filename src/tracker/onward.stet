@@ -1,6 +1,34 @@
 // Finds the part that "continue reading" leads to.
 part of reading
 
+// Where to scroll to continue reading, or none if nothing is unread. It passes over parts that
+// wouldn't be visible there, such as one that's stuck behind a header, unless that's all of them.
+pub fn Tracker.continue_target(self) -> Length? {
+  claim never panics
+  claim (result is none) == every item in @items.all { not @ledger.is_unread(item) }
+  claim if result is some(target) { @is_first_target(target, @can_go_on()) }
+  claim if @can_go_on() {
+    result is some(target) and @shows_candidate(@viewport.scrolled_to(target))
+  }
+
+  first = @items.all[try @unread.first()]
+  for done, index in @unread.indexes {
+    invariant every i in 0..(@unread.indexes.get(done) else @items.all.size) {
+      every k: Int { not @leads_to(@items.all[i], k) }
+    }
+
+    item = @items.all[index]
+    if @first_reachable(item) is some(candidate) {
+      proof first_choice_is_target(self, index, candidate, true)
+      return @part_target(item, candidate)
+    }
+  }
+
+  prove not @can_go_on()
+  proof first_choice_is_target(self, @unread.indexes[0], @ledger.candidates(first)[0], false)
+  @part_target(first, @ledger.candidates(first)[0])
+}
+
 // The first of an unread item's candidates that would be visible at its own target.
 fn Tracker.first_reachable(self, item: Item) -> Size? {
   proved require @ledger.is_unread(item)
