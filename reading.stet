@@ -7,7 +7,6 @@ pub module
 
 import ./src/geometry
 import ./src/items { Items }
-import ./src/jump { Jump }
 import ./src/ledger { Ledger }
 import ./src/outline { Outline }
 import ./src/pace { Pace }
@@ -16,7 +15,7 @@ import ./src/unread { Unread }
 import ./src/viewport { Viewport }
 import ./src/visit { Visit }
 
-part src/tracker/onward, src/tracker/time, src/tracker/waking, src/proofs/credit
+part src/tracker/jump, src/tracker/onward, src/tracker/time, src/tracker/waking, src/proofs/credit
 
 pub type Position = geometry.Position
 pub type Length = geometry.Length
@@ -29,7 +28,6 @@ pub type Exposure = items.Exposure
 pub type PartHeight = parts.PartHeight
 pub type Progress = ledger.Progress
 pub type PaceOptions = pace.PaceOptions
-pub type JumpOptions = jump.JumpOptions
 pub type UnreadCounts = unread.UnreadCounts
 pub type Divider = visit.Divider
 
@@ -74,6 +72,13 @@ pub data Options {
   // When the jump to a clicked entry is over.
   jump: JumpOptions = JumpOptions {},
 } where seen_after > 0s
+
+// How long the window has to be still for a jump to be over.
+pub data JumpOptions {
+  rest_at_target: Duration = 250ms,
+  // This is longer, since a pause short of the target is usually a busy page.
+  rest_elsewhere: Duration = 1s,
+} where rest_at_target > 0s and rest_elsewhere > 0s
 
 pub type Event =
   // The position in the document of the window's top edge.
@@ -317,7 +322,7 @@ pub fn Tracker.update(edit self, take event: Event, now: MonotonicTime) -> Place
   claim @wakes_in_time(result.wake_at)
 
   newly_seen = @advance(max(now, @now))
-  @drop_stale_jump()
+  @jump_before_event(event)
   distance = @jump_distance()
   spec advanced = @ledger
   @apply(event)
@@ -326,8 +331,7 @@ pub fn Tracker.update(edit self, take event: Event, now: MonotonicTime) -> Place
   proof keeps_credit(old self, advanced, @ledger, now)
   proof unread.first_agrees(@unread, @items, @ledger)
 
-  if @jump_distance() != distance { @prolong_jump() }
-  @drop_stale_jump()
+  @jump_after_event(distance)
   @place(newly_seen)
 }
 
@@ -362,6 +366,7 @@ fn Tracker.target_for(self, position: Position) -> Length {
   @viewport.target_for(position, @outline.length)
 }
 
+// Applies the event to everything but the jump.
 fn Tracker.apply(edit self, take event: Event) {
   match take event {
     :scrolled(scroll) => @scroll_to(scroll)
@@ -371,10 +376,8 @@ fn Tracker.apply(edit self, take event: Event) {
     :edited(id) => @start_over(id)
     :focused => @is_focused = true
     :blurred => @is_focused = false
-    :clicked(id) => @start_jump(id)
-    :interrupted => if edit @jump is some(clicked) { clicked.ends_at = @now }
     :new_visit => @visit = Visit(@items, @unread.first())
-    :tick => {}
+    :clicked(_) | :interrupted | :tick => {}
   }
 }
 
@@ -382,7 +385,6 @@ fn Tracker.lay_out(edit self, take layout: Layout, scroll: Position) {
   @ledger.follow(layout.items)
   @unread = Unread(layout.items, @ledger)
   @visit.follow(@items, layout.items, @unread.first(), @ledger)
-  if @jump is some(clicked) and layout.outline.find(clicked.section_id) is none { @jump = none }
   @outline = layout.outline
   @items = layout.items
   @viewport.scroll = scroll
@@ -399,42 +401,6 @@ fn Tracker.scroll_to(edit self, scroll: Position) {
   if scroll == @viewport.scroll { return }
   @pace.scroll((scroll - @viewport.scroll).abs(), @viewport.height, @now)
   @viewport.scroll = scroll
-  if @jump is some(clicked) and not clicked.is_under_way(@now) { @jump = none }
-}
-
-// Starts a jump, which will end if the window stays where it is now.
-fn Tracker.start_jump(edit self, section_id: Str) {
-  target = @scroll_target(section_id) else return
-  @jump = Jump { section_id, ends_at: @now + @options.jump.rest(target == @viewport.scroll) }
-}
-
-// How far the window is from the clicked entry's target. Either of them may move.
-fn Tracker.jump_distance(self) -> Int? {
-  claim if @jump is some(latest) and @scroll_target(latest.section_id) is some(position) {
-    result is some(distance) and @viewport.scroll + distance == position
-  }
-
-  clicked = try @jump
-  target = try @scroll_target(clicked.section_id)
-  target - @viewport.scroll
-}
-
-fn Tracker.prolong_jump(edit self) {
-  if @jump is some(clicked) and clicked.is_under_way(@now) { @start_jump(clicked.section_id) }
-}
-
-// After its jump, an entry keeps the highlight until the next scroll, since several short sections
-// may share one scroll position. But it has to be in view, or as near to that as scrolling gets.
-fn Tracker.drop_stale_jump(edit self) {
-  clicked = @jump else return
-  if clicked.is_under_way(@now) or @jump_distance() == 0 { return }
-  index = @outline.find(clicked.section_id) else panic("a jump's section is in the outline")
-  if @viewport.side_of(@outline.headings[index].extent) is not :in_view { @jump = none }
-}
-
-fn Tracker.highlighted_index(self) -> Size? {
-  if @jump is some(clicked) { return @outline.find(clicked.section_id) }
-  @outline.current(@viewport, @options.line_percent)
 }
 
 fn Tracker.place(self, take newly_seen: List<Text>) -> Place {
@@ -489,49 +455,4 @@ spec fn Tracker.must_divide(self, id: Str, layout: Layout, until: MonotonicTime)
   } else {
     @ledger.misfits(layout.items.all[index])
   }
-}
-
-// A click starts a jump, and each movement prolongs it. Only the reader or the loss of its section
-// can cut it short. Once it's over, the entry keeps the highlight until there's a scroll, or its
-// section is out of view and the window is off its target.
-spec fn keeps_jump(before: Tracker, event: Event, after: Tracker) -> Bool {
-  if event is :clicked(id) and before.has_section(id) { return after.has_fresh_jump(id) }
-  clicked = before.jump else return after.jump is none
-  if not after.has_section(clicked.section_id) { return after.jump is none }
-  has_rested = after.now >= clicked.ends_at
-  if not has_rested and event is not :interrupted {
-    is_still = after.jump_distance() == before.jump_distance()
-    return if is_still { after.jump == clicked } else { after.has_fresh_jump(clicked.section_id) }
-  }
-
-  has_scrolled = event is :scrolled(scroll) and scroll != before.viewport.scroll
-  is_held = before.can_hold(clicked.section_id) and after.can_hold(clicked.section_id)
-  if has_scrolled or not is_held { return after.jump is none }
-  after.jump is some(kept) and kept.section_id == clicked.section_id and kept.ends_at <= after.now
-}
-
-spec fn Tracker.can_hold(self, id: Str) -> Bool {
-  @has_in_view(id) or @scroll_target(id) == @viewport.scroll
-}
-
-spec fn Tracker.has_in_view(self, id: Str) -> Bool {
-  any heading in @outline.headings {
-    heading.id == id and @viewport.side_of(heading.extent) == :in_view
-  }
-}
-
-spec fn Tracker.has_section(self, id: Str) -> Bool {
-  any heading in @outline.headings { heading.id == id }
-}
-
-// Whether there's a jump to this section, which has a whole rest still to come.
-spec fn Tracker.has_fresh_jump(self, id: Str) -> Bool {
-  rests = @options.jump
-  rest = if @scroll_target(id) == @viewport.scroll {
-    rests.rest_at_target
-  } else {
-    rests.rest_elsewhere
-  }
-
-  @jump is some(clicked) and clicked.section_id == id and clicked.ends_at == @now + rest
 }
