@@ -83,11 +83,11 @@ pub fn update_marked_items(
 
   // No report is ever waiting to go off. An item that's reported still had a part to finish.
   claim every item in start.items.all {
-    if result.has(item.id) { not start.ledger.has_finished(item) }
+    if result.has(item.id) { not start.ledger.are_all_parts_finished(item) }
   }
 
   prove every item in start.items.all {
-    not (start.ledger.is_unread(item) and start.ledger.has_finished(item))
+    not (start.ledger.is_unread(item) and start.ledger.are_all_parts_finished(item))
   }
 
   tracker.update(event, now).newly_seen
@@ -137,7 +137,7 @@ pub fn continue_reading(edit tracker: Tracker, pressed_at: MonotonicTime, until:
 
   proved require tracker.is_focused and is_long_wait(tracker, pressed_at, until)
 
-  // The button is never stuck, so long as any candidate would be visible at its target.
+  // The button is never stuck, so long as any unfinished part would be visible at its target.
   claim if start.can_go_on() {
     any item in start.items.all {
       any k in 0..start.ledger.parts_of(item).count { has_progressed(start, tracker, item, k) }
@@ -156,7 +156,7 @@ fn wait_at(edit tracker: Tracker, scroll: Position, from: MonotonicTime, until: 
 
   claim every item in start.items.all {
     every k in 0..start.ledger.parts_of(item).count {
-      if start.ledger.offers(item, k)
+      if start.ledger.is_unfinished_part(item, k)
           and start.ledger.parts_of(item).shows(k, there, start.options.exposure) {
         has_progressed(start, tracker, item, k)
       }

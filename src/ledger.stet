@@ -32,7 +32,7 @@ pub type Ledger {
   claim every id in @to_reread { @seen.has(id) }
   // An unread item always has a part to finish.
   claim every id, times in @times {
-    if are_finished(times.parts, @seen_after) { @seen.has(id) and not @to_reread.has(id) }
+    if are_all_finished(times.parts, @seen_after) { @seen.has(id) and not @to_reread.has(id) }
   }
 
 pub fn Ledger.new(seen_after: Duration, part_height: PartHeight?) -> Ledger {
@@ -64,7 +64,7 @@ pub fn Ledger.parts_of(self, item: Item) -> Parts {
   Parts { whole: item.extent, count: if fresh > 0 and kept > 0 { kept } else { fresh } }
 }
 
-fn are_finished(times: [Duration], seen_after: Duration) -> Bool {
+fn are_all_finished(times: [Duration], seen_after: Duration) -> Bool {
   not times.is_empty() and times.all(time => time >= seen_after)
 }
 
@@ -89,13 +89,13 @@ pub fn Ledger.progress(self, item: Item) -> Progress {
   Progress { finished: @part_times(item.id).count(time => time >= @seen_after), total }
 }
 
-// The indexes of the parts that an unread item offers to a reader who wants to go on.
-pub fn Ledger.candidates(self, item: Item) -> List<Size> {
+// The indexes of an unread item's unfinished parts, from the top down.
+pub fn Ledger.unfinished_parts(self, item: Item) -> List<Size> {
   proved require @is_unread(item)
 
   claim not result.is_empty() and items.is_rising(result)
-  claim every k in result { @offers(item, k) }
-  claim every k in 0..@parts_of(item).count { result.has(k) == @offers(item, k) }
+  claim every k in result { @is_unfinished_part(item, k) }
+  claim every k in 0..@parts_of(item).count { result.has(k) == @is_unfinished_part(item, k) }
 
   times = @part_times(item.id)
   var indexes = List<Size>()
@@ -141,7 +141,7 @@ pub fn Ledger.credit(
     times.parts[index] += elapsed
   }
 
-  if not was_unread or not are_finished(times.parts, @seen_after) { return :unchanged }
+  if not was_unread or not are_all_finished(times.parts, @seen_after) { return :unchanged }
   if @to_reread.swap_remove(item.id) { return :reread }
   @seen.add(item.id)
   :seen
@@ -171,8 +171,8 @@ pub fn Ledger.follow(edit self, items: Items) {
     }
 
     edit times = @times.get(item.id) else continue
-    has_finished_part = times.parts.any(time => time >= @seen_after)
-    if not parts.can_keep(times.parts.size, has_finished_part, item.extent, @part_height) {
+    is_any_part_finished = times.parts.any(time => time >= @seen_after)
+    if not parts.can_keep(times.parts.size, is_any_part_finished, item.extent, @part_height) {
       times.parts = []
     }
   }
@@ -202,12 +202,14 @@ pub fn Ledger.time_to_progress(
 
   claim if result is some(wait) {
     any k in 0..divided.count {
-      divided.shows(k, viewport, exposure) and @offers(item, k) and wait == @time_left(item.id, k)
+      divided.shows(k, viewport, exposure)
+        and @is_unfinished_part(item, k)
+        and wait == @time_left(item.id, k)
     }
   }
 
   claim every k in 0..divided.count {
-    if divided.shows(k, viewport, exposure) and @offers(item, k) {
+    if divided.shows(k, viewport, exposure) and @is_unfinished_part(item, k) {
       result is some(wait) and wait <= @time_left(item.id, k)
     }
   }
@@ -252,16 +254,16 @@ pub proof fn times_decide(one: Ledger, other: Ledger, item: Item) {
   claim one.is_level_with(other, item)
 }
 
-pub spec fn Ledger.has_finished(self, item: Item) -> Bool {
+pub spec fn Ledger.are_all_parts_finished(self, item: Item) -> Bool {
   every k in 0..@parts_of(item).count { @part_time(item.id, k) >= @seen_after }
 }
 
-pub spec fn Ledger.has_finished_part(self, id: Str) -> Bool {
+pub spec fn Ledger.is_any_part_finished(self, id: Str) -> Bool {
   any k in 0..@kept_count(id) { @part_time(id, k) >= @seen_after }
 }
 
 // Whether this is an unfinished part of an unread item.
-pub spec fn Ledger.offers(self, item: Item, index: Int) -> Bool {
+pub spec fn Ledger.is_unfinished_part(self, item: Item, index: Int) -> Bool {
   @is_unread(item)
     and 0 <= index < @parts_of(item).count
     and @part_time(item.id, index) < @seen_after
@@ -310,9 +312,11 @@ pub spec fn credits(
     and after.countable_time(item.id) == before.countable_time(item.id) + gain
     and after.kept_count(item.id)
       == (if item.is_read { before.kept_count(item.id) } else { divided.count })
-    and after.must_reread(item.id) == (before.must_reread(item.id) and not after.has_finished(item))
+    and after.must_reread(item.id)
+      == (before.must_reread(item.id) and not after.are_all_parts_finished(item))
     and after.has_seen(item.id)
-      == (before.has_seen(item.id) or (before.is_unread(item) and after.has_finished(item)))
+      == (before.has_seen(item.id)
+        or (before.is_unread(item) and after.are_all_parts_finished(item)))
     and every k: Int {
       after.part_time(item.id, k)
         == before.part_time(item.id, k)
@@ -321,7 +325,7 @@ pub spec fn credits(
 }
 
 pub spec fn Ledger.misfits(self, item: Item) -> Bool {
-  parts.is_misfit(@kept_count(item.id), @has_finished_part(item.id), item.extent, @part_height)
+  parts.is_misfit(@kept_count(item.id), @is_any_part_finished(item.id), item.extent, @part_height)
 }
 
 // Just the items that don't suit their parts in this layout have lost their parts' times.
@@ -347,7 +351,7 @@ pub spec fn Ledger.goes_by_heights(self, items: Items) -> Bool {
   opaque
 
   every item in items.all {
-    @has_finished_part(item.id)
+    @is_any_part_finished(item.id)
       or @parts_of(item).count == parts.count_for(item.extent, @part_height)
   }
 }

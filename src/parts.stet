@@ -28,15 +28,15 @@ pub fn count_for(extent: Extent, part_height: PartHeight?) -> PartCount {
 // phone would explain means that there's new text.
 pub fn can_keep(
   count: Size,
-  has_finished_part: Bool,
+  is_any_part_finished: Bool,
   extent: Extent,
   part_height: PartHeight?,
 ) -> Bool {
-  claim result == not is_misfit(count, has_finished_part, extent, part_height)
+  claim result == not is_misfit(count, is_any_part_finished, extent, part_height)
 
   if extent.size() == 0 { return true }
   fresh = count_for(extent, part_height)
-  if has_finished_part { count <= extent.size() and fresh <= 3 * count } else { fresh == count }
+  if is_any_part_finished { count <= extent.size() and fresh <= 3 * count } else { fresh == count }
 }
 
 // The parts aren't stored, so they cost nothing until they're looked at.
@@ -114,11 +114,11 @@ pub spec fn Parts.shows_any(self, viewport: Viewport, exposure: Exposure) -> Boo
 
 pub spec fn is_misfit(
   count: Int,
-  has_finished_part: Bool,
+  is_any_part_finished: Bool,
   extent: Extent,
   part_height: PartHeight?,
 ) -> Bool {
-  if not has_finished_part {
+  if not is_any_part_finished {
     return extent.top < extent.bottom and count_for(extent, part_height) != count
   }
 

@@ -259,16 +259,16 @@ fn Model.target_for(self, position: Int) -> Int {
 
 fn Model.target(self, number: Int?) -> Int? { @target_for((try @block(number)).top) }
 
-fn Model.candidates(self) -> List<Extent> {
+fn Model.unfinished_parts(self) -> List<Extent> {
   @unread().flat_map(block => @unfinished(block).map(k => @parts(block)[k]))
 }
 
 fn Model.reachable(self) -> List<Extent> {
-  @candidates().filter(extent => @is_visible_at(@target_for(extent.top), extent))
+  @unfinished_parts().filter(extent => @is_visible_at(@target_for(extent.top), extent))
 }
 
 fn Model.continue_target(self) -> Int? {
-  @target_for((try (@reachable() + @candidates()).first()).top)
+  @target_for((try (@reachable() + @unfinished_parts()).first()).top)
 }
 
 fn Model.distance_to_go(self) -> Int? { @target(@clicked).map(target => target - @scroll) }

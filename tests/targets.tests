@@ -28,7 +28,7 @@ test "the divider's target follows a stand-in, and goes when the divider does" {
   expect tracker.divider_target() is none
 }
 
-test "an item that's stuck behind the header is offered last" {
+test "an item that's stuck behind the header is left until last" {
   layout = document([item("a", 0, 60), item("b", 2000, 2080), item("c", 9900, 9980)])
 
   var tracker = open(layout, height: 800, covers: [Extent(0, 100)])

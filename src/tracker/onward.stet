@@ -8,7 +8,7 @@ pub fn Tracker.continue_target(self) -> Length? {
   claim (result is none) == every item in @items.all { not @ledger.is_unread(item) }
   claim if result is some(target) { @is_first_target(target, @can_go_on()) }
   claim if @can_go_on() {
-    result is some(target) and @shows_candidate(@viewport.scrolled_to(target))
+    result is some(target) and @shows_unfinished_part(@viewport.scrolled_to(target))
   }
 
   first = @items.all[try @unread.first()]
@@ -18,18 +18,19 @@ pub fn Tracker.continue_target(self) -> Length? {
     }
 
     item = @items.all[index]
-    if @first_reachable(item) is some(candidate) {
-      proof first_choice_is_target(self, index, candidate, true)
-      return @part_target(item, candidate)
+    if @first_reachable(item) is some(part_index) {
+      proof first_unfinished_is_target(self, index, part_index, true)
+      return @part_target(item, part_index)
     }
   }
 
   prove not @can_go_on()
-  proof first_choice_is_target(self, @unread.indexes[0], @ledger.candidates(first)[0], false)
-  @part_target(first, @ledger.candidates(first)[0])
+  first_part = @ledger.unfinished_parts(first)[0]
+  proof first_unfinished_is_target(self, @unread.indexes[0], first_part, false)
+  @part_target(first, first_part)
 }
 
-// The first of an unread item's candidates that would be visible at its own target.
+// The first of an unread item's unfinished parts that would be visible at its own target.
 fn Tracker.first_reachable(self, item: Item) -> Size? {
   proved require @ledger.is_unread(item)
 
@@ -38,7 +39,7 @@ fn Tracker.first_reachable(self, item: Item) -> Size? {
 
   divided = @ledger.parts_of(item)
   if not @may_reach(divided) { return none }
-  @ledger.candidates(item).first_where(index => @can_reach(divided.at(index)))
+  @ledger.unfinished_parts(item).first_where(index => @can_reach(divided.at(index)))
 }
 
 fn Tracker.can_reach(self, extent: Extent) -> Bool {
@@ -80,9 +81,9 @@ spec fn Tracker.shows_at_target(self, extent: Extent) -> Bool {
   items.shows_enough(extent, there, @options.exposure)
 }
 
-// Whether this part is a candidate, and would be visible at its target.
+// Whether this is an unfinished part of an unread item, and would be visible at its target.
 spec fn Tracker.leads_to(self, item: Item, index: Int) -> Bool {
-  @ledger.offers(item, index) and @shows_at_target(@ledger.parts_of(item).at(index))
+  @ledger.is_unfinished_part(item, index) and @shows_at_target(@ledger.parts_of(item).at(index))
 }
 
 internal spec fn Tracker.can_go_on(self) -> Bool {
@@ -91,39 +92,42 @@ internal spec fn Tracker.can_go_on(self) -> Bool {
   }
 }
 
-internal spec fn Tracker.shows_candidate(self, viewport: Viewport) -> Bool {
+internal spec fn Tracker.shows_unfinished_part(self, viewport: Viewport) -> Bool {
   any item in @items.all {
     any k in 0..@ledger.parts_of(item).count {
-      @ledger.offers(item, k) and @ledger.parts_of(item).shows(k, viewport, @options.exposure)
+      @ledger.is_unfinished_part(item, k)
+        and @ledger.parts_of(item).shows(k, viewport, @options.exposure)
     }
   }
 }
 
-spec fn Tracker.is_choice(self, item: Item, index: Int, must_show: Bool) -> Bool {
-  if must_show { @leads_to(item, index) } else { @ledger.offers(item, index) }
+// Whether this part is unfinished, and with `must_show`, would also be visible at its target.
+spec fn Tracker.is_unfinished_part(self, item: Item, index: Int, must_show: Bool) -> Bool {
+  if must_show { @leads_to(item, index) } else { @ledger.is_unfinished_part(item, index) }
 }
 
-// Whether this part of the item at this place is the first candidate, or the first that would be
-// visible at its target.
-spec fn Tracker.is_first_choice(self, at: Int, index: Int, must_show: Bool) -> Bool {
+// Whether this part of the item at this place is the first unfinished one, or the first that would
+// be visible at its target.
+spec fn Tracker.is_first_unfinished(self, at: Int, index: Int, must_show: Bool) -> Bool {
   item = @items.all.get(at) else return false
-  @is_choice(item, index, must_show)
-    and (every k in 0..index { not @is_choice(item, k, must_show) })
+  @is_unfinished_part(item, index, must_show)
+    and (every k in 0..index { not @is_unfinished_part(item, k, must_show) })
     and every i in 0..at {
-      every k: Int { not @is_choice(@items.all[i], k, must_show) }
+      every k: Int { not @is_unfinished_part(@items.all[i], k, must_show) }
     }
 }
 
 spec fn Tracker.is_first_target(self, target: Int, must_show: Bool) -> Bool {
   any i, item in @items.all {
     any k in 0..@ledger.parts_of(item).count {
-      @is_first_choice(i, k, must_show) and target == @target_for(@ledger.parts_of(item).at(k).top)
+      @is_first_unfinished(i, k, must_show)
+        and target == @target_for(@ledger.parts_of(item).at(k).top)
     }
   }
 }
 
-proof fn first_choice_is_target(tracker: Tracker, at: Int, index: Int, must_show: Bool) {
-  require tracker.is_first_choice(at, index, must_show)
+proof fn first_unfinished_is_target(tracker: Tracker, at: Int, index: Int, must_show: Bool) {
+  require tracker.is_first_unfinished(at, index, must_show)
 
   claim tracker.is_first_target(tracker.part_target(tracker.items.all[at], index), must_show)
   claim if must_show { tracker.can_go_on() }

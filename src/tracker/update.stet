@@ -222,8 +222,13 @@ spec fn Tracker.must_divide(self, id: Str, layout: Layout, until: MonotonicTime)
   if @items.find(id) is some(at) and @was_reading(id, until) {
     item = @items.all[at]
     kept = @ledger.parts_of(item).count
-    has_finished_part = any k in 0..kept { @part_time_by(item, k, until) >= @options.seen_after }
-    parts.is_misfit(kept, has_finished_part, layout.items.all[index].extent, @options.part_height)
+    is_any_part_finished = any k in 0..kept { @part_time_by(item, k, until) >= @options.seen_after }
+    parts.is_misfit(
+      kept,
+      is_any_part_finished,
+      layout.items.all[index].extent,
+      @options.part_height,
+    )
   } else {
     @ledger.misfits(layout.items.all[index])
   }

@@ -57,7 +57,7 @@ spec fn Tracker.progresses_by(self, item: Item, time: MonotonicTime) -> Bool {
 
   @reading_time(time) > 0s and any k: Int {
     @shows_part(item, k)
-      and @ledger.offers(item, k)
+      and @ledger.is_unfinished_part(item, k)
       and @ledger.part_time(item.id, k) + @reading_time(time) >= @options.seen_after
   }
 }
