@@ -44,8 +44,8 @@ pub fn update_whole_items(
   // reread.
   claim every id: Text {
     is_marked = any item in start.items.all { item.id == id and item.is_read }
-    if is_plain(start, id) and not is_marked and not start.is_edit_of(id, old event) {
-      is_plain(tracker, id)
+    if all_time_counts(start, id) and not is_marked and not start.is_edit_of(id, old event) {
+      all_time_counts(tracker, id)
     }
   }
 
@@ -59,7 +59,8 @@ pub fn update_whole_items(
   tracker.update(event, now).newly_seen
 }
 
-spec fn is_plain(tracker: Tracker, id: Str) -> Bool {
+// Whether all of the item's visible time counts toward reading it, and it isn't to be reread.
+spec fn all_time_counts(tracker: Tracker, id: Str) -> Bool {
   tracker.ledger.countable_time(id) == tracker.visible_time(id)
     and not tracker.ledger.must_reread(id)
 }
@@ -121,10 +122,10 @@ pub fn edit_one(edit tracker: Tracker, edit twin: Tracker, id: Str, now: Monoton
   edited = tracker.update(:edited(id), now)
   ticked = twin.update(:tick, now)
   prove every item in start.items.all {
-    item.id == id or tracker.ledger.is_level_with(twin.ledger, item)
+    item.id == id or tracker.ledger.has_same_progress(twin.ledger, item)
   } by {
     if item.id != id {
-      reading.same_credit(
+      reading.same_time_gives_same_progress(
         start, tracker.ledger, twin.ledger, edited.newly_seen, ticked.newly_seen, now, item,
       )
     }

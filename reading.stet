@@ -19,7 +19,7 @@ import ./src/viewport { Viewport }
 import ./src/visit { Visit }
 
 part src/tracker/state, src/tracker/update, src/tracker/time, src/tracker/jump
-part src/tracker/waking, src/tracker/targets, src/tracker/onward, src/proofs/credit
+part src/tracker/waking, src/tracker/targets, src/tracker/onward, src/proofs/added_time
 
 pub type Position = geometry.Position
 pub type Length = geometry.Length

@@ -107,7 +107,7 @@ pub fn Ledger.unfinished_parts(self, item: Item) -> List<Size> {
 }
 
 // If an item has any visible parts, adds to its time, and to theirs unless it's marked as read.
-pub fn Ledger.credit(
+pub fn Ledger.add_time(
   edit self,
   item: Item,
   elapsed: Duration,
@@ -116,7 +116,7 @@ pub fn Ledger.credit(
 ) -> Outcome {
   proved require elapsed > 0s
 
-  claim credits(old self, self, item, elapsed, viewport, exposure)
+  claim adds_time_to_item(old self, self, item, elapsed, viewport, exposure)
   claim (result is :seen) == (@has_seen(item.id) and not (old self).has_seen(item.id))
   claim (result is :reread) == ((old self).must_reread(item.id) and not @must_reread(item.id))
   claim every id: Text { id == item.id or agree_on(id, old self, self) }
@@ -154,7 +154,8 @@ pub fn Ledger.follow(edit self, items: Items) {
     @visible_time(id) == (old self).visible_time(id) and @has_seen(id) == (old self).has_seen(id)
   }
 
-  claim every id: Text { agree_on_edits(id, old self, self) }
+  claim every id: Text { @countable_time(id) == (old self).countable_time(id) }
+  claim every id: Text { @must_reread(id) == (old self).must_reread(id) }
   claim @seen_after == old @seen_after and @part_height == old @part_height
 
   // With no part height, every item has one part at any height, so none need be looked up.
@@ -241,7 +242,8 @@ pub spec fn Ledger.has_started_over(self, id: Str) -> Bool {
   @kept_count(id) == 0 and @countable_time(id) == 0s and @must_reread(id) == @has_seen(id)
 }
 
-pub spec fn Ledger.is_level_with(self, other: Ledger, item: Item) -> Bool {
+// Whether both give the item the same progress, and agree on whether it's unread.
+pub spec fn Ledger.has_same_progress(self, other: Ledger, item: Item) -> Bool {
   @progress(item) == other.progress(item) and @is_unread(item) == other.is_unread(item)
 }
 
@@ -251,7 +253,7 @@ pub proof fn times_decide(one: Ledger, other: Ledger, item: Item) {
   require one.kept_count(item.id) == other.kept_count(item.id)
   require every k: Int { one.part_time(item.id, k) == other.part_time(item.id, k) }
 
-  claim one.is_level_with(other, item)
+  claim one.has_same_progress(other, item)
 }
 
 pub spec fn Ledger.are_all_parts_finished(self, item: Item) -> Bool {
@@ -290,14 +292,9 @@ pub spec fn agree_on(id: Str, before: Ledger, after: Ledger) -> Bool {
     and after.must_reread(id) == before.must_reread(id)
 }
 
-pub spec fn agree_on_edits(id: Str, before: Ledger, after: Ledger) -> Bool {
-  after.countable_time(id) == before.countable_time(id)
-    and after.must_reread(id) == before.must_reread(id)
-}
-
 // The item has gained this time if any part is visible. So has each of those, unless it's marked as
 // read.
-pub spec fn credits(
+pub spec fn adds_time_to_item(
   before: Ledger,
   after: Ledger,
   item: Item,

@@ -26,10 +26,11 @@ fn Tracker.advance(edit self, now: MonotonicTime) -> List<Text> {
   claim reports_once(old @ledger, @ledger, result)
   claim every id in result { (old self).was_reading(id, now) }
   claim identical(self, Tracker { ..old self, now, ledger: @ledger, unread: @unread })
-  claim credits_time(old self, @ledger, now)
+  claim adds_visible_time(old self, @ledger, now)
   claim reports_when_due(old self, result, now)
-  claim every id: Text { credits_parts(old self, @ledger, id, now) }
-  claim every id: Text { credits_countable(old self, @ledger, id, now) }
+  claim every id: Text { adds_part_times(old self, @ledger, id, now) }
+  claim every id: Text { adds_countable_time(old self, @ledger, id, now) }
+  claim every id: Text { follows_rereading(old self, @ledger, id, now) }
 
   elapsed = now - max(@now, @pace.reading_from())
   @now = now
@@ -47,32 +48,40 @@ fn Tracker.advance(edit self, now: MonotonicTime) -> List<Text> {
       and @ledger.part_height == @options.part_height
     invariant every id: Text {
       if @items.find(id) is some(at) and in_view[..done].has(at) {
-        ledger.credits(old @ledger, @ledger, @items.all[at], elapsed, @viewport, @options.exposure)
+        ledger.adds_time_to_item(
+          old @ledger,
+          @ledger,
+          @items.all[at],
+          elapsed,
+          @viewport,
+          @options.exposure,
+        )
       } else {
         ledger.agree_on(id, old @ledger, @ledger)
       }
     }
 
     item = @items.all[index]
-    match @ledger.credit(item, elapsed, @viewport, @options.exposure) {
+    match @ledger.add_time(item, elapsed, @viewport, @options.exposure) {
       :seen => newly_seen.push(item.id)
       :reread => has_reread = true
       :unchanged => {}
     }
   }
 
-  prove every id: Text { (old self).has_credited(@ledger, id, elapsed) }
+  prove every id: Text { (old self).adds_time_by_id(@ledger, id, elapsed) }
   prove every id: Text {
     @ledger.visible_time(id)
         == (old self).visible_time(id) + (if (old self).shows(id) { elapsed } else { 0s })
-      and credits_parts(old self, @ledger, id, now)
-      and credits_countable(old self, @ledger, id, now)
+      and adds_part_times(old self, @ledger, id, now)
+      and adds_countable_time(old self, @ledger, id, now)
+      and follows_rereading(old self, @ledger, id, now)
       and newly_seen.has(id)
         == (@items.find(id) is some(at) and (old self).is_due(@items.all[at], now))
       and (not newly_seen.has(id)
         or ((old self).was_reading(id, now) and @ledger.visible_time(id) >= @options.seen_after))
   } by {
-    credit_of_id(old self, @ledger, id, now)
+    restate_added_time(old self, @ledger, id, now)
   }
 
   if has_reread or not newly_seen.is_empty() { @unread.drop_seen(@items, @viewport, @ledger) }
@@ -118,7 +127,7 @@ spec fn Tracker.reads_through(self, item: Item, now: MonotonicTime) -> Bool {
 }
 
 // Each item that was showing has gained the reading time, and no other has gained any.
-spec fn credits_time(before: Tracker, after: Ledger, now: MonotonicTime) -> Bool {
+spec fn adds_visible_time(before: Tracker, after: Ledger, now: MonotonicTime) -> Bool {
   opaque
 
   every id: Text {
@@ -129,7 +138,7 @@ spec fn credits_time(before: Tracker, after: Ledger, now: MonotonicTime) -> Bool
 
 // Each part that was showing has gained the reading time, unless its item is marked as read. No
 // other part has gained any.
-spec fn credits_parts(before: Tracker, after: Ledger, id: Str, now: MonotonicTime) -> Bool {
+spec fn adds_part_times(before: Tracker, after: Ledger, id: Str, now: MonotonicTime) -> Bool {
   opaque
 
   earlier = before.ledger
@@ -143,15 +152,20 @@ spec fn credits_parts(before: Tracker, after: Ledger, id: Str, now: MonotonicTim
     and every k: Int { after.part_time(id, k) == earlier.part_time(id, k) }
 }
 
-// The item's countable time has grown as its visible time has, unless it's marked as read. If it
-// had to be reread, it still does, unless it has now been read through.
-spec fn credits_countable(before: Tracker, after: Ledger, id: Str, now: MonotonicTime) -> Bool {
+// The item's countable time has grown as its visible time has, unless it's marked as read.
+spec fn adds_countable_time(before: Tracker, after: Ledger, id: Str, now: MonotonicTime) -> Bool {
   opaque
 
   gain = if before.was_reading(id, now) { before.reading_time(now) } else { 0s }
-  is_done = before.items.find(id) is some(at) and before.reads_through(before.items.all[at], now)
   after.countable_time(id) == before.ledger.countable_time(id) + gain
-    and after.must_reread(id) == (before.ledger.must_reread(id) and not is_done)
+}
+
+// The item has to be reread just if it had to be before, and hasn't now been read through.
+spec fn follows_rereading(before: Tracker, after: Ledger, id: Str, now: MonotonicTime) -> Bool {
+  opaque
+
+  is_done = before.items.find(id) is some(at) and before.reads_through(before.items.all[at], now)
+  after.must_reread(id) == (before.ledger.must_reread(id) and not is_done)
 }
 
 // The report has just the ids that became seen, once each, and nothing became unseen.

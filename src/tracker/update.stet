@@ -19,7 +19,7 @@ pub fn Tracker.update(edit self, take event: Event, now: MonotonicTime) -> Place
 
   // An item is reported once, when it has had enough visible time in a focused window.
   claim reports_once(old @ledger, @ledger, result.newly_seen)
-  claim credits_time(old self, @ledger, now)
+  claim adds_visible_time(old self, @ledger, now)
   claim reports_when_due(old self, result.newly_seen, now)
   claim every id in result.newly_seen { (old self).was_reading(id, now) }
   claim if not old @is_focused { result.newly_seen.is_empty() }
@@ -31,7 +31,7 @@ pub fn Tracker.update(edit self, take event: Event, now: MonotonicTime) -> Place
         or (event is :laid_out(layout, _) and (old self).must_divide(id, layout, now)) {
       @ledger.kept_count(id) == 0
     } else {
-      credits_parts(old self, @ledger, id, now)
+      adds_part_times(old self, @ledger, id, now)
     }
   }
 
@@ -40,7 +40,8 @@ pub fn Tracker.update(edit self, take event: Event, now: MonotonicTime) -> Place
     if (old self).is_edit_of(id, event) {
       @ledger.has_started_over(id)
     } else {
-      credits_countable(old self, @ledger, id, now)
+      adds_countable_time(old self, @ledger, id, now)
+        and follows_rereading(old self, @ledger, id, now)
     }
   }
 
@@ -135,7 +136,7 @@ pub fn Tracker.update(edit self, take event: Event, now: MonotonicTime) -> Place
   @apply(event)
 
   // These two steps only make the proof quicker.
-  proof keeps_credit(old self, advanced, @ledger, now)
+  proof event_keeps_added_time(old self, advanced, @ledger, now)
   proof unread.first_agrees(@unread, @items, @ledger)
 
   @jump_after_event(distance)

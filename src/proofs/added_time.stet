@@ -1,22 +1,24 @@
 // Takes what the ledger did for each item, and restates it in the words of the tracker's claims.
 part of reading
 
-// Whether the ledger has passed this much time for the id, as it should if the layout has it.
-spec fn Tracker.has_credited(self, after: Ledger, id: Str, elapsed: Duration) -> Bool {
+// `adds_time_to_item` if the layout has an item with this id, and otherwise nothing has changed.
+spec fn Tracker.adds_time_by_id(self, after: Ledger, id: Str, elapsed: Duration) -> Bool {
   at = @items.find(id) else return ledger.agree_on(id, @ledger, after)
-  ledger.credits(@ledger, after, @items.all[at], elapsed, @viewport, @options.exposure)
+  ledger.adds_time_to_item(@ledger, after, @items.all[at], elapsed, @viewport, @options.exposure)
 }
 
-proof fn credit_of_id(before: Tracker, after: Ledger, id: Str, now: MonotonicTime) {
+// What the ledger does for one item is what the claims on `advance` ask for its id.
+proof fn restate_added_time(before: Tracker, after: Ledger, id: Str, now: MonotonicTime) {
   spec elapsed = before.reading_time(now)
   spec is_new = after.has_seen(id) and not before.has_seen(id)
 
-  require elapsed > 0s and before.has_credited(after, id, elapsed)
+  require elapsed > 0s and before.adds_time_by_id(after, id, elapsed)
   require after.seen_after == before.options.seen_after
 
   claim after.visible_time(id)
     == before.visible_time(id) + if before.shows(id) { elapsed } else { 0s }
-  claim credits_parts(before, after, id, now) and credits_countable(before, after, id, now)
+  claim adds_part_times(before, after, id, now) and adds_countable_time(before, after, id, now)
+  claim follows_rereading(before, after, id, now)
   claim is_new == (before.items.find(id) is some(at) and before.is_due(before.items.all[at], now))
   claim if is_new {
     before.was_reading(id, now) and after.visible_time(id) >= before.options.seen_after
@@ -28,14 +30,26 @@ proof fn credit_of_id(before: Tracker, after: Ledger, id: Str, now: MonotonicTim
         .shows_any(before.viewport, before.options.exposure))
 }
 
-proof fn keeps_credit(before: Tracker, advanced: Ledger, after: Ledger, now: MonotonicTime) {
-  require credits_time(before, advanced, now)
+// What held once the time had passed still holds after an event that leaves its subject alone.
+proof fn event_keeps_added_time(
+  before: Tracker,
+  advanced: Ledger,
+  after: Ledger,
+  now: MonotonicTime,
+) {
+  require adds_visible_time(before, advanced, now)
   require every id: Text { after.visible_time(id) == advanced.visible_time(id) }
 
-  claim credits_time(before, after, now)
+  claim adds_visible_time(before, after, now)
   claim every id: Text {
-    if credits_countable(before, advanced, id, now) and ledger.agree_on_edits(id, advanced, after) {
-      credits_countable(before, after, id, now)
+    if after.countable_time(id) == advanced.countable_time(id) {
+      adds_countable_time(before, after, id, now) == adds_countable_time(before, advanced, id, now)
+    }
+  }
+
+  claim every id: Text {
+    if after.must_reread(id) == advanced.must_reread(id) {
+      follows_rereading(before, after, id, now) == follows_rereading(before, advanced, id, now)
     }
   }
 }
@@ -54,7 +68,7 @@ internal proof fn waiting_finishes(
   index: Int,
 ) {
   require before.items.all.has(item) and before.reading_time(now) >= before.options.seen_after
-  require credits_parts(before, after, item.id, now)
+  require adds_part_times(before, after, item.id, now)
 
   claim before.gets_through(after, item, index)
 
@@ -63,7 +77,7 @@ internal proof fn waiting_finishes(
 }
 
 // The claims on `update` leave no choice in what the time does for an item.
-internal proof fn same_credit(
+internal proof fn same_time_gives_same_progress(
   before: Tracker,
   one: Ledger,
   other: Ledger,
@@ -74,14 +88,15 @@ internal proof fn same_credit(
 ) {
   require before.items.all.has(item)
   require one.seen_after == other.seen_after and one.part_height == other.part_height
-  require credits_parts(before, one, item.id, now) and credits_parts(before, other, item.id, now)
-  require credits_countable(before, one, item.id, now)
-  require credits_countable(before, other, item.id, now)
+  require adds_part_times(before, one, item.id, now)
+    and adds_part_times(before, other, item.id, now)
+  require follows_rereading(before, one, item.id, now)
+  require follows_rereading(before, other, item.id, now)
   require reports_when_due(before, one_report, now) and reports_when_due(before, other_report, now)
   require reports_once(before.ledger, one, one_report)
   require reports_once(before.ledger, other, other_report)
 
-  claim one.is_level_with(other, item)
+  claim one.has_same_progress(other, item)
 
   prove one_report.has(item.id) == other_report.has(item.id)
 
