@@ -8,10 +8,21 @@ import ./viewport { Viewport }
 // How many of an item's parts are finished, and how many it has.
 pub data Progress { finished: Size, total: Size }
 
-// What some more time did for an item. Only `seen` is reported, since no item is reported twice.
-pub type Outcome = unchanged | seen | reread
+// How things stand with an item, whatever the layout says of it.
+pub type Status =
+  // It has never been read through.
+  | unreported
+  // It has been reported, and hasn't been edited since it was last read through.
+  | read_through
+  // It was reported and then edited. It's unread again, but won't be reported a second time.
+  | to_reread
 
-data Times {
+// What some more time did to an item's status.
+pub type Outcome = unchanged | newly_seen | reread
+
+// All that the ledger knows of one item.
+data Record {
+  status: Status = :unreported,
   visible: Duration = 0s,
   // How much of that has come since the item was last edited, and while it wasn't marked as read.
   countable: ProofOnly<Duration> = proof_only(0s),
@@ -22,30 +33,27 @@ data Times {
 pub type Ledger {
   pub readonly seen_after: Duration,
   pub readonly part_height: PartHeight?,
-  times: Map<Text, Times>,
-  seen: Set<Text>,
-  // The seen items that have been edited, and not read through since.
-  to_reread: Set<Text>,
+  // An item gets its record when it's first visible.
+  records: Map<Text, Record>,
 }
   claim @seen_after > 0s
-  claim every _, times in @times { times.is_sound(@part_height) }
-  claim every id in @to_reread { @seen.has(id) }
+  claim every _, record in @records { record.is_sound(@part_height) }
   // An unread item always has a part to finish.
-  claim every id, times in @times {
-    if are_all_finished(times.parts, @seen_after) { @seen.has(id) and not @to_reread.has(id) }
+  claim every _, record in @records {
+    if are_all_finished(record.parts, @seen_after) { record.status is :read_through }
   }
 
 pub fn Ledger.new(seen_after: Duration, part_height: PartHeight?) -> Ledger {
   require seen_after > 0s
 
-  Ledger { seen_after, part_height, times: Map(), seen: Set(), to_reread: Set() }
+  Ledger { seen_after, part_height, records: Map() }
 }
 
-pub fn Ledger.visible_time(self, id: Str) -> Duration { @times.get(id)?.visible else 0s }
+pub fn Ledger.visible_time(self, id: Str) -> Duration { @records.get(id)?.visible else 0s }
 
 fn Ledger.part_times(self, id: Str) -> [Duration] {
-  times = @times.get(id) else return []
-  times.parts
+  record = @records.get(id) else return []
+  record.parts
 }
 
 pub fn Ledger.parts_of(self, item: Item) -> Parts {
@@ -68,19 +76,19 @@ fn are_all_finished(times: [Duration], seen_after: Duration) -> Bool {
   not times.is_empty() and times.all(time => time >= seen_after)
 }
 
-pub fn Ledger.has_seen(self, id: Str) -> Bool { @seen.has(id) }
+pub fn Ledger.status(self, id: Str) -> Status { @records.get(id)?.status else :unreported }
 
-pub fn Ledger.must_reread(self, id: Str) -> Bool { @to_reread.has(id) }
+pub fn Ledger.has_reported(self, id: Str) -> Bool { @status(id) is not :unreported }
 
 // An item with no height can't be seen, so it isn't unread until it has some.
 pub fn Ledger.is_unread(self, item: Item) -> Bool {
   // The claims on reports, counts and the divider all call this.
   claim result
     == not (item.is_read
-      or (@has_seen(item.id) and not @must_reread(item.id))
+      or (@has_reported(item.id) and not @must_reread(item.id))
       or item.extent.top == item.extent.bottom)
 
-  not item.is_read and item.extent.size() > 0 and (not @has_seen(item.id) or @must_reread(item.id))
+  not item.is_read and item.extent.size() > 0 and @status(item.id) is not :read_through
 }
 
 pub fn Ledger.progress(self, item: Item) -> Progress {
@@ -117,7 +125,7 @@ pub fn Ledger.add_time(
   proved require elapsed > 0s
 
   claim adds_time_to_item(old self, self, item, elapsed, viewport, exposure)
-  claim (result is :seen) == (@has_seen(item.id) and not (old self).has_seen(item.id))
+  claim (result is :newly_seen) == (@has_reported(item.id) and not (old self).has_reported(item.id))
   claim (result is :reread) == ((old self).must_reread(item.id) and not @must_reread(item.id))
   claim every id: Text { id == item.id or agree_on(id, old self, self) }
   claim @seen_after == old @seen_after and @part_height == old @part_height
@@ -125,33 +133,36 @@ pub fn Ledger.add_time(
   divided = @parts_of(item)
   visible = divided.visible(viewport, exposure)
   if visible.is_empty() { return :unchanged }
-  was_unread = @is_unread(item)
-  edit times = @times.get_or_insert(item.id, Times {})
-  times.visible += elapsed
+  edit record = @records.get_or_insert(item.id, Record {})
+  record.visible += elapsed
   if item.is_read { return :unchanged }
-  times.countable = proof_only(times.countable + elapsed)
-  times.parts.grow_to(divided.count, 0s)
-  spec before = times.parts
+  record.countable = proof_only(record.countable + elapsed)
+  record.parts.grow_to(divided.count, 0s)
+  spec before = record.parts
   for done, index in visible {
-    invariant times.parts.size == before.size
+    invariant record.parts.size == before.size
     invariant every k, time in before {
-      times.parts[k] == time + if visible[..done].has(k) { elapsed } else { 0s }
+      record.parts[k] == time + if visible[..done].has(k) { elapsed } else { 0s }
     }
 
-    times.parts[index] += elapsed
+    record.parts[index] += elapsed
   }
 
-  if not was_unread or not are_all_finished(times.parts, @seen_after) { return :unchanged }
-  if @to_reread.swap_remove(item.id) { return :reread }
-  @seen.add(item.id)
-  :seen
+  if record.status is :read_through or not are_all_finished(record.parts, @seen_after) {
+    return :unchanged
+  }
+
+  outcome: Outcome = if record.status is :unreported { :newly_seen } else { :reread }
+  record.status = :read_through
+  outcome
 }
 
 // Divides afresh each item of a new layout that can't keep its parts.
 pub fn Ledger.follow(edit self, items: Items) {
   claim follows(old self, self, items)
   claim every id: Text {
-    @visible_time(id) == (old self).visible_time(id) and @has_seen(id) == (old self).has_seen(id)
+    @visible_time(id) == (old self).visible_time(id)
+      and @has_reported(id) == (old self).has_reported(id)
   }
 
   claim every id: Text { @countable_time(id) == (old self).countable_time(id) }
@@ -171,10 +182,10 @@ pub fn Ledger.follow(edit self, items: Items) {
       }
     }
 
-    edit times = @times.get(item.id) else continue
-    is_any_part_finished = times.parts.any(time => time >= @seen_after)
-    if not parts.can_keep(times.parts.size, is_any_part_finished, item.extent, @part_height) {
-      times.parts = []
+    edit record = @records.get(item.id) else continue
+    is_any_part_finished = record.parts.any(time => time >= @seen_after)
+    if not parts.can_keep(record.parts.size, is_any_part_finished, item.extent, @part_height) {
+      record.parts = []
     }
   }
 }
@@ -184,12 +195,13 @@ pub fn Ledger.follow(edit self, items: Items) {
 pub fn Ledger.start_over(edit self, id: Str) {
   claim @has_started_over(id)
   claim @visible_time(id) == (old self).visible_time(id)
-    and @has_seen(id) == (old self).has_seen(id)
+    and @has_reported(id) == (old self).has_reported(id)
   claim every other: Text { other == id or agree_on(other, old self, self) }
   claim @seen_after == old @seen_after and @part_height == old @part_height
 
-  if edit @times.get(id) is some(times) { times = Times { visible: times.visible } }
-  if @has_seen(id) { @to_reread.add(id) }
+  edit record = @records.get(id) else return
+  status: Status = if record.status is :unreported { :unreported } else { :to_reread }
+  record = Record { status, visible: record.visible }
 }
 
 // How much more reading would finish a part of an unread item, if any would.
@@ -228,18 +240,20 @@ pub fn Ledger.time_to_progress(
   least
 }
 
+pub spec fn Ledger.must_reread(self, id: Str) -> Bool { @status(id) is :to_reread }
+
 pub spec fn Ledger.part_time(self, id: Str, index: Int) -> Duration {
   @part_times(id).get(index) else 0s
 }
 
 // An item's visible time, less any from before its last edit or while it was marked as read.
 pub spec fn Ledger.countable_time(self, id: Str) -> Duration {
-  times = @times.get(id) else return 0s
-  times.countable
+  record = @records.get(id) else return 0s
+  record.countable
 }
 
 pub spec fn Ledger.has_started_over(self, id: Str) -> Bool {
-  @kept_count(id) == 0 and @countable_time(id) == 0s and @must_reread(id) == @has_seen(id)
+  @kept_count(id) == 0 and @countable_time(id) == 0s and @must_reread(id) == @has_reported(id)
 }
 
 // Whether both give the item the same progress, and agree on whether it's unread.
@@ -279,7 +293,7 @@ spec fn Ledger.time_left(self, id: Str, index: Int) -> Duration {
 }
 
 // No part has more than its item's countable time, and with no part height the one part has it all.
-spec fn Times.is_sound(self, part_height: PartHeight?) -> Bool {
+spec fn Record.is_sound(self, part_height: PartHeight?) -> Bool {
   @parts.size <= 1000
     and 0s <= @countable <= @visible
     and (every time in @parts { 0s <= time <= @countable })
@@ -287,9 +301,7 @@ spec fn Times.is_sound(self, part_height: PartHeight?) -> Bool {
 }
 
 pub spec fn agree_on(id: Str, before: Ledger, after: Ledger) -> Bool {
-  identical(after.times.get(id), before.times.get(id))
-    and after.has_seen(id) == before.has_seen(id)
-    and after.must_reread(id) == before.must_reread(id)
+  identical(after.records.get(id), before.records.get(id))
 }
 
 // The item has gained this time if any part is visible. So has each of those, unless it's marked as
@@ -311,8 +323,8 @@ pub spec fn adds_time_to_item(
       == (if item.is_read { before.kept_count(item.id) } else { divided.count })
     and after.must_reread(item.id)
       == (before.must_reread(item.id) and not after.are_all_parts_finished(item))
-    and after.has_seen(item.id)
-      == (before.has_seen(item.id)
+    and after.has_reported(item.id)
+      == (before.has_reported(item.id)
         or (before.is_unread(item) and after.are_all_parts_finished(item)))
     and every k: Int {
       after.part_time(item.id, k)

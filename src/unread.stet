@@ -32,8 +32,8 @@ pub fn Unread.add(edit self, index: Size) {
   if @indexes.get(at) != index { @indexes.insert(at, index) }
 }
 
-// Only the items near the viewport are looked up, since no others can just have been seen.
-pub fn Unread.drop_seen(edit self, items: Items, viewport: Viewport, ledger: Ledger) {
+// Only the items near the viewport are looked up, since no others can just have been read.
+pub fn Unread.drop_read_through(edit self, items: Items, viewport: Viewport, ledger: Ledger) {
   spec near = items.near(viewport)
 
   claim if is_rising(old @indexes) { is_rising(@indexes) }
@@ -97,7 +97,7 @@ pub spec fn left_to_read(all: [Item], ledger: Ledger) -> Int {
   all.count(item => {
     item.extent.top < item.extent.bottom
       and not item.is_read
-      and (not ledger.has_seen(item.id) or ledger.must_reread(item.id))
+      and (not ledger.has_reported(item.id) or ledger.must_reread(item.id))
   })
 }
 

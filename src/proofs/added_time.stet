@@ -10,7 +10,7 @@ spec fn Tracker.adds_time_by_id(self, after: Ledger, id: Str, elapsed: Duration)
 // What the ledger does for one item is what the claims on `advance` ask for its id.
 proof fn restate_added_time(before: Tracker, after: Ledger, id: Str, now: MonotonicTime) {
   spec elapsed = before.reading_time(now)
-  spec is_new = after.has_seen(id) and not before.has_seen(id)
+  spec is_new = after.has_reported(id) and not before.has_seen(id)
 
   require elapsed > 0s and before.adds_time_by_id(after, id, elapsed)
   require after.seen_after == before.options.seen_after

@@ -33,7 +33,7 @@ pub type Tracker {
   }
   // Nothing is seen until it has had enough visible time.
   claim every id: Text {
-    if @ledger.has_seen(id) { @ledger.visible_time(id) >= @options.seen_after }
+    if @ledger.has_reported(id) { @ledger.visible_time(id) >= @options.seen_after }
   }
 
 pub fn Tracker.new(

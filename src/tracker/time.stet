@@ -5,7 +5,7 @@ part of reading
 pub fn Tracker.visible_time(self, item_id: Str) -> Duration { @ledger.visible_time(item_id) }
 
 // Whether this tracker has reported the item as seen. An edit doesn't take that back.
-pub fn Tracker.has_seen(self, item_id: Str) -> Bool { @ledger.has_seen(item_id) }
+pub fn Tracker.has_seen(self, item_id: Str) -> Bool { @ledger.has_reported(item_id) }
 
 // How far the reader is through an item, or none if the layout doesn't have it. One that's seen or
 // marked as read shows all its parts as finished.
@@ -63,7 +63,7 @@ fn Tracker.advance(edit self, now: MonotonicTime) -> List<Text> {
 
     item = @items.all[index]
     match @ledger.add_time(item, elapsed, @viewport, @options.exposure) {
-      :seen => newly_seen.push(item.id)
+      :newly_seen => newly_seen.push(item.id)
       :reread => has_reread = true
       :unchanged => {}
     }
@@ -84,7 +84,10 @@ fn Tracker.advance(edit self, now: MonotonicTime) -> List<Text> {
     restate_added_time(old self, @ledger, id, now)
   }
 
-  if has_reread or not newly_seen.is_empty() { @unread.drop_seen(@items, @viewport, @ledger) }
+  if has_reread or not newly_seen.is_empty() {
+    @unread.drop_read_through(@items, @viewport, @ledger)
+  }
+
   newly_seen
 }
 
@@ -168,10 +171,10 @@ spec fn follows_rereading(before: Tracker, after: Ledger, id: Str, now: Monotoni
   after.must_reread(id) == (before.ledger.must_reread(id) and not is_done)
 }
 
-// The report has just the ids that became seen, once each, and nothing became unseen.
+// The report has just the ids that stopped being unreported, once each, and none went back.
 spec fn reports_once(before: Ledger, after: Ledger, report: [Text]) -> Bool {
   every id: Text {
-    report.count(each => each == id) == Int(after.has_seen(id)) - Int(before.has_seen(id))
+    report.count(each => each == id) == Int(after.has_reported(id)) - Int(before.has_reported(id))
   }
 }
 
