@@ -20,14 +20,52 @@ pub type Status =
 // What some more time did to an item's status.
 pub type Outcome = unchanged | newly_seen | reread
 
+type Division =
+  // No part has time, so the item has whatever parts its present height gives.
+  | undivided
+  // The time that each part has had. The item keeps this many parts.
+  | divided(List<Duration>)
+
+fn Division.times(self) -> [Duration] {
+  :divided(times) = self else return []
+  times
+}
+
+// Adds time to the parts with these indexes. If the item is undivided, it first gets `count` parts.
+fn Division.add_time(edit self, count: Size, indexes: [Size], elapsed: Duration) {
+  proved require items.is_rising(indexes) and every index in indexes { index < count }
+  proved require if self is :divided(kept) { kept.size == count }
+
+  claim self is :divided(_) and @times().size == count
+  claim every k, time in @times() {
+    time == ((old self).times().get(k) else 0s) + if indexes.has(k) { elapsed } else { 0s }
+  }
+
+  if self is :undivided { self = :divided(List.filled(count, 0s)) }
+  if edit self is :divided(times) {
+    spec before = times
+    for done, index in indexes {
+      invariant times.size == before.size
+      invariant every k, time in before {
+        times[k] == time + if indexes[..done].has(k) { elapsed } else { 0s }
+      }
+
+      times[index] += elapsed
+    }
+  }
+}
+
 // All that the ledger knows of one item.
 data Record {
   status: Status = :unreported,
   visible: Duration = 0s,
   // How much of that has come since the item was last edited, and while it wasn't marked as read.
   countable: ProofOnly<Duration> = proof_only(0s),
-  // This is empty until a part has time, and then its size is the item's number of parts.
-  parts: List<Duration> = [],
+  division: Division = :undivided,
+}
+
+fn Record.is_finished(self, seen_after: Duration) -> Bool {
+  @division is :divided(times) and times.all(time => time >= seen_after)
 }
 
 pub type Ledger {
@@ -40,7 +78,7 @@ pub type Ledger {
   claim every _, record in @records { record.is_sound(@part_height) }
   // An unread item always has a part to finish.
   claim every _, record in @records {
-    if are_all_finished(record.parts, @seen_after) { record.status is :read_through }
+    if record.is_finished(@seen_after) { record.status is :read_through }
   }
 
 pub fn Ledger.new(seen_after: Duration, part_height: PartHeight?) -> Ledger {
@@ -53,14 +91,20 @@ pub fn Ledger.visible_time(self, id: Str) -> Duration { @records.get(id)?.visibl
 
 fn Ledger.part_times(self, id: Str) -> [Duration] {
   record = @records.get(id) else return []
-  record.parts
+  record.division.times()
+}
+
+// The number of parts that an item keeps, or none while it's undivided.
+pub fn Ledger.kept_count(self, id: Str) -> Size? {
+  record = try @records.get(id)
+  if record.division is :divided(times) { times.size } else { none }
 }
 
 pub fn Ledger.parts_of(self, item: Item) -> Parts {
   claim result.whole == item.extent
   claim result.count
-    == if item.extent.size() > 0 and @kept_count(item.id) > 0 {
-      @kept_count(item.id)
+    == if item.extent.size() > 0 and @kept_count(item.id) is some(count) {
+      count
     } else {
       parts.count_for(item.extent, @part_height)
     }
@@ -68,12 +112,8 @@ pub fn Ledger.parts_of(self, item: Item) -> Parts {
   fresh = parts.count_for(item.extent, @part_height)
 
   // With no part height the number never changes, which saves a lookup on each scroll.
-  kept = if @part_height is none { 0 } else { @part_times(item.id).size }
-  Parts { whole: item.extent, count: if fresh > 0 and kept > 0 { kept } else { fresh } }
-}
-
-fn are_all_finished(times: [Duration], seen_after: Duration) -> Bool {
-  not times.is_empty() and times.all(time => time >= seen_after)
+  kept = if @part_height is none or fresh == 0 { none } else { @kept_count(item.id) }
+  Parts { whole: item.extent, count: kept else fresh }
 }
 
 pub fn Ledger.status(self, id: Str) -> Status { @records.get(id)?.status else :unreported }
@@ -137,20 +177,8 @@ pub fn Ledger.add_time(
   record.visible += elapsed
   if item.is_read { return :unchanged }
   record.countable = proof_only(record.countable + elapsed)
-  record.parts.grow_to(divided.count, 0s)
-  spec before = record.parts
-  for done, index in visible {
-    invariant record.parts.size == before.size
-    invariant every k, time in before {
-      record.parts[k] == time + if visible[..done].has(k) { elapsed } else { 0s }
-    }
-
-    record.parts[index] += elapsed
-  }
-
-  if record.status is :read_through or not are_all_finished(record.parts, @seen_after) {
-    return :unchanged
-  }
+  record.division.add_time(divided.count, visible, elapsed)
+  if record.status is :read_through or not record.is_finished(@seen_after) { return :unchanged }
 
   outcome: Outcome = if record.status is :unreported { :newly_seen } else { :reread }
   record.status = :read_through
@@ -160,13 +188,9 @@ pub fn Ledger.add_time(
 // Divides afresh each item of a new layout that can't keep its parts.
 pub fn Ledger.follow(edit self, items: Items) {
   claim follows(old self, self, items)
-  claim every id: Text {
-    @visible_time(id) == (old self).visible_time(id)
-      and @has_reported(id) == (old self).has_reported(id)
-  }
-
+  claim every id: Text { @visible_time(id) == (old self).visible_time(id) }
   claim every id: Text { @countable_time(id) == (old self).countable_time(id) }
-  claim every id: Text { @must_reread(id) == (old self).must_reread(id) }
+  claim every id: Text { @status(id) == (old self).status(id) }
   claim @seen_after == old @seen_after and @part_height == old @part_height
 
   // With no part height, every item has one part at any height, so none need be looked up.
@@ -174,18 +198,20 @@ pub fn Ledger.follow(edit self, items: Items) {
   for done, item in items.all {
     invariant every id: Text { @visible_time(id) == (old self).visible_time(id) }
     invariant every id: Text { @countable_time(id) == (old self).countable_time(id) }
+    invariant every id: Text { @status(id) == (old self).status(id) }
     invariant every id: Text {
       if items.find(id) is some(at) and at < done and (old self).misfits(items.all[at]) {
-        @part_times(id).is_empty()
+        @kept_count(id) is none
       } else {
         @part_times(id) == (old self).part_times(id)
       }
     }
 
     edit record = @records.get(item.id) else continue
-    is_any_part_finished = record.parts.any(time => time >= @seen_after)
-    if not parts.can_keep(record.parts.size, is_any_part_finished, item.extent, @part_height) {
-      record.parts = []
+    :divided(times) = record.division else continue
+    is_any_part_finished = times.any(time => time >= @seen_after)
+    if not parts.can_keep(times.size, is_any_part_finished, item.extent, @part_height) {
+      record.division = :undivided
     }
   }
 }
@@ -253,7 +279,7 @@ pub spec fn Ledger.countable_time(self, id: Str) -> Duration {
 }
 
 pub spec fn Ledger.has_started_over(self, id: Str) -> Bool {
-  @kept_count(id) == 0 and @countable_time(id) == 0s and @must_reread(id) == @has_reported(id)
+  @kept_count(id) is none and @countable_time(id) == 0s and @must_reread(id) == @has_reported(id)
 }
 
 // Whether both give the item the same progress, and agree on whether it's unread.
@@ -275,7 +301,7 @@ pub spec fn Ledger.are_all_parts_finished(self, item: Item) -> Bool {
 }
 
 pub spec fn Ledger.is_any_part_finished(self, id: Str) -> Bool {
-  any k in 0..@kept_count(id) { @part_time(id, k) >= @seen_after }
+  @kept_count(id) is some(count) and any k in 0..count { @part_time(id, k) >= @seen_after }
 }
 
 // Whether this is an unfinished part of an unread item.
@@ -285,19 +311,18 @@ pub spec fn Ledger.is_unfinished_part(self, item: Item, index: Int) -> Bool {
     and @part_time(item.id, index) < @seen_after
 }
 
-// The number of parts that an item keeps, or 0 while none of them has time.
-pub spec fn Ledger.kept_count(self, id: Str) -> Int { @part_times(id).size }
-
 spec fn Ledger.time_left(self, id: Str, index: Int) -> Duration {
   @seen_after - @part_time(id, index)
 }
 
 // No part has more than its item's countable time, and with no part height the one part has it all.
 spec fn Record.is_sound(self, part_height: PartHeight?) -> Bool {
-  @parts.size <= 1000
-    and 0s <= @countable <= @visible
-    and (every time in @parts { 0s <= time <= @countable })
-    and (part_height is not none or (@parts.size <= 1 and (@parts.first() else 0s) == @countable))
+  0s <= @countable <= @visible and match @division {
+    :undivided => part_height is not none or @countable == 0s
+    :divided(times) => 1 <= times.size <= 1000
+      and (every time in times { 0s <= time <= @countable })
+      and (part_height is not none or (times.size == 1 and times[0] == @countable))
+  }
 }
 
 pub spec fn agree_on(id: Str, before: Ledger, after: Ledger) -> Bool {
@@ -334,7 +359,8 @@ pub spec fn adds_time_to_item(
 }
 
 pub spec fn Ledger.misfits(self, item: Item) -> Bool {
-  parts.is_misfit(@kept_count(item.id), @is_any_part_finished(item.id), item.extent, @part_height)
+  count = @kept_count(item.id) else return false
+  parts.is_misfit(count, @is_any_part_finished(item.id), item.extent, @part_height)
 }
 
 // Just the items that don't suit their parts in this layout have lost their parts' times.
@@ -343,7 +369,7 @@ pub spec fn follows(before: Ledger, after: Ledger, items: Items) -> Bool {
 
   every id: Text {
     if items.find(id) is some(at) and before.misfits(items.all[at]) {
-      after.part_times(id).is_empty()
+      after.kept_count(id) is none
     } else {
       after.part_times(id) == before.part_times(id)
     }

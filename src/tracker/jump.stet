@@ -96,6 +96,11 @@ spec fn keeps_jump(before: Tracker, event: Event, after: Tracker) -> Bool {
   after.jump is some(kept) and kept.section_id == clicked.section_id and kept.ends_at <= after.now
 }
 
+// Whether the outline has the jump's section, if there's a jump.
+spec fn Tracker.jump_is_in(self, sections: Outline) -> Bool {
+  if @jump is some(clicked) { sections.find(clicked.section_id) is not none } else { true }
+}
+
 spec fn Tracker.can_hold(self, id: Str) -> Bool {
   @has_in_view(id) or @scroll_target(id) == @viewport.scroll
 }

@@ -29,7 +29,7 @@ pub fn Tracker.update(edit self, take event: Event, now: MonotonicTime) -> Place
   claim every id: Text {
     if (old self).is_edit_of(id, event)
         or (event is :laid_out(layout, _) and (old self).must_divide(id, layout, now)) {
-      @ledger.kept_count(id) == 0
+      @ledger.kept_count(id) is none
     } else {
       adds_part_times(old self, @ledger, id, now)
     }
@@ -145,6 +145,8 @@ pub fn Tracker.update(edit self, take event: Event, now: MonotonicTime) -> Place
 
 // Applies the event to everything but the jump.
 fn Tracker.apply(edit self, take event: Event) {
+  proved require if event is :laid_out(layout, _) { @jump_is_in(layout.outline) }
+
   match take event {
     :scrolled(scroll) => @scroll_to(scroll)
     :resized(height) => @viewport.resize(height)
@@ -159,6 +161,8 @@ fn Tracker.apply(edit self, take event: Event) {
 }
 
 fn Tracker.lay_out(edit self, take layout: Layout, scroll: Position) {
+  proved require @jump_is_in(layout.outline)
+
   @ledger.follow(layout.items)
   @unread = Unread(layout.items, @ledger)
   @visit.follow(@items, layout.items, @unread.first(), @ledger)
