@@ -55,9 +55,8 @@ fn Division.add_time(edit self, count: Size, indexes: [Size], elapsed: Duration)
   }
 }
 
-// All that the ledger knows of one item.
+// The time that one item has had.
 data Record {
-  status: Status = :unreported,
   visible: Duration = 0s,
   // How much of that has come since the item was last edited, and while it wasn't marked as read.
   countable: ProofOnly<Duration> = proof_only(0s),
@@ -73,18 +72,21 @@ pub type Ledger {
   pub readonly part_height: PartHeight?,
   // An item gets its record when it's first visible.
   records: Map<Text, Record>,
+  // An item that isn't here is unreported. Each new layout looks up every item's status, which is
+  // much slower in `records` once the reader has skimmed many items.
+  statuses: Map<Text, Status>,
 }
   claim @seen_after > 0s
   claim every _, record in @records { record.is_sound(@part_height) }
   // An unread item always has a part to finish.
-  claim every _, record in @records {
-    if record.is_finished(@seen_after) { record.status is :read_through }
+  claim every id, record in @records {
+    if record.is_finished(@seen_after) { @statuses.get(id) is some(:read_through) }
   }
 
 pub fn Ledger.new(seen_after: Duration, part_height: PartHeight?) -> Ledger {
   require seen_after > 0s
 
-  Ledger { seen_after, part_height, records: Map() }
+  Ledger { seen_after, part_height, records: Map(), statuses: Map() }
 }
 
 pub fn Ledger.visible_time(self, id: Str) -> Duration { @records.get(id)?.visible else 0s }
@@ -116,7 +118,7 @@ pub fn Ledger.parts_of(self, item: Item) -> Parts {
   Parts { whole: item.extent, count: kept else fresh }
 }
 
-pub fn Ledger.status(self, id: Str) -> Status { @records.get(id)?.status else :unreported }
+pub fn Ledger.status(self, id: Str) -> Status { @statuses.get(id) else :unreported }
 
 pub fn Ledger.has_reported(self, id: Str) -> Bool { @status(id) is not :unreported }
 
@@ -173,16 +175,15 @@ pub fn Ledger.add_time(
   divided = @parts_of(item)
   visible = divided.visible(viewport, exposure)
   if visible.is_empty() { return :unchanged }
+  status = @status(item.id)
   edit record = @records.get_or_insert(item.id, Record {})
   record.visible += elapsed
   if item.is_read { return :unchanged }
   record.countable = proof_only(record.countable + elapsed)
   record.division.add_time(divided.count, visible, elapsed)
-  if record.status is :read_through or not record.is_finished(@seen_after) { return :unchanged }
-
-  outcome: Outcome = if record.status is :unreported { :newly_seen } else { :reread }
-  record.status = :read_through
-  outcome
+  if status is :read_through or not record.is_finished(@seen_after) { return :unchanged }
+  @statuses[item.id] = :read_through
+  if status is :unreported { :newly_seen } else { :reread }
 }
 
 // Divides afresh each item of a new layout that can't keep its parts.
@@ -198,7 +199,6 @@ pub fn Ledger.follow(edit self, items: Items) {
   for done, item in items.all {
     invariant every id: Text { @visible_time(id) == (old self).visible_time(id) }
     invariant every id: Text { @countable_time(id) == (old self).countable_time(id) }
-    invariant every id: Text { @status(id) == (old self).status(id) }
     invariant every id: Text {
       if items.find(id) is some(at) and at < done and (old self).misfits(items.all[at]) {
         @kept_count(id) is none
@@ -225,9 +225,8 @@ pub fn Ledger.start_over(edit self, id: Str) {
   claim every other: Text { other == id or agree_on(other, old self, self) }
   claim @seen_after == old @seen_after and @part_height == old @part_height
 
-  edit record = @records.get(id) else return
-  status: Status = if record.status is :unreported { :unreported } else { :to_reread }
-  record = Record { status, visible: record.visible }
+  if edit @records.get(id) is some(record) { record = Record { visible: record.visible } }
+  if @has_reported(id) { @statuses[id] = :to_reread }
 }
 
 // How much more reading would finish a part of an unread item, if any would.
