@@ -1,7 +1,9 @@
 // Rules about a whole run of updates. Each function is here for its claims, and nothing calls it.
 import ./reading { Event, Item, Position, Tracker }
-import ./src/items
+import ./src/items { Items }
+import ./src/ledger { Ledger }
 import ./src/parts
+import ./src/visit { Visit }
 
 // Returns every id that's reported as seen.
 pub fn play(edit tracker: Tracker, steps: [(Event, MonotonicTime)]) -> List<Text> {
@@ -130,6 +132,27 @@ pub fn edit_one(edit tracker: Tracker, edit twin: Tracker, id: Str, now: Monoton
       )
     }
   }
+}
+
+// Gives one more layout to two visits that were the same before a loan of the divider. Their
+// ledgers may differ, so that an arrival borrows the divider in one and not in the other.
+pub fn follow_both(
+  edit one: Visit,
+  edit other: Visit,
+  loan: Size,
+  before: Items,
+  after: Items,
+  ledgers: (Ledger, Ledger),
+) {
+  proved require one.matches(before) and other.matches(before) and one.anchor_id is not none
+  proved require visit.agree_before(loan, one, other, before)
+
+  // What happens under a loan has no bearing on any earlier right. So an arrival never moves a
+  // divider that would otherwise be showing, in any later layout.
+  claim visit.agree_before(loan, one, other, after)
+
+  one.follow(before, after, none, ledgers.0)
+  other.follow(before, after, none, ledgers.1)
 }
 
 // Presses "continue reading", and waits there.

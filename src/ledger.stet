@@ -325,7 +325,7 @@ spec fn Record.is_sound(self, part_height: PartHeight?) -> Bool {
 }
 
 pub spec fn agree_on(id: Str, before: Ledger, after: Ledger) -> Bool {
-  identical(after.records.get(id), before.records.get(id))
+  identical(after.records.get(id), before.records.get(id)) and after.status(id) == before.status(id)
 }
 
 // The item has gained this time if any part is visible. So has each of those, unless it's marked as

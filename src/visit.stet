@@ -1,4 +1,8 @@
 // Where the unread divider stands during one visit.
+//
+// It belongs above the anchor, which is the first item that was found unread. While a layout lacks
+// the anchor, an item from below the divider stands in. If there's none, the divider is lent to an
+// arrival, until an item with an earlier right to it comes back.
 import ./geometry { Position }
 import ./items { Items }
 import ./ledger { Ledger }
@@ -8,52 +12,67 @@ part proofs/loans
 // Draw it just above this item. The position is the item's top.
 pub data Divider { item_id: Text, position: Position }
 
-// An arrival only borrows the divider. Loans are numbered from 1 in the order they were made, and 0
-// is for a divider that isn't borrowed.
+// Loans of the divider are numbered from 0, in the order they were made.
 type Loan = Size
 
-// The index of the item below the divider, and the loan by which the divider is there. The items
-// from there down share that loan. Of two spots, the divider goes to the lesser.
-data Spot { loan: Loan, index: Size }
+// Each item below the divider has a right to stand in for it, which it keeps if it leaves the
+// layout. The right says whether the divider was the visit's own, or on loan to an arrival.
+type Right = own | borrowed(Loan)
 
-Spot is Ordered
+// The visit's own right is earlier than any loan.
+fn Right.is_earlier_than(self, other: Right) -> Bool {
+  // The claims on the divider all call this.
+  claim result == (other is :borrowed(later) and if self is :borrowed(loan) { loan < later })
+
+  match (self, other) {
+    (_, :own) => false
+    (:own, :borrowed(_)) => true
+    (:borrowed(loan), :borrowed(other_loan)) => loan < other_loan
+  }
+}
+
+// A place for the divider: the index of the item below it, and the right by which it's there. The
+// items from there down share that right.
+data Spot { right: Right, index: Size }
+
+// The divider goes to the earlier right, and then to the higher item.
+fn Spot.beats(self, other: Spot) -> Bool {
+  if @right == other.right { @index < other.index } else { @right.is_earlier_than(other.right) }
+}
 
 pub type Visit {
   // The first item that was found unread. Once it's set, it never changes.
-  pub readonly anchor_id: Text?,
+  pub readonly anchor_id: Text? = none,
   // This is at the anchor, unless that has been deleted.
-  spot: Spot?,
-  // The arrival that took each loan. Its size numbers them, and can't overflow as a counter could.
-  borrowers: List<Text> = [],
-  // Every item that has left the layout in this visit, as in a reload, and its loan if it was below
-  // the divider when it last did.
-  departed: Map<Text, Loan?> = Map(),
+  spot: Spot? = none,
+  next_loan: Loan = 0,
+  // Every item that has left the layout in this visit, as in a reload, and its right if it was
+  // below the divider when it last did.
+  departed: Map<Text, Right?> = Map(),
 }
-  claim if @spot is some(spot) { spot.loan <= @borrowers.size }
-  claim every _, loan in @departed { (loan else 0) <= @borrowers.size }
+  claim if @spot is some(spot) { spot.right.is_earlier_than(:borrowed(@next_loan)) }
+  claim every _, right in @departed { (right else :own).is_earlier_than(:borrowed(@next_loan)) }
 
 pub fn Visit.new(items: Items, first_unread: Size?) -> Visit {
   proved require if first_unread is some(first) { first < items.all.size }
 
   claim never panics
 
-  Visit {
-    anchor_id: first_unread.map(index => items.all[index].id),
-    spot: unborrowed(first_unread),
-  }
+  var visit = Visit {}
+  visit.begin_at(items, first_unread)
+  visit
 }
 
-fn unborrowed(index: Size?) -> Spot? { Spot { loan: 0, index: try index } }
-
-// Gives the visit its divider, unless it has had one.
+// Gives the visit its anchor and divider, unless it has had them or nothing is unread.
 pub fn Visit.begin_at(edit self, items: Items, first_unread: Size?) {
   proved require @matches(items) and if first_unread is some(first) { first < items.all.size }
 
   claim @matches(items)
 
   if @anchor_id is not none { return }
-  @anchor_id = first_unread.map(index => items.all[index].id)
-  @spot = unborrowed(first_unread)
+  index = first_unread else return
+  @anchor_id = items.all[index].id
+  @spot = Spot { right: :own, index }
 }
 
 // Finds the divider's place again in a new layout.
@@ -67,19 +86,25 @@ pub fn Visit.follow(edit self, before: Items, after: Items, first_unread: Size?,
   claim if old @anchor_id is not none { holds_still(old self, before, self, after) }
   claim if old @anchor_id is not none { admits_arrivals(old self, before, self, after, ledger) }
 
-  spot = if @anchor_id is some(id) {
-    unborrowed(after.find(id)) else @stand_in(before, after) else @lend(before, after, ledger)
-  } else {
-    unborrowed(first_unread)
-  }
+  spot = @choose_spot(before, after, ledger)
 
+  // The items that leave take their rights from the old spot.
   @note_departures(before, after)
   @spot = spot
-  if @anchor_id is none { @anchor_id = first_unread.map(index => after.all[index].id) }
+  proof loans_stay_few(old self, before, self, after)
+  @begin_at(after, first_unread)
+}
+
+fn Visit.choose_spot(edit self, before: Items, after: Items, ledger: Ledger) -> Spot? {
+  proved require @matches(before)
+
+  anchor_id = try @anchor_id
+  if after.find(anchor_id) is some(index) { return Spot { right: :own, index } }
+  @stand_in(before, after) else @lend(before, after, ledger)
 }
 
 // Of the items that belong below the divider, whether they stayed or came back, the first that has
-// the earliest loan.
+// the earliest right.
 fn Visit.stand_in(self, before: Items, after: Items) -> Spot? {
   proved require @matches(before)
 
@@ -88,16 +113,19 @@ fn Visit.stand_in(self, before: Items, after: Items) -> Spot? {
   var best = @first_survivor(before, after)
   for index, item in after.all {
     // Nothing further down can beat a spot that isn't borrowed.
-    if best is some(spot) and spot < Spot { loan: 0, index } { break }
-    loan = @left_with(item.id) else continue
-    returned = Spot { loan, index }
-    if before.find(item.id) is none { best = min(best else returned, returned) }
+    if best is some(spot) and spot.right is :own and spot.index < index { break }
+    right = @right_on_leaving(item.id) else continue
+    if before.find(item.id) is not none { continue }
+    returned = Spot { right, index }
+    if best is some(spot) and spot.beats(returned) { continue }
+    best = returned
   }
 
   best
 }
 
-fn Visit.left_with(self, id: Str) -> Loan? { try @departed.get(id) }
+// The right that the item had when it last left the layout. It may have come back since.
+fn Visit.right_on_leaving(self, id: Str) -> Right? { try @departed.get(id) }
 
 // The new spot of the first item below the divider that's still there.
 fn Visit.first_survivor(self, before: Items, after: Items) -> Spot? {
@@ -107,11 +135,11 @@ fn Visit.first_survivor(self, before: Items, after: Items) -> Spot? {
   claim terminates
   claim if result is some(survivor) {
     survivor.index < after.all.size
-      and survivor.loan == @spot?.loan
-      and @loan_of(before, after.all[survivor.index].id) == survivor.loan
+      and survivor.right == @spot?.right
+      and @right_of(before, after.all[survivor.index].id) == survivor.right
   } else {
     every item in after.all {
-      before.find(item.id) is none or @loan_of(before, item.id) is none
+      before.find(item.id) is none or @right_of(before, item.id) is none
     }
   }
 
@@ -127,10 +155,14 @@ fn Visit.first_survivor(self, before: Items, after: Items) -> Spot? {
   none
 }
 
+// Lends the divider to the first unread arrival, if there is one.
 fn Visit.lend(edit self, before: Items, after: Items, ledger: Ledger) -> Spot? {
+  proved require @matches(before)
+
   index = try @first_arrival(before, after, ledger)
-  @borrowers.push(after.all[index].id)
-  Spot { loan: @borrowers.size, index }
+  spot = Spot { right: :borrowed(@next_loan), index }
+  @next_loan += 1
+  spot
 }
 
 // The index of the first unread item after all those that this visit has had. A new item that's
@@ -149,21 +181,21 @@ fn Visit.note_departures(edit self, before: Items, after: Items) {
   claim every id: Text {
     if after.find(id) is none {
       @departed.has(id) == (old self).has_had(before, id)
-        and @left_with(id) == (old self).loan_of(before, id)
+        and @right_on_leaving(id) == (old self).right_of(before, id)
     }
   }
 
   for index, item in before.all {
     invariant every id: Text {
       if before.find(id) is some(at) and at < index and after.find(id) is none {
-        @departed.get(id) == some((old self).loan_of(before, id))
+        @departed.get(id) == some((old self).right_of(before, id))
       } else {
         @departed.get(id) == (old @departed).get(id)
       }
     }
 
     if after.find(item.id) is not none { continue }
-    @departed[item.id] = if @spot is some(spot) and spot.index <= index { spot.loan } else { none }
+    @departed[item.id] = if @spot is some(spot) and spot.index <= index { spot.right } else { none }
   }
 }
 
@@ -174,62 +206,66 @@ pub fn Visit.divider(self, items: Items) -> Divider? {
 
 pub spec fn Visit.item_id(self, items: Items) -> Text? { items.all.get(try @spot?.index)?.id }
 
-// The item's loan, if it's below the divider, or was when it left the layout.
-spec fn Visit.loan_of(self, items: Items, id: Str) -> Loan? {
-  index = items.find(id) else return @left_with(id)
-  if @spot is some(spot) and spot.index <= index { spot.loan } else { none }
+// The item's right, if it's below the divider in this layout, or was when it left.
+spec fn Visit.right_of(self, items: Items, id: Str) -> Right? {
+  index = items.find(id) else return @right_on_leaving(id)
+  if @spot is some(spot) and spot.index <= index { spot.right } else { none }
 }
 
-// No absent item changes sides, or loans. While the anchor is absent, each item that comes back
-// with the divider's loan is below it again, and only an item that comes back takes the divider
+// No absent item changes sides, or rights. While the anchor is absent, each item that comes back
+// with the divider's right is below it again, and only an item that comes back takes the divider
 // from one that's still there.
 pub spec fn holds_still(earlier: Visit, before: Items, later: Visit, after: Items) -> Bool {
   opaque
 
   has_stand_in = later.item_id(after) != later.anchor_id
   every id: Text {
-    loan = earlier.loan_of(before, id)
-    is_outranked = loan is some(own) and later.spot is some(spot) and spot.loan < own
-    keeps_loan = later.loan_of(after, id) == loan
+    right = earlier.right_of(before, id)
+    is_outranked =
+      right is some(held) and later.spot is some(spot) and spot.right.is_earlier_than(held)
+    keeps_right = later.right_of(after, id) == right
     if after.find(id) is none {
-      keeps_loan
-    } else if has_stand_in and earlier.has_lost(before, id) {
-      keeps_loan or is_outranked
+      keeps_right
+    } else if has_stand_in and earlier.is_missing_from_below(before, id) {
+      keeps_right or is_outranked
     } else if has_stand_in and earlier.item_id(before) == id {
-      (keeps_loan or is_outranked)
+      (keeps_right or is_outranked)
         and later.item_id(after) is some(first)
-        and (first == id or earlier.has_lost(before, first))
+        and (first == id or earlier.is_missing_from_below(before, first))
     } else {
       true
     }
   }
 }
 
-spec fn Visit.has_lost(self, items: Items, id: Str) -> Bool {
-  items.find(id) is none and @loan_of(items, id) is not none
+// Whether this layout lacks the item, and it was below the divider when it left.
+spec fn Visit.is_missing_from_below(self, items: Items, id: Str) -> Bool {
+  items.find(id) is none and @right_of(items, id) is not none
 }
 
-// Whether this is the least spot, of the first survivor's and those of the items that have come
+// Whether this is the best spot, of the first survivor's and those of the items that have come
 // back from below the divider.
 spec fn Visit.is_best(self, before: Items, after: Items, best: Spot?) -> Bool {
   require @matches(before)
 
   survivor = @first_survivor(before, after)
-  is_offered = best == survivor
-    or (best is some(spot) and @returns_with(before, after, spot.index) == spot.loan)
+  has_returned = best is some(spot)
+    and after.all.get(spot.index) is some(item)
+    and before.find(item.id) is none
+    and @right_of(before, item.id) == spot.right
 
-  is_offered
-    and (if survivor is some(other) { best is some(spot) and spot <= other })
-    and every i in 0..after.all.size {
-      if @returns_with(before, after, i) is some(loan) {
-        best is some(spot) and (spot.loan < loan or (spot.loan == loan and spot.index <= i))
+  (best == survivor or has_returned)
+    and (if survivor is some(other) { is_no_worse(best, other.right, other.index) })
+    and every i, item in after.all {
+      if before.find(item.id) is none and @right_of(before, item.id) is some(right) {
+        is_no_worse(best, right, i)
       }
     }
 }
 
-spec fn Visit.returns_with(self, before: Items, after: Items, index: Int) -> Loan? {
-  item = try after.all.get(index)
-  if before.find(item.id) is none { @left_with(item.id) } else { none }
+spec fn is_no_worse(best: Spot?, right: Right, index: Int) -> Bool {
+  best is some(spot)
+    and (spot.right.is_earlier_than(right) or (spot.right == right and spot.index <= index))
 }
 
 // Whether any layout of this visit has had the item, up to and including this one.
@@ -250,7 +286,7 @@ pub spec fn remembers(earlier: Visit, before: Items, later: Visit, after: Items)
 }
 
 // While the layout has the anchor or any item from below the divider, the divider is above one of
-// those that has the earliest loan. Otherwise the first unread arrival takes a loan that's later
+// those that has the earliest right. Otherwise the first unread arrival gets a right that's later
 // than all the others, and the divider is hidden if there's none.
 pub spec fn admits_arrivals(
   earlier: Visit,
@@ -261,23 +297,22 @@ pub spec fn admits_arrivals(
 ) -> Bool {
   opaque
 
-  if any item in after.all { earlier.hold_of(before, item.id) is not none } {
+  if any item in after.all { earlier.right_of(before, item.id) is not none } {
     return later.item_id(after) is some(id)
       and later.spot is some(spot)
-      and earlier.hold_of(before, id) == spot.loan
+      and earlier.right_of(before, id) == spot.right
       and every item in after.all {
-        if earlier.hold_of(before, item.id) is some(loan) { spot.loan <= loan }
+        if earlier.right_of(before, item.id) is some(right) {
+          not right.is_earlier_than(spot.right)
+        }
       }
   }
 
   earlier.is_first_arrival(before, after, ledger, later.spot?.index) and every id: Text {
-    if earlier.hold_of(before, id) is some(loan) and later.spot is some(spot) { loan < spot.loan }
+    if earlier.right_of(before, id) is some(right) and later.spot is some(spot) {
+      right.is_earlier_than(spot.right)
+    }
   }
-}
-
-// The loan by which the item could keep the divider. The anchor needs none.
-spec fn Visit.hold_of(self, items: Items, id: Str) -> Loan? {
-  if @anchor_id == id { 0 } else { @loan_of(items, id) }
 }
 
 // Whether this is the index of the first unread arrival, or is none and there's no such item.
@@ -306,9 +341,28 @@ spec fn Visit.is_unread_arrival(
     and every i in index..after.all.size { not @has_had(before, after.all[i].id) }
 }
 
-// Whether the spot has been worked out for these items.
+// Whether the visit is up to date with these items. The anchor always has the visit's own right.
 pub spec fn Visit.matches(self, items: Items) -> Bool {
+  if not @has_few_loans(items) { return false }
   id = @anchor_id else return @spot is none
-  if items.find(id) is some(anchor) { return @spot == unborrowed(anchor) }
-  if @spot is some(spot) { spot.index < items.all.size } else { true }
+  if items.find(id) is some(index) { return @spot == Spot { right: :own, index } }
+  @right_on_leaving(id) == Right.own and if @spot is some(spot) { spot.index < items.all.size }
+}
+
+// Whether the visits have the same divider and the same items below it, but for this loan and any
+// later ones.
+pub spec fn agree_before(loan: Size, one: Visit, other: Visit, items: Items) -> Bool {
+  one.anchor_id == other.anchor_id
+    and loan <= min(one.next_loan, other.next_loan)
+    and (one.spot == other.spot
+      or not (predates(one.spot?.right, loan) or predates(other.spot?.right, loan)))
+    and every id: Text {
+      one.right_of(items, id) == other.right_of(items, id)
+        or not (predates(one.right_of(items, id), loan)
+          or predates(other.right_of(items, id), loan))
+    }
+}
+
+spec fn predates(right: Right?, loan: Loan) -> Bool {
+  right is some(held) and held.is_earlier_than(:borrowed(loan))
 }

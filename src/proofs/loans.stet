@@ -1,37 +1,31 @@
-// Why an arrival never moves a divider that would otherwise be showing, in any later layout: what
-// happens under one loan has no bearing on the earlier ones.
+// Why the count of loans can't overflow: each loan goes to an item that's new to the visit, so
+// there are no more of them than there are ids in memory.
 part of visit
 
-// Gives one more layout to two visits that have been the same up to a loan. Their ledgers may
-// differ, so that an arrival borrows the divider in one and not in the other. Nothing calls this.
-pub fn follow_both(
-  edit one: Visit,
-  edit other: Visit,
-  last_loan: Size,
-  before: Items,
-  after: Items,
-  ledgers: (Ledger, Ledger),
-) {
-  proved require one.matches(before) and other.matches(before) and one.anchor_id is not none
-  proved require agree_up_to(last_loan, one, other, before)
+spec fn Visit.has_few_loans(self, items: Items) -> Bool {
+  opaque
 
-  claim agree_up_to(last_loan, one, other, after)
+  claim if result { @next_loan <= @departed.size + items.all.size }
 
-  one.follow(before, after, none, ledgers.0)
-  other.follow(before, after, none, ledgers.1)
+  @next_loan <= @known_ids(items).size
 }
 
-// Whether the visits have the same divider and the same items below it, but for later loans.
-spec fn agree_up_to(last_loan: Int, one: Visit, other: Visit, items: Items) -> Bool {
-  one.anchor_id == other.anchor_id
-    and last_loan <= min(one.borrowers.size, other.borrowers.size)
-    and (one.spot == other.spot or are_later(last_loan, one.spot?.loan, other.spot?.loan))
-    and every id: Text {
-      one.loan_of(items, id) == other.loan_of(items, id)
-        or are_later(last_loan, one.loan_of(items, id), other.loan_of(items, id))
-    }
+spec fn Visit.known_ids(self, items: Items) -> [Text] {
+  opaque
+
+  claim result.size <= @departed.size + items.all.size and result.all_distinct(id => id)
+  claim every id: Text { result.has(id) == @has_had(items, id) }
+
+  @departed.keys() + items.all.map(item => item.id).filter(id => not @departed.has(id))
 }
 
-spec fn are_later(last_loan: Int, one: Loan?, other: Loan?) -> Bool {
-  (if one is some(loan) { loan > last_loan }) and if other is some(loan) { loan > last_loan }
+proof fn loans_stay_few(earlier: Visit, before: Items, later: Visit, after: Items) {
+  spec has_new_item = any item in after.all { not earlier.has_had(before, item.id) }
+
+  require earlier.has_few_loans(before) and remembers(earlier, before, later, after)
+  require later.next_loan <= earlier.next_loan + Int(has_new_item)
+
+  claim later.has_few_loans(after)
+
+  pigeonhole(earlier.known_ids(before), id => id, later.known_ids(after))
 }
