@@ -2,7 +2,7 @@
 //
 // A scroll event doesn't say who caused it, and an animation may start late, stutter or overshoot.
 // So every scroll belongs to the jump, in either direction, until the window has come to rest. The
-// entry may then keep the highlight for longer. `update` calls `jump_before_event` and
+// entry may then keep the highlight for longer. `apply` calls `jump_before_event` and
 // `jump_after_event`, and nothing else changes a jump.
 part of reading
 

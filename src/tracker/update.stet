@@ -33,6 +33,8 @@ pub fn Tracker.update(edit self, take event: Event, now: MonotonicTime) -> Place
     } else {
       adds_part_times(old self, @ledger, id, now)
     }
+  } by {
+    cases event
   }
 
   // An edited item starts over. If it had been seen, it's unread until it's read through again.
@@ -81,9 +83,7 @@ pub fn Tracker.update(edit self, take event: Event, now: MonotonicTime) -> Place
   // A click takes the highlight, and keeps it throughout the jump. The clock's very last instant
   // is left out, since no time remains there for a jump.
   claim if @jump is some(clicked) { result.highlighted == clicked.section_id }
-  claim if @now < MonotonicTime.distant_future() { keeps_jump(old self, event, self) } by {
-    cases event
-  }
+  claim if @now < MonotonicTime.distant_future() { keeps_jump(old self, event, self) }
 
   // The divider starts at the first unread item, and is above that item whenever the layout has it.
   claim if event is :new_visit or old @visit.anchor_id is none {
@@ -130,8 +130,6 @@ pub fn Tracker.update(edit self, take event: Event, now: MonotonicTime) -> Place
   claim @wakes_in_time(result.wake_at)
 
   newly_seen = @advance(max(now, @now))
-  @jump_before_event(event)
-  distance = @jump_distance()
   spec advanced = @ledger
   @apply(event)
 
@@ -139,14 +137,16 @@ pub fn Tracker.update(edit self, take event: Event, now: MonotonicTime) -> Place
   proof event_keeps_added_time(old self, advanced, @ledger, now)
   proof unread.first_agrees(@unread, @items, @ledger)
 
-  @jump_after_event(distance)
   @place(newly_seen)
 }
 
-// Applies the event to everything but the jump.
 fn Tracker.apply(edit self, take event: Event) {
-  proved require if event is :laid_out(layout, _) { @jump_is_in(layout.outline) }
+  claim if @now < MonotonicTime.distant_future() { keeps_jump(old self, event, self) } by {
+    cases event
+  }
 
+  @jump_before_event(event)
+  distance = @jump_distance()
   match take event {
     :scrolled(scroll) => @scroll_to(scroll)
     :resized(height) => @viewport.resize(height)
@@ -158,6 +158,8 @@ fn Tracker.apply(edit self, take event: Event) {
     :new_visit => @visit = Visit(@items, @unread.first())
     :clicked(_) | :interrupted | :tick => {}
   }
+
+  @jump_after_event(distance)
 }
 
 fn Tracker.lay_out(edit self, take layout: Layout, scroll: Position) {
