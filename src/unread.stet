@@ -36,14 +36,19 @@ pub fn Unread.add(edit self, index: Size) {
 pub fn Unread.drop_read_through(edit self, items: Items, viewport: Viewport, ledger: Ledger) {
   spec near = items.near(viewport)
 
-  claim if is_rising(old @indexes) { is_rising(@indexes) }
+  proved require is_rising(@indexes)
+
+  claim is_rising(@indexes)
   claim every i in @indexes { (old @indexes).has(i) }
   claim every i in old @indexes {
     @indexes.has(i) == (i < near.0 or i >= near.1 or ledger.is_unread(items.all[i]))
   }
 
   (start, end) = items.near(viewport)
-  @indexes.retain(index => index < start or index >= end or ledger.is_unread(items.all[index]))
+  from = @indexes.partition_point(index => index < start)
+  to = @indexes.partition_point(index => index < end)
+  still_unread = @indexes[from..to].filter(index => ledger.is_unread(items.all[index]))
+  @indexes.replace_range(from, to, still_unread)
 }
 
 pub fn Unread.counts(self, items: Items, viewport: Viewport) -> UnreadCounts {
