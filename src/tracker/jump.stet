@@ -23,14 +23,8 @@ fn Tracker.jump_before_event(edit self, event: Event) {
   match event {
     :clicked(id) => @start_jump(id)
     :interrupted => if edit @jump is some(clicked) { clicked.ends_at = @now }
-    :scrolled(scroll) if scroll != @viewport.scroll => if @jump is some(clicked)
-        and not clicked.is_under_way(@now) {
-      @jump = none
-    }
-    :laid_out(layout, _) => if @jump is some(clicked)
-        and layout.outline.find(clicked.section_id) is none {
-      @jump = none
-    }
+    :scrolled(scroll) => if scroll != @viewport.scroll { @drop_ended_jump() }
+    :laid_out(layout, _) => @drop_jump_unless_in(layout.outline)
     else => {}
   }
 }
@@ -64,12 +58,21 @@ fn Tracker.jump_distance(self) -> Int? {
 }
 
 // After its jump, an entry keeps the highlight until the next scroll, since several short sections
-// may share one scroll position. But it has to be in view, or as near to that as scrolling gets.
+// may share one scroll position.
+fn Tracker.drop_ended_jump(edit self) {
+  if @jump is some(clicked) and not clicked.is_under_way(@now) { @jump = none }
+}
+
+// Even before that scroll, the section has to be in view, or as near to that as scrolling gets.
 fn Tracker.drop_stale_jump(edit self) {
   clicked = @jump else return
   if clicked.is_under_way(@now) or @jump_distance() == 0 { return }
   index = @outline.find(clicked.section_id) else panic("a jump's section is in the outline")
   if @viewport.side_of(@outline.headings[index].extent) is not :in_view { @jump = none }
+}
+
+fn Tracker.drop_jump_unless_in(edit self, sections: Outline) {
+  if @jump is some(clicked) and sections.find(clicked.section_id) is none { @jump = none }
 }
 
 fn Tracker.highlighted_index(self) -> Size? {
