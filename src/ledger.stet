@@ -43,15 +43,7 @@ fn Division.add_time(edit self, count: Size, indexes: [Size], elapsed: Duration)
 
   if self is :undivided { self = :divided(List.filled(count, 0s)) }
   if edit self is :divided(times) {
-    spec before = times
-    for done, index in indexes {
-      invariant times.size == before.size
-      invariant every k, time in before {
-        times[k] == time + if indexes[..done].has(k) { elapsed } else { 0s }
-      }
-
-      times[index] += elapsed
-    }
+    for index in indexes { times[index] += elapsed }
   }
 }
 

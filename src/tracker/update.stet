@@ -141,9 +141,7 @@ pub fn Tracker.update(edit self, take event: Event, now: MonotonicTime) -> Place
 }
 
 fn Tracker.apply(edit self, take event: Event) {
-  claim if @now < MonotonicTime.distant_future() { keeps_jump(old self, event, self) } by {
-    cases event
-  }
+  claim if @now < MonotonicTime.distant_future() { keeps_jump(old self, event, self) }
 
   @jump_before_event(event)
   distance = @jump_distance()
