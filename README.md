@@ -245,8 +245,8 @@ scroll targets and all of a Place but `wake_at`, which is compared with polling.
 ## Speed
 
 In [bench/main.stet](bench/main.stet), an update takes about 1 µs with a thousand items. With a
-million it takes 20 µs, and about 2 ms at worst. A new layout takes time in proportion to its size:
-0.2 ms and 0.3 s for those two. An edit takes up to 0.3 ms with a million. A tracker remembers the
+million it takes 10 µs, and about 1 ms at worst. A new layout takes time in proportion to its size:
+0.2 ms and 0.3 s for those two. An edit takes about 0.4 ms with a million. A tracker remembers the
 id of every item that has been visible, and for one visit, of every item that has left the layout.
 
 An update only looks at the parts of items that are on screen, so a million posts of 1000 parts each
